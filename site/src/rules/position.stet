@@ -1,0 +1,118 @@
+// Judges where a hole is. Its center has to lie in a round zone about its true position, and the
+// tolerance is that zone's diameter.
+import json { Json }
+import ./amount { Amount, Exact }
+import ./limits { Limits, Measurement, Span, Uncertainty }
+import ./verdict { Verdict }
+
+// At maximum material condition, which a drawing marks with Ⓜ, a larger hole earns a bonus.
+pub type Modifier = regardless_of_size | at_maximum_material
+
+pub type Diameter = Exact where 0 <= it <= 1_000_000
+
+pub data Zone { diameter: Diameter, modifier: Modifier }
+Zone is Json
+
+// How far a hole's center is from its true position.
+pub data Offset { x: Amount, y: Amount }
+
+// The bonus rests on a measured size, so it's uncertain too. `earned` takes the size as it was
+// read, and `least` and `most` allow for the size gauge's error.
+pub data Bonus { least: Exact, earned: Exact, most: Exact }
+  where 0 <= least <= earned and earned <= most and most <= 2_000_000
+
+pub const no_bonus = Bonus { least: 0, earned: 0, most: 0 }
+
+// The bonus that the drawing gives to a hole whose size is known exactly.
+pub spec fn bonus_at(zone: Zone, sizes: Span, size: Exact) -> Exact {
+  is_earned = zone.modifier == :at_maximum_material and sizes.low <= size <= sizes.high
+  if is_earned { size - sizes.low } else { 0 }
+}
+
+// Whether the center is within a zone of this diameter, or on its edge.
+pub spec fn is_within(offset: Offset, diameter: Exact) -> Bool {
+  (x, y, across) = (offset.x.units, offset.y.units, diameter.units)
+  across >= 0 and 4 * (x * x + y * y) <= across * across
+}
+
+// Whether the center is outside a zone of this diameter, or on its edge.
+spec fn is_beyond(offset: Offset, diameter: Exact) -> Bool {
+  (x, y, across) = (offset.x.units, offset.y.units, diameter.units)
+  4 * (x * x + y * y) >= across * across
+}
+
+pub fn Zone.bonus(self, sizes: Span, size: Measurement) -> Bonus {
+  claim result.earned == bonus_at(self, sizes, size.value)
+  claim if size.value < sizes.low or size.value > sizes.high { result == no_bonus }
+  claim if @modifier == :regardless_of_size { result == no_bonus }
+
+  // The hole has at least `least`, however the gauge errs within its uncertainty.
+  claim every error: Amount {
+    if -size.uncertainty <= error <= size.uncertainty {
+      result.least <= bonus_at(self, sizes, size.value + error)
+    }
+  }
+
+  if @modifier == :regardless_of_size { return no_bonus }
+  if size.value < sizes.low or size.value > sizes.high { return no_bonus }
+  earned = size.value - sizes.low
+
+  // A size that's too close to call may really be outside its limits, and have earned nothing.
+  is_surely_inside = Limits.between(sizes).judge(size) == :passed
+  least = if is_surely_inside { earned - size.uncertainty } else { 0 }
+  Bonus { least, earned, most: min(earned + size.uncertainty, sizes.high - sizes.low) }
+}
+
+fn squared(length: Exact) -> i128 { i128(length.units) * length.units }
+
+// A hole's position is twice its distance from true. That's a square root, so verdicts compare its
+// square, and round nothing.
+fn Offset.position_squared(self) -> i128 { 4 * (squared(@x) + squared(@y)) }
+
+pub fn Zone.judge(self, bonus: Bonus, offset: Offset, uncertainty: Uncertainty) -> Verdict {
+  claim (result == :passed) == is_within(offset, @diameter + bonus.least - uncertainty)
+  claim (result == :failed) == is_beyond(offset, @diameter + bonus.most + uncertainty)
+  claim result != :open
+
+  passes_to = @diameter + bonus.least - uncertainty
+  fails_from = @diameter + bonus.most + uncertainty
+  if passes_to >= 0 and offset.position_squared() <= squared(passes_to) { return :passed }
+  if offset.position_squared() >= squared(fails_from) { return :failed }
+  :too_close
+}
+
+// A hole that passes is in its zone, however both gauges err within their uncertainties.
+pub proof fn a_misplaced_hole_never_passes(
+  zone: Zone,
+  sizes: Span,
+  size: Measurement,
+  offset: Offset,
+  uncertainty: Uncertainty,
+  size_error: Amount,
+  position_error: Amount,
+) {
+  require -size.uncertainty <= size_error <= size.uncertainty
+  require -uncertainty <= position_error <= uncertainty
+  claim if zone.judge(zone.bonus(sizes, size), offset, uncertainty) == :passed {
+    is_within(
+      offset,
+      zone.diameter + bonus_at(zone, sizes, size.value + size_error) - position_error,
+    )
+  }
+}
+
+// The position to show: the smallest zone that holds the center. It's rounded up at the last
+// decimal place, so that it never looks better than it is.
+pub fn Offset.position(self) -> Exact {
+  claim is_within(self, result) and not is_within(self, result - 0.000001)
+
+  var too_small: Exact = -0.000001, enough: Exact = 3_000_000
+  while enough - too_small > 0.000001 {
+    invariant -1 <= too_small < enough <= 3_000_000
+
+    middle = too_small + (enough - too_small).div(2, :down)
+    if @position_squared() <= squared(middle) { enough = middle } else { too_small = middle }
+  }
+
+  enough
+}
