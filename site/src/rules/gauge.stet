@@ -1,0 +1,15 @@
+import json { Json }
+import ./amount { Unit }
+import ./limits { Uncertainty }
+
+pub data Gauge { name: Text, serial: Text = "", unit: Unit, uncertainty: Uncertainty }
+Gauge is Json
+
+// An inspection's gauges, by their ids.
+pub type Gauges = Map<Text, Gauge>
+
+pub fn Gauge.label(self) -> Text {
+  if @serial.is_empty() { @name } else { "{@name} {@serial}" }
+}
+
+pub fn Gauge.label_with_uncertainty(self) -> Text { "{@label()} (±{@unit.show(@uncertainty)})" }

@@ -1,0 +1,65 @@
+// A numbered requirement from the drawing, and what was entered for each feature that it covers.
+import json { Json }
+import ./amount { Amount, Unit }
+import ./limits { Span }
+import ./position { Zone }
+import ./tolerance { Tolerance }
+
+pub const max_number = 9999
+pub const max_places = 500
+
+pub type Number = Int where 1 <= it <= max_number
+pub type Places = Int where 1 <= it <= max_places
+
+pub data Dimension { unit: Unit, tolerance: Tolerance }
+pub data Hole { unit: Unit, sizes: Span, nominal: Amount? = none, zone: Zone }
+
+// What the drawing asks of each feature. A note is checked without measuring.
+pub type Demand = dimension(Dimension) | hole(Hole) | note
+
+pub table Answer   | label: Str {
+  conforms         | "Conforms"
+  unsure           | "Can't tell"
+  does_not_conform | "Doesn't conform"
+}
+
+// Readings are kept as they were typed, so a half-typed one is never judged by an earlier value.
+// A gauge is named by its id, or is "" until one is chosen.
+pub data Feature {
+  size: Text = "",
+  size_gauge: Text = "",
+  offset_x: Text = "",
+  offset_y: Text = "",
+  position_gauge: Text = "",
+  answer: Answer? = none,
+  method: Text = "",
+}
+
+pub data Requirement {
+  key number: Number,
+  title: Text,
+  location: Text = "",
+  demand: Demand,
+  features: List<Feature>,
+} where 1 <= features.size <= max_places
+
+Requirement is Json
+
+pub fn Hole.tolerance(self) -> Tolerance {
+  Tolerance { limits: :between(@sizes), nominal: @nominal, symbol: :diameter }
+}
+
+pub fn Feature.has_entries(self) -> Bool {
+  @answer is not none or not "{@size}{@offset_x}{@offset_y}".is_blank()
+}
+
+// Gives each place its own feature. Those that were there keep their entries, and new ones are
+// blank.
+pub fn with_places(features: [Feature], places: Places) -> List<Feature> {
+  claim result.size == places
+  claim every at in 0..places {
+    result[at] == if at < features.size { features[at] } else { Feature {} }
+  }
+
+  List.filled_by(places, at => features.get(at) else Feature {})
+}
