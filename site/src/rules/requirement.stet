@@ -63,3 +63,28 @@ pub fn with_places(features: [Feature], places: Places) -> List<Feature> {
 
   List.filled_by(places, at => features.get(at) else Feature {})
 }
+
+// One thing that an inspector types or picks for a feature.
+pub type Entry = size(Text) | offset_x(Text) | offset_y(Text) | answer(Answer?) | method(Text)
+
+pub fn Feature.enter(edit self, entry: Entry) {
+  match entry {
+    :size(typed) => @size = typed
+    :offset_x(typed) => @offset_x = typed
+    :offset_y(typed) => @offset_y = typed
+    :answer(answer) => @answer = answer
+    :method(typed) => @method = typed
+  }
+}
+
+pub type GaugeUse = size | position
+
+// The same gauge is suggested for the features that have neither a gauge nor a reading yet.
+pub fn Requirement.choose_gauge(edit self, place: Int, use: GaugeUse, id: Str) {
+  for at in 0..@features.size {
+    edit feature = @features[at]
+    readings = if use == :size { "{feature.size}" } else { "{feature.offset_x}{feature.offset_y}" }
+    edit gauge = if use == :size { feature.size_gauge } else { feature.position_gauge }
+    if at == place or (gauge.is_empty() and readings.is_blank()) { gauge = id }
+  }
+}

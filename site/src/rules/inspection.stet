@@ -1,0 +1,101 @@
+// One part's inspection, and the ways in which it can change.
+import json { Json }
+import time
+import ./gauge { Gauges }
+import ./requirement { Demand, Entry, GaugeUse, Number, Places, Requirement, with_places }
+
+pub data Part {
+  name: Text = "",
+  number: Text = "",
+  revision: Text = "",
+  serial: Text = "",
+  inspector: Text = "",
+  date: time.Date? = none,
+}
+
+pub type Inspection {
+  pub part: Part = Part {},
+  pub gauges: Gauges = Gauges(),
+  pub readonly requirements: List<Requirement>,
+}
+  // Requirements are in order, and no two share a number.
+  claim every at in 1..@requirements.size {
+    @requirements[at - 1].number < @requirements[at].number
+  }
+
+pub Inspection is Json
+
+// A requirement as the drawing states it, without any measurements.
+pub data Definition {
+  number: Number,
+  title: Text,
+  location: Text = "",
+  demand: Demand,
+  places: Places = 1,
+}
+
+pub data NumberTaken {}
+
+pub fn Inspection.new() -> Inspection { Inspection { requirements: [] } }
+
+fn Inspection.index_of(self, number: Int) -> Size? {
+  @requirements.find_where(it => it.number == number)
+}
+
+pub fn Inspection.requirement(self, number: Int) -> read Requirement? {
+  @requirements[try @index_of(number)]
+}
+
+pub fn Inspection.next_number(self) -> Int { (@requirements.last()?.number else 0) + 1 }
+
+pub fn Inspection.add(edit self, definition: Definition) {
+  claim fails == (old @requirements).any(it => it.number == definition.number)
+  claim if fails { identical(self, old self) }
+
+  Definition { number, title, location, demand, places } = definition
+  if @index_of(number) is not none { fail NumberTaken {} }
+  @insert(Requirement { number, title, location, demand, features: with_places([], places) })
+}
+
+// Changes what a requirement asks for. Its readings stay, and are judged by the new limits.
+pub fn Inspection.revise(edit self, old_number: Int, definition: Definition) {
+  claim if fails { identical(self, old self) }
+
+  at = @index_of(old_number) else return @add(definition)
+  Definition { number, title, location, demand, places } = definition
+  if number != old_number and @index_of(number) is not none { fail NumberTaken {} }
+  before = @requirements.remove(at)
+  features = with_places(before.features, places)
+  @insert(Requirement { number, title, location, demand, features })
+}
+
+fn Inspection.insert(edit self, take requirement: Requirement) {
+  proved require @requirements.all(it => it.number != requirement.number)
+
+  at = @requirements.find_where(it => it.number > requirement.number) else @requirements.size
+  @requirements.insert(at, requirement)
+}
+
+pub fn Inspection.remove(edit self, number: Int) {
+  if @index_of(number) is some(at) { _ = @requirements.remove(at) }
+}
+
+// Another tab may have removed the feature, and then this does nothing.
+pub fn Inspection.enter(edit self, number: Int, place: Size, entry: Entry) {
+  // What's entered for one feature never reaches another.
+  claim @requirements.size == old @requirements.size
+  claim every at, before in old @requirements {
+    every other, feature in before.features {
+      (before.number == number and other == place)
+        or @requirements[at].features.get(other) == feature
+    }
+  }
+
+  at = @index_of(number) else return
+  if place < @requirements[at].features.size { @requirements[at].features[place].enter(entry) }
+}
+
+pub fn Inspection.choose_gauge(edit self, number: Int, place: Size, use: GaugeUse, id: Str) {
+  at = @index_of(number) else return
+  @requirements[at].choose_gauge(place, use, id)
+}
