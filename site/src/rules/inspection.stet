@@ -13,6 +13,18 @@ pub data Part {
   date: time.Date? = none,
 }
 
+pub fn Part.title(self) -> Text {
+  if @name.is_blank() { "Untitled part" } else { @name.trim() }
+}
+
+pub fn Part.identity(self) -> Text {
+  var pieces = List<Text>()
+  if not @number.is_blank() { pieces.push(@number.trim()) }
+  if not @revision.is_blank() { pieces.push("Rev {@revision.trim()}") }
+  if not @serial.is_blank() { pieces.push("S/N {@serial.trim()}") }
+  pieces.join(" · ")
+}
+
 pub type Inspection {
   pub part: Part = Part {},
   pub gauges: Gauges = Gauges(),

@@ -87,6 +87,14 @@ pub fn Tolerance.callout(self, unit: Unit) -> Text {
   "{@symbol.sign}{numbers}"
 }
 
+pub fn Tolerance.callout_with_unit(self, unit: Unit) -> Text {
+  match @limits {
+    :between(_) => "{@callout(unit)} {unit.label}"
+    :at_most(high) => "{@symbol.sign}{unit.show(high)} max"
+    :at_least(low) => "{@symbol.sign}{unit.show(low)} min"
+  }
+}
+
 fn deviations(span: Span, nominal: Amount, unit: Unit) -> Text {
   (upper, lower) = (span.high - nominal, span.low - nominal)
   if upper == -lower { return "±{unit.digits(upper)}" }
