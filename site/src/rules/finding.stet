@@ -29,11 +29,15 @@ pub fn PositionFinding.bonus(self) -> Bonus {
   if @size is some(size) { @hole.zone.bonus(@hole.sizes, size) } else { no_bonus }
 }
 
+pub fn PositionFinding.verdict(self) -> Verdict {
+  @hole.zone.judge(@bonus(), @offset, @gauge.uncertainty)
+}
+
 pub fn Finding.verdict(self) -> Verdict {
   match self {
     :missing(_) => :open
     :size(found) => found.limits.judge(found.measured)
-    :position(found) => found.hole.zone.judge(found.bonus(), found.offset, found.gauge.uncertainty)
+    :position(found) => found.verdict()
     :note(:conforms, _) => :passed
     :note(:unsure, _) => :too_close
     :note(:does_not_conform, _) => :failed

@@ -1,0 +1,114 @@
+// Puts a result into words, so that a reader can check its arithmetic.
+import ./amount { Exact, places_in }
+import ./finding { Finding, Gap, PositionFinding, SizeFinding }
+import ./limits { Limits }
+import ./tolerance { Tolerance }
+
+pub fn allowed(finding: Finding) -> Text {
+  match finding {
+    :size(found) => Tolerance { limits: found.limits }.callout_with_unit(found.unit)
+    :position(found) => "Ø{found.hole.unit.show(allowed_position(found))} max"
+    :note(_, _) => "As noted"
+    :missing(_) => "–"
+  }
+}
+
+pub fn measured(finding: Finding) -> Text {
+  match finding {
+    :size(found) => found.unit.show(found.measured.value)
+    :position(found) => "Ø{found.hole.unit.show(shown_position(found))}"
+    :note(answer, _) => answer.label
+    :missing(_) => "–"
+  }
+}
+
+pub fn checked_with(finding: Finding) -> Text {
+  match finding {
+    :size(found) => found.gauge.label_with_uncertainty()
+    :position(found) => found.gauge.label_with_uncertainty()
+    :note(_, method) => method
+    :missing(_) => "–"
+  }
+}
+
+pub fn reason(finding: Finding) -> Text {
+  match finding {
+    :missing(gap) => prompt(gap)
+    :size(found) => size_reason(found)
+    :position(found) => "{position_reason(found)} {bonus_reason(found)}"
+    :note(:conforms, _) => "The part meets this note."
+    :note(:unsure, _) => "The check couldn't tell whether the part meets this note."
+    :note(:does_not_conform, _) => "The part doesn't meet this note."
+  }
+}
+
+table prompt(gap: Gap) -> Str {
+  :reading    => "Waiting for a reading."
+  :unreadable => "Enter a plain number such as 6.65, with a point and up to six decimal places."
+  :gauge      => "Choose the gauge that was used."
+  :hole_size  => "Measure this hole's diameter first, since its tolerance depends on that."
+  :answer     => "Waiting for an answer."
+  :method     => "Say how this was checked."
+}
+
+fn size_reason(found: SizeFinding) -> Text {
+  (unit, value) = (found.unit, found.measured.value)
+  margin = found.limits.margin(value)
+  is_upper = found.limits.high() is some(high) and high - value == margin
+  limit = if is_upper { "the upper limit" } else { "the lower limit" }
+  side = if margin > 0 { "inside" } else if is_upper { "over" } else { "under" }
+  place = if margin == 0 {
+    "Exactly on {limit}"
+  } else {
+    "{unit.show(margin.abs())} {side} {limit}"
+  }
+
+  if found.limits.judge(found.measured) != :too_close { return "{place}." }
+  "{place}, but the gauge is only good to ±{unit.show(found.measured.uncertainty)}."
+}
+
+fn position_reason(found: PositionFinding) -> Text {
+  unit = found.hole.unit
+  margin = allowed_position(found) - shown_position(found)
+  side = if margin > 0 { "inside" } else { "over" }
+  place = if margin == 0 { "On the limit" } else { "{unit.show(margin.abs())} {side} the limit" }
+  if found.verdict() != :too_close { return "{place}." }
+  if clear_position(found) < 0 {
+    return "{place}, but these gauges are too coarse for any clear pass."
+  }
+
+  "{place}, but with these gauges a clear pass needs Ø{unit.show(clear_position(found))} or less."
+}
+
+fn bonus_reason(found: PositionFinding) -> Text {
+  hole = found.hole
+  size = found.size else return "The drawing allows no bonus."
+  limits = Limits.between(hole.sizes)
+  if limits.margin(size.value) < 0 {
+    return "The hole is outside its size limits, so it earns no bonus."
+  }
+
+  if found.bonus().earned == 0 {
+    return "The hole is at its minimum size, so it earns no bonus."
+  }
+
+  earns = "The hole's size adds a bonus of {hole.unit.show(found.bonus().earned)} to the drawing's Ø{hole.unit.digits(hole.zone.diameter)}."
+  if limits.judge(size) == :passed { return earns }
+  "{earns} That size is too close to call, so a pass can't rely on it."
+}
+
+fn allowed_position(found: PositionFinding) -> Exact {
+  found.hole.zone.diameter + found.bonus().earned
+}
+
+fn clear_position(found: PositionFinding) -> Exact {
+  found.hole.zone.diameter + found.bonus().least - found.gauge.uncertainty
+}
+
+// A position is rounded up, to as many places as the figures that it's compared with. So it's shown
+// on the same side of each of them as it really is.
+fn shown_position(found: PositionFinding) -> Exact {
+  compared = max(places_in(allowed_position(found)), places_in(clear_position(found)))
+  step = 10.pow(Exact.places - max(found.hole.unit.places, compared))
+  Exact.units(found.offset.position().units.round_up(step))
+}

@@ -1,0 +1,44 @@
+import ./example
+import ./report { outcomes_at }
+
+// The findings for a bolt hole: Ø6.6 to 6.8 by a gauge of ±0.004, and Ø0.2 Ⓜ by one of ±0.006.
+fn bolt_hole(size: Str, x: Str = "0.075", y: Str = "0.1") -> List<Finding> {
+  var bracket = example.bracket()
+  bracket.enter(3, 0, :size(size))
+  bracket.enter(3, 0, :offset_x(x))
+  bracket.enter(3, 0, :offset_y(y))
+  outcomes_at(bracket.requirements[2], 0, bracket.gauges).map(it => copy it.finding)
+}
+
+test "a size is described by its nearer limit" {
+  expect reason(bolt_hole("6.65")[0]) == "0.050 mm inside the lower limit."
+  expect reason(bolt_hole("6.59")[0]) == "0.010 mm under the lower limit."
+  expect reason(bolt_hole("6.83")[0]) == "0.030 mm over the upper limit."
+  expect reason(bolt_hole("6.8")[0])
+    == "Exactly on the upper limit, but the gauge is only good to ±0.004 mm."
+}
+
+test "a position says what bonus it had" {
+  expect reason(bolt_hole("6.72")[1])
+    == "0.070 mm inside the limit. The hole's size adds a bonus of 0.120 mm to the drawing's Ø0.200."
+  expect reason(bolt_hole("6.6")[1])
+    == "0.050 mm over the limit. The hole is at its minimum size, so it earns no bonus."
+  expect reason(bolt_hole("6.81")[1])
+    == "0.050 mm over the limit. The hole is outside its size limits, so it earns no bonus."
+}
+
+test "a position that's in doubt only through its size says so" {
+  words = reason(bolt_hole("6.799")[1])
+  expect words.starts_with(
+    "0.149 mm inside the limit, but with these gauges a clear pass needs Ø0.194 mm or less."
+  )
+  expect words.ends_with("That size is too close to call, so a pass can't rely on it.")
+}
+
+test "a position is shown rounded up, and never across a figure that it's compared with" {
+  expect measured(bolt_hole("6.7", x: "0.1", y: "0.001")[1]) == "Ø0.201 mm"
+  expect measured(bolt_hole("6.68285", x: "0.1", y: "0.1")[1]) == "Ø0.28285 mm"
+  expect allowed(bolt_hole("6.68285")[1]) == "Ø0.28285 mm max"
+}
+
+expect bolt_hole("6.7").map(checked_with) == ["Bore gauge B-17 (±0.004 mm)", "CMM C-02 (±0.006 mm)"]
