@@ -45,6 +45,19 @@ pub data Requirement {
 
 Requirement is Json
 
+pub fn Demand.unit(self) -> Unit? {
+  match self {
+    :dimension(dimension) => dimension.unit
+    :hole(hole) => hole.unit
+    :note => none
+  }
+}
+
+// What one of its features is called.
+pub fn Demand.noun(self) -> Text {
+  if self is :hole(_) { "Hole" } else { "Place" }
+}
+
 pub fn Hole.tolerance(self) -> Tolerance {
   Tolerance { limits: :between(@sizes), nominal: @nominal, symbol: :diameter }
 }

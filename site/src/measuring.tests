@@ -1,0 +1,76 @@
+import test_tabs { css }
+import ./steps { measure_hole, open_example, pick, tally, verdicts }
+
+with test_tabs
+
+test "six holes open six sections, each judged for size and position" {
+  tab = open_example()
+  pick(tab, "Bolt holes")
+  expect tab.texts(css(".feature h3")) == List.filled_by(6, at => "Hole {at + 1} of 6")
+  expect verdicts(tab).chunks(2).map(pair => pair.join(", ")) == [
+    "Pass, Pass",
+    "Pass, Pass",
+    "Pass, Too close to call",
+    "Fail, Fail",
+    "Pass, Pass",
+    "Not measured, Not measured",
+  ]
+  expect tab.texts(css(".headline strong")) == [
+    "Position Ø0.250 mm, of Ø0.320 mm max",
+    "Position Ø0.100 mm, of Ø0.280 mm max",
+    "Position Ø0.247 mm, of Ø0.250 mm max",
+    "Position Ø0.240 mm, of Ø0.200 mm max",
+    "Position Ø0.078 mm, of Ø0.300 mm max",
+  ]
+  expect tab.is_visible("10 of 12 results entered")
+}
+
+test "a hole loses its bonus when it's measured oversize" {
+  tab = open_example()
+  pick(tab, "Bolt holes")
+  measure_hole(tab, 6, "6.79", "0.09", "0.12")
+  expect verdicts(tab)[10..] == ["Pass", "Pass"] and tally(tab) == "17 2 2 0"
+  tab.type("Hole 6: Diameter", "6.81")
+  expect verdicts(tab)[10..] == ["Fail", "Fail"] and tally(tab) == "15 2 4 0"
+}
+
+test "a finer gauge settles a close result" {
+  tab = open_example()
+  pick(tab, "Base thickness")
+  expect verdicts(tab) == ["Too close to call"]
+  expect tab.is_visible("0.020 mm inside the upper limit, but the gauge is only good to ±0.030 mm.")
+  expect tab.count(css("option")) == 4
+  tab.type("Place 1: Gauge", "CMM C-02 (±0.006 mm)")
+  expect verdicts(tab) == ["Pass"]
+  tab.type("Place 1: Gauge", "Choose a gauge…")
+  expect verdicts(tab) == ["Not measured"] and tab.is_visible("Choose the gauge that was used.")
+}
+
+test "a mistyped reading stays in its field, and takes away the earlier pass" {
+  tab = open_example()
+  pick(tab, "Overall length")
+  tab.type("Place 1: Reading", "120,1")
+  tab.click("Next requirement")
+  expect tab.value("Place 1: Reading") == "6.08"
+  pick(tab, "Overall length")
+  expect tab.value("Place 1: Reading") == "120,1" and verdicts(tab) == ["Not measured"]
+  expect tab.attribute("Place 1: Reading", "aria-invalid") == "true"
+}
+
+test "Enter goes from reading to reading, and then to the next requirement" {
+  tab = open_example()
+  pick(tab, "Corner radii")
+  tab.press_in("Place 1: Reading", "enter")
+  expect tab.is_focused("Place 2: Reading")
+  tab.press("enter")
+  expect tab.is_focused("Next requirement")
+}
+
+test "a note's answer can be changed, or taken back" {
+  tab = open_example()
+  pick(tab, "Remove all burrs and sharp edges")
+  tab.click("Place 1: Doesn't conform")
+  expect verdicts(tab) == ["Fail"]
+  tab.click("Place 1: Doesn't conform")
+  expect verdicts(tab) == ["Not measured"]
+}

@@ -1,0 +1,19 @@
+// Steps that the page tests share.
+import test_tabs { BrowserTab, css, open_tab, role }
+
+pub fn open_example() -> BrowserTab { open_tab("/") }
+
+pub fn go_to(tab: BrowserTab, screen: Str) { tab.click(role(:tab, screen)) }
+
+pub fn pick(tab: BrowserTab, title: Str) { tab.click(css(".requirements strong", text: title)) }
+
+// How many results pass, are too close, fail and aren't measured.
+pub fn tally(tab: BrowserTab) -> Text { tab.texts(css(".tally dd")).join(" ") }
+
+pub fn verdicts(tab: BrowserTab) -> List<Text> { tab.texts(css(".check .verdict")) }
+
+pub fn measure_hole(tab: BrowserTab, hole: Int, size: Str, x: Str, y: Str) {
+  tab.type("Hole {hole}: Diameter", size)
+  tab.type("Hole {hole}: X offset", x)
+  tab.type("Hole {hole}: Y offset", y)
+}

@@ -1,0 +1,158 @@
+// The fields for one feature, and the verdict on what's in them.
+import ../desk
+import ../rules/amount { Unit, read_amount }
+import ../rules/finding { Aspect, Finding, checks }
+import ../rules/requirement { Answer, Demand, Entry, Feature, GaugeUse }
+import ../rules/wording
+import ./marks { VerdictBadge }
+
+pub view FeatureSection(number: Int, demand: Demand, place: Size, places: Size, feature: Feature) {
+  live name = "{demand.noun()} {place + 1}"
+
+  fn enter(entry: Entry) { desk.change(it => it.enter(number, place, entry)) }
+  fn choose_gauge(use: GaugeUse, id: Str) {
+    desk.change(it => it.choose_gauge(number, place, use, id))
+  }
+
+  <section class="feature panel" id="place-{place}" aria-label={@name}>
+    if places > 1 { <h3>"{@name} of {places}"</h3> }
+    for check in checks(demand, feature, desk.inspection.gauges) key check.aspect {
+      <div class="check" data-verdict={check.finding.verdict()}>
+        <div class="fields">
+          match (check.aspect, demand.unit()) {
+            (_, none) => <NoteFields name={@name} feature={feature} on.enter={enter(value)}/>
+            (:position, some(unit)) => {
+              <Reading
+                name={@name}
+                label="X offset"
+                unit={unit}
+                typed={feature.offset_x}
+                on.type={enter(:offset_x(value))}
+              />
+              <Reading
+                name={@name}
+                label="Y offset"
+                unit={unit}
+                typed={feature.offset_y}
+                on.type={enter(:offset_y(value))}
+              />
+              <GaugeChoice
+                name={@name}
+                label="Position gauge"
+                unit={unit}
+                chosen={feature.position_gauge}
+                on.choose={choose_gauge(:position, value)}
+              />
+            }
+            (aspect, some(unit)) => {
+              label = if aspect == :size { "Diameter" } else { "Reading" }
+              <Reading
+                name={@name}
+                label={label}
+                unit={unit}
+                typed={feature.size}
+                on.type={enter(:size(value))}
+              />
+              <GaugeChoice
+                name={@name}
+                label="Gauge"
+                unit={unit}
+                chosen={feature.size_gauge}
+                on.choose={choose_gauge(:size, value)}
+              />
+            }
+          }
+        </div>
+        <Judgment aspect={check.aspect} finding={check.finding}/>
+      </div>
+    }
+  </section>
+}
+
+view Judgment(aspect: Aspect, finding: Finding) {
+  <div class="judgment">
+    <p class="headline">
+      <span role="status"><VerdictBadge verdict={finding.verdict()}/></span>
+      if finding is :position(_) {
+        <strong>"Position {wording.measured(finding)}, of {wording.allowed(finding)}"</strong>
+      }
+    </p>
+    <p class="reason">
+      if aspect == :position and finding is :missing(:reading) {
+        "Enter how far the hole's center is from its true position, in both X and Y."
+      } else {
+        {wording.reason(finding)}
+      }
+    </p>
+  </div>
+}
+
+view Reading(name: Str, label: Str, unit: Unit, typed: Text, on.type: Text) {
+  live is_unreadable = not typed.is_blank() and read_amount(typed) is none
+
+  <label>
+    {label}
+    <span class="input">
+      // There's no inputmode, since some phones' number pads have no minus sign or point.
+      <input
+        class="enter-stop"
+        aria-label="{name}: {label}"
+        aria-invalid={if @is_unreadable { "true" }}
+        autocomplete="off"
+        value={typed}
+        on.input={on.type(value)}
+        on.keydown.enter.prevent={focus_next_reading()}
+      />
+      <span class="muted">{unit.suffix.trim()}</span>
+    </span>
+  </label>
+}
+
+// Digital gauges type a reading and then Enter, so Enter goes straight to the next reading.
+fn focus_next_reading() {
+  stops = Window.find(".enter-stop", "")
+  at = stops.find_where(((_, has_focus)) => has_focus) else return
+  if at + 1 < stops.size { Window.focus_match(".enter-stop", at + 1) }
+}
+
+view GaugeChoice(name: Str, label: Str, unit: Unit, chosen: Text, on.choose: Text) {
+  live shown: Text = if desk.inspection.gauges.get(chosen)?.unit == some(unit) {
+    chosen
+  } else {
+    ""
+  }
+
+  <label class="whole">
+    {label}
+    <select aria-label="{name}: {label}" value={@shown} on.change={on.choose(value)}>
+      <option value="">"Choose a gauge…"</option>
+      for id, gauge in desk.inspection.gauges if gauge.unit == unit {
+        <option value={id}>{gauge.label_with_uncertainty()}</option>
+      }
+    </select>
+  </label>
+}
+
+view NoteFields(name: Str, feature: Feature, on.enter: Entry) {
+  <div class="segmented whole" role="group" aria-label="{name}: Answer">
+    for answer in Answer.all {
+      is_chosen = feature.answer == some(answer)
+      <button
+        aria-label="{name}: {answer.label}"
+        aria-pressed={is_chosen}
+        on.click={on.enter(:answer(if is_chosen { none } else { answer }))}
+      >
+        {answer.label}
+      </button>
+    }
+  </div>
+  <label class="whole">
+    "Checked with"
+    <input
+      aria-label="{name}: Checked with"
+      placeholder="Visual, plug gauge, certificate…"
+      value={feature.method}
+      on.input={on.enter(:method(value))}
+    />
+  </label>
+}

@@ -1,0 +1,59 @@
+// The form for one requirement, with a section for each place that it covers.
+import icons { Icon }
+import ../desk
+import ../navigation
+import ../rules/report { outcomes_of, overall, with_verdict }
+import ../rules/requirement { Requirement }
+import ./feature_section { FeatureSection }
+import ./marks { Balloon, Callout }
+import ./requirement_list { RequirementList }
+
+pub view MeasureScreen() {
+  if navigation.requirement is some(requirement) {
+    <div class="measure">
+      <nav class="panel" aria-label="Requirement to measure">
+        <RequirementList current={Int(requirement.number)} on.pick={navigation.measure(value)}/>
+      </nav>
+      <Sheet key={requirement.number} requirement={requirement}/>
+    </div>
+  } else {
+    <div class="panel empty">
+      <p>"There's nothing to measure yet."</p>
+      <button on.click={navigation.show(:requirements)}>"Enter the requirements"</button>
+    </div>
+  }
+}
+
+view Sheet(requirement: Requirement) {
+  live outcomes = outcomes_of(requirement, desk.inspection.gauges)
+  live entered = @outcomes.size - with_verdict(@outcomes, :open).size
+
+  <article class="sheet">
+    <header>
+      <Balloon number={requirement.number} verdict={overall(@outcomes)}/>
+      <hgroup>
+        <h2 id="measuring" tabindex="-1">{requirement.title}</h2>
+        <p><Callout demand={requirement.demand} places={requirement.features.size}/></p>
+      </hgroup>
+      <p class="progress muted">"{@entered} of {@outcomes.size.with_noun("result")} entered"</p>
+    </header>
+    for place, feature in requirement.features key place {
+      <FeatureSection
+        number={requirement.number}
+        demand={requirement.demand}
+        place={place}
+        places={requirement.features.size}
+        feature={feature}
+      />
+    }
+    <NextButton after={requirement.number}/>
+  </article>
+}
+
+view NextButton(after: Int) {
+  if desk.inspection.requirements.first_where(it => it.number > after) is some(next) {
+    <button class="next primary enter-stop" on.click={navigation.measure(next.number)}>
+      "Next requirement"<Icon name={icons.arrow_right}/>
+    </button>
+  }
+}
