@@ -29,6 +29,7 @@
 
 main { display: grid; grid-template-columns: minmax(0, 1fr); gap: 1rem; padding: 1.25rem var(--gutter) 4rem; }
 h1, h2, h3, h4, p, dd, strong { overflow-wrap: anywhere; }
+.panel :where(h2, h3, h4, p, dl, dd) { margin: 0; }
 
 .panel { min-width: 0; border: 1px solid var(--border); border-radius: var(--radius); background: var(--card); }
 

@@ -74,3 +74,25 @@ test "a note's answer can be changed, or taken back" {
   tab.click("Place 1: Doesn't conform")
   expect verdicts(tab) == ["Not measured"]
 }
+
+// The strip has 100 units for the 0.2 between the limits, and the target has 42 for a radius of
+// 0.16.
+test "a hole's size and position are drawn to scale" {
+  tab = open_example()
+  pick(tab, "Bolt holes")
+  expect tab.attribute(css("#place-0 .strip .dot"), "cx") == "110"
+  expect tab.attribute(css("#place-0 circle.bonus"), "r") == "42"
+  expect tab.attribute(css("#place-0 circle.zone"), "r") == "26.3"
+  expect tab.attribute(css("#place-0 .center"), "cx") == "19.7"
+  expect tab.attribute(css("#place-0 .center"), "cy") == "26.3"
+  expect tab.count(css("#place-3 circle.bonus")) == 0
+}
+
+test "a reading with one limit is drawn on the right side of it" {
+  tab = open_example()
+  pick(tab, "Mounting face roughness")
+  tab.type("Place 1: Reading", "1.76")
+  expect tab.attribute(css(".strip .dot"), "cx") == "175"
+  expect tab.attribute(css(".strip [data-verdict=too_close]"), "x") == "137.5"
+  expect tab.attribute(css(".strip [data-verdict=too_close]"), "width") == "25"
+}

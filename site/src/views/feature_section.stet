@@ -5,6 +5,7 @@ import ../rules/finding { Aspect, Finding, checks }
 import ../rules/requirement { Answer, Demand, Entry, Feature, GaugeUse }
 import ../rules/wording
 import ./marks { VerdictBadge }
+import ./plots { Plot }
 
 pub view FeatureSection(number: Int, demand: Demand, place: Size, places: Size, feature: Feature) {
   live name = "{demand.noun()} {place + 1}"
@@ -64,6 +65,7 @@ pub view FeatureSection(number: Int, demand: Demand, place: Size, places: Size, 
           }
         </div>
         <Judgment aspect={check.aspect} finding={check.finding}/>
+        <Plot finding={check.finding}/>
       </div>
     }
   </section>

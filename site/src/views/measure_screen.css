@@ -1,5 +1,5 @@
 .measure { display: grid; grid-template-columns: 20rem minmax(0, 1fr); align-items: start; gap: 1.5rem; }
-nav { position: sticky; top: 1rem; max-height: calc(100dvh - 2rem); overflow-y: auto; border-top: 0; }
+aside { position: sticky; top: 1rem; max-height: calc(100dvh - 2rem); overflow-y: auto; border-top: 0; }
 
 .sheet { container-type: inline-size; display: grid; gap: 0.9rem; }
 header { display: flex; flex-wrap: wrap; align-items: center; gap: 0.5rem 0.9rem; }
@@ -9,5 +9,5 @@ h2 { outline: none; font-size: 1.25rem; scroll-margin: 2rem; }
 
 @media (width < 60rem) {
   .measure { grid-template-columns: minmax(0, 1fr); }
-  nav { position: static; order: 1; max-height: none; }
+  aside { position: static; order: 1; max-height: none; }
 }

@@ -11,9 +11,9 @@ import ./requirement_list { RequirementList }
 pub view MeasureScreen() {
   if navigation.requirement is some(requirement) {
     <div class="measure">
-      <nav class="panel" aria-label="Requirement to measure">
+      <aside class="panel" aria-label="Requirement to measure">
         <RequirementList current={Int(requirement.number)} on.pick={navigation.measure(value)}/>
-      </nav>
+      </aside>
       <Sheet key={requirement.number} requirement={requirement}/>
     </div>
   } else {
