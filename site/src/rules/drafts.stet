@@ -1,0 +1,117 @@
+// What's typed in a form, and how it becomes part of an inspection.
+import ./amount { Unit, read_amount }
+import ./inspection { Definition }
+import ./position { Diameter, Zone }
+import ./requirement {
+  Demand, Dimension, Hole, Number, Places, Requirement, max_number, max_places,
+}
+import ./tolerance { Tolerance, read_tolerance }
+
+pub data Mistake { advice: Text }
+
+pub table Kind | label: Str {
+  dimension    | "Dimension"
+  hole         | "Hole and position"
+  note         | "Note"
+}
+
+pub data RequirementDraft {
+  number: Text,
+  title: Text = "",
+  location: Text = "",
+  kind: Kind = :dimension,
+  places: Text = "1",
+  unit: Unit = :millimeter,
+  callout: Text = "",
+  zone: Text = "",
+  allows_bonus: Bool = false,
+}
+
+pub fn RequirementDraft.from(requirement: Requirement) -> RequirementDraft {
+  common = RequirementDraft {
+    number: "{requirement.number}",
+    title: requirement.title,
+    location: requirement.location,
+    places: "{requirement.features.size}",
+  }
+
+  match requirement.demand {
+    :dimension(it) => RequirementDraft {
+      ..common,
+      unit: it.unit,
+      callout: it.tolerance.callout(it.unit),
+    }
+    :hole(hole) => RequirementDraft {
+      ..common,
+      kind: :hole,
+      unit: hole.unit,
+      callout: hole.tolerance().callout(hole.unit),
+      zone: hole.unit.digits(hole.zone.diameter),
+      allows_bonus: hole.zone.modifier == :at_maximum_material,
+    }
+    :note => RequirementDraft { ..common, kind: :note }
+  }
+}
+
+// A drawing puts the number of places before a callout, as in "6X Ø6.6 +0.2/-0".
+pub fn cut_count(callout: Str) -> (Int?, Text) {
+  text = callout.lower_ascii().replace("×", "x")
+  (before, after) = text.cut('x')
+  if before.trim().to_int() is some(count) and after is some(rest) { return (count, rest) }
+  (none, callout)
+}
+
+pub fn RequirementDraft.tolerance(self) -> Tolerance? { read_tolerance(cut_count(@callout).1) }
+
+pub fn RequirementDraft.definition(self) -> Definition {
+  number = Number.of(@number.trim().to_int() else 0)
+    else fail Mistake { advice: "The number has to be a whole number from 1 to {max_number}." }
+  if @title.is_blank() { fail Mistake { advice: "Say what this requirement is for." } }
+  places = Places.of(@places.trim().to_int() else 0)
+    else fail Mistake { advice: "Places has to be a whole number from 1 to {max_places}." }
+  if @kind != :note and cut_count(@callout).0 is some(count) and count != places {
+    fail Mistake { advice: "The callout says {count}X, but Places says {places}." }
+  }
+
+  Definition { number, title: @title.trim(), location: @location.trim(), demand: @demand(), places }
+}
+
+fn RequirementDraft.demand(self) -> Demand {
+  if @kind == :note { return :note }
+  tolerance = @tolerance()
+    else fail Mistake { advice: "Write the size with its tolerance, as in 25 ±0.1." }
+  if @kind == :hole {
+    :hole(@hole(tolerance))
+  } else {
+    :dimension(Dimension { unit: @unit, tolerance })
+  }
+}
+
+fn RequirementDraft.hole(self, tolerance: Tolerance) -> Hole {
+  if @unit is not :millimeter | :inch {
+    fail Mistake { advice: "A hole is measured in mm or in inches." }
+  }
+
+  :between(sizes) = tolerance.limits
+    else fail Mistake { advice: "A hole needs both a smallest and a largest size." }
+  if sizes.low <= 0 {
+    fail Mistake { advice: "A hole's smallest size has to be above zero." }
+  }
+
+  diameter = read_diameter(@zone)
+    else fail Mistake { advice: "The position tolerance has to be a number, zero or more." }
+  if diameter == 0 and not @allows_bonus {
+    fail Mistake { advice: "No hole can meet a position tolerance of zero without a bonus." }
+  }
+
+  zone = Zone {
+    diameter,
+    modifier: if @allows_bonus { :at_maximum_material } else { :regardless_of_size },
+  }
+
+  Hole { unit: @unit, sizes, nominal: tolerance.nominal, zone }
+}
+
+fn read_diameter(typed: Str) -> Diameter? {
+  Diameter.of(try read_amount(typed.trim().strip_prefix("Ø") else typed))
+}
