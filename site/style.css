@@ -33,6 +33,15 @@ h1, h2, h3, h4, p, dd, strong { overflow-wrap: anywhere; }
 
 .panel { min-width: 0; border: 1px solid var(--border); border-radius: var(--radius); background: var(--card); }
 
+.panel > header { display: flex; flex-wrap: wrap; align-items: center; gap: 0.5rem; padding: 0.75rem 1rem; }
+.panel > header > hgroup { flex: 1 1 9rem; }
+.panel > header h2 { font-size: 1rem; }
+
+.field-row { display: grid; grid-template-columns: repeat(3, minmax(0, 1fr)); align-items: end; gap: 0.75rem; }
+.field-row .double { grid-column: span 2; }
+.hint { margin-top: -0.5rem; font-size: 0.8125rem; }
+footer .apart { margin-inline-end: auto; }
+
 @media screen {
   body { background: light-dark(#f1f4f8, var(--background)); }
 }

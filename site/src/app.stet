@@ -1,9 +1,11 @@
 // An inspection form for the first part that's made from a drawing.
 import icons { Icon }
+import widgets/dialog
 import widgets/tabs
+import widgets/toasts
 import ./navigation { Screen }
 import ./views/measure_screen { MeasureScreen }
-import ./views/requirement_list { RequirementList }
+import ./views/requirements_screen { RequirementsScreen }
 import ./views/summary { Summary }
 
 view Page() {
@@ -11,6 +13,8 @@ view Page() {
     <span class="wordmark"><Icon name={icons.crosshair}/>"First Part Inspection Report"</span>
   </header>
   <main><Workspace/></main>
+  <dialog.ConfirmDialog/>
+  <toasts.ToastList/>
 }
 
 view Workspace() {
@@ -27,7 +31,7 @@ view Workspace() {
   </tabs.Tabs>
   <tabs.Panel id="steps">
     match navigation.screen {
-      :requirements => <RequirementList on.pick={navigation.measure(value)}/>
+      :requirements => <RequirementsScreen/>
       :measure => <MeasureScreen/>
     }
   </tabs.Panel>

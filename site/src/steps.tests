@@ -17,3 +17,10 @@ pub fn measure_hole(tab: BrowserTab, hole: Int, size: Str, x: Str, y: Str) {
   tab.type("Hole {hole}: X offset", x)
   tab.type("Hole {hole}: Y offset", y)
 }
+
+pub fn add_requirement(tab: BrowserTab, title: Str, callout: Str) {
+  tab.click("Add requirement")
+  tab.type("Description", title)
+  tab.type("Size and tolerance", callout)
+  tab.click("Save")
+}

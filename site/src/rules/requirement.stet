@@ -62,7 +62,12 @@ pub fn Hole.tolerance(self) -> Tolerance {
   Tolerance { limits: :between(@sizes), nominal: @nominal, symbol: :diameter }
 }
 
-pub fn Feature.has_entries(self) -> Bool {
+// How many features would lose their entries if there were only this many places.
+pub fn Requirement.entered_beyond(self, places: Places) -> Int {
+  @features[min(places, @features.size)..].count(it => it.has_entries())
+}
+
+fn Feature.has_entries(self) -> Bool {
   @answer is not none or not "{@size}{@offset_x}{@offset_y}".is_blank()
 }
 

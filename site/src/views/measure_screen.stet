@@ -6,6 +6,7 @@ import ../rules/report { outcomes_of, overall, with_verdict }
 import ../rules/requirement { Requirement }
 import ./feature_section { FeatureSection }
 import ./marks { Balloon, Callout }
+import ./requirement_form { RequirementForm }
 import ./requirement_list { RequirementList }
 
 pub view MeasureScreen() {
@@ -34,8 +35,10 @@ view Sheet(requirement: Requirement) {
       <hgroup>
         <h2 id="measuring" tabindex="-1">{requirement.title}</h2>
         <p><Callout demand={requirement.demand} places={requirement.features.size}/></p>
+        if not requirement.location.is_empty() { <p>"On the drawing: {requirement.location}"</p> }
       </hgroup>
       <p class="progress muted">"{@entered} of {@outcomes.size.with_noun("result")} entered"</p>
+      <EditButton requirement={requirement}/>
     </header>
     for place, feature in requirement.features key place {
       <FeatureSection
@@ -48,6 +51,15 @@ view Sheet(requirement: Requirement) {
     }
     <NextButton after={requirement.number}/>
   </article>
+}
+
+view EditButton(requirement: Requirement) {
+  var is_editing = false
+
+  <button on.click={@is_editing = true}><Icon name={icons.pencil}/>"Edit"</button>
+  if @is_editing {
+    <RequirementForm existing={requirement} on.close={@is_editing = false}/>
+  }
 }
 
 view NextButton(after: Int) {

@@ -1,0 +1,139 @@
+// The dialog for adding a requirement, or for changing or removing one.
+import widgets/dialog
+import widgets/toasts
+import ../desk
+import ../navigation
+import ../rules/amount { Unit }
+import ../rules/drafts { Kind, RequirementDraft, cut_count }
+import ../rules/inspection { Definition }
+import ../rules/requirement { Requirement }
+import ../rules/tolerance { Tolerance }
+
+pub view RequirementForm(existing: Requirement? = none, on.close) {
+  var draft = existing.map(it => RequirementDraft.from(it)) else blank_draft()
+  var advice = ""
+
+  fn save() {
+    definition = @draft.definition() catch mistake {
+      @advice = mistake.advice
+      return
+    }
+
+    if existing is some(before) and not await may_drop_places(before.number, definition) { return }
+    desk.change(it => if existing is some(before) {
+      it.revise(before.number, definition)
+    } else {
+      it.add(definition)
+    }) catch _ {
+      @advice = "There's already a requirement {definition.number}."
+      return
+    }
+
+    toasts.show("Saved requirement {definition.number}.", kind: :success)
+    if existing is not none { navigation.measure(definition.number) }
+    await on.close()
+  }
+
+  fn remove(number: Int) {
+    detail = "Its measurements will be removed too."
+    if await dialog.confirm(
+      "Remove requirement {number}?",
+      detail: detail,
+      accept: "Remove it",
+      is_destructive: true,
+    ) {
+      desk.change(it => it.remove(number))
+      await on.close()
+    }
+  }
+
+  <dialog.AlertDialog aria-label="Requirement" on.close={on.close()}>
+    <form on.submit={await save()} on.input={@advice = ""}>
+      <h2>
+        if existing is none { "New requirement" } else { "Change this requirement" }
+      </h2>
+      <Fields draft={edit @draft}/>
+      if not @advice.is_empty() { <p class="alert danger" role="alert">{@advice}</p> }
+      <footer>
+        if existing is some(before) {
+          <button type="button" class="ghost danger apart" on.click={await remove(before.number)}>
+            "Remove"
+          </button>
+        }
+        <button type="button" on.click={on.close()}>"Cancel"</button>
+        <button class="primary">"Save"</button>
+      </footer>
+    </form>
+  </dialog.AlertDialog>
+}
+
+// A drawing's lengths are usually all in one unit, so a new requirement starts with the latest.
+fn blank_draft() -> RequirementDraft {
+  units = desk.inspection.requirements.filter_map(it => it.demand.unit())
+  unit = units.last_where(it => it is :millimeter | :inch) else Unit.millimeter
+  RequirementDraft { number: "{desk.inspection.next_number()}", unit }
+}
+
+fn may_drop_places(number: Int, definition: Definition) -> Bool {
+  lost = desk.inspection.requirement(number)?.entered_beyond(definition.places) else 0
+  if lost == 0 { return true }
+  await dialog.confirm(
+    "Discard what's entered for {lost.with_noun("place")}?",
+    detail: "Places are dropped from the end.",
+    accept: "Discard",
+    decline: "Keep",
+    is_destructive: true,
+  )
+}
+
+view Fields(edit draft: RequirementDraft) {
+  <div class="segmented" role="group" aria-label="Kind">
+    for kind in Kind.all {
+      <button type="button" aria-pressed={@draft.kind == kind} on.click={@draft.kind = kind}>
+        {kind.label}
+      </button>
+    }
+  </div>
+  <label>"Description"<input autofocus autocomplete="off" value={edit @draft.title}/></label>
+  <div class="field-row">
+    <label>"Number"<input inputmode="numeric" value={edit @draft.number}/></label>
+    <label>"Places"<input inputmode="numeric" value={edit @draft.places}/></label>
+    <label>"Sheet and zone"<input placeholder="Optional" value={edit @draft.location}/></label>
+  </div>
+  if @draft.kind != :note { <SizeFields draft={edit @draft}/> }
+  if @draft.kind == :hole {
+    <label>"Position tolerance Ø"<input autocomplete="off" value={edit @draft.zone}/></label>
+    <label>
+      <input type="checkbox" checked={edit @draft.allows_bonus}/>
+      "The drawing marks it with a circled M, so a larger hole earns a bonus"
+    </label>
+  }
+}
+
+view SizeFields(edit draft: RequirementDraft) {
+  <div class="field-row">
+    <label class="double">
+      "Size and tolerance"
+      <input
+        autocomplete="off"
+        value={edit @draft.callout}
+        on.input={if cut_count(@draft.callout).0 is some(count) { @draft.places = "{count}" }}
+      />
+    </label>
+    <label>
+      "Unit"
+      <select value={edit @draft.unit}>
+        for unit in Unit.all { <option value={unit.name}>{unit.label}</option> }
+      </select>
+    </label>
+  </div>
+  <p class="hint muted" role="status">
+    if @draft.tolerance() is some(tolerance) {
+      <strong>
+        "Limits: {Tolerance { limits: tolerance.limits }.callout_with_unit(@draft.unit)}"
+      </strong>
+    } else {
+      "Write it as the drawing does: 25 +-0.1, 6X 6.6 +0.2/-0, 9.9 to 10.1, or R3 max."
+    }
+  </p>
+}
