@@ -4,6 +4,7 @@ import widgets/dialog
 import widgets/tabs
 import widgets/toasts
 import ./navigation { Screen }
+import ./views/gauges_screen { GaugesScreen }
 import ./views/measure_screen { MeasureScreen }
 import ./views/requirements_screen { RequirementsScreen }
 import ./views/summary { Summary }
@@ -32,6 +33,7 @@ view Workspace() {
   <tabs.Panel id="steps">
     match navigation.screen {
       :requirements => <RequirementsScreen/>
+      :gauges => <GaugesScreen/>
       :measure => <MeasureScreen/>
     }
   </tabs.Panel>

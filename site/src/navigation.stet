@@ -4,6 +4,7 @@ import ./rules/requirement { Requirement }
 
 pub table Screen | label: Str {
   requirements   | "Requirements"
+  gauges         | "Gauges"
   measure        | "Measure"
 }
 

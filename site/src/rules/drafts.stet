@@ -1,6 +1,8 @@
 // What's typed in a form, and how it becomes part of an inspection.
 import ./amount { Unit, read_amount }
+import ./gauge { Gauge }
 import ./inspection { Definition }
+import ./limits { Uncertainty }
 import ./position { Diameter, Zone }
 import ./requirement {
   Demand, Dimension, Hole, Number, Places, Requirement, max_number, max_places,
@@ -114,4 +116,19 @@ fn RequirementDraft.hole(self, tolerance: Tolerance) -> Hole {
 
 fn read_diameter(typed: Str) -> Diameter? {
   Diameter.of(try read_amount(typed.trim().strip_prefix("Ø") else typed))
+}
+
+pub data GaugeDraft { name: Text = "", serial: Text = "", unit: Unit, uncertainty: Text = "" }
+
+pub fn GaugeDraft.from(gauge: Gauge) -> GaugeDraft {
+  Gauge { name, serial, unit, uncertainty } = gauge
+  GaugeDraft { name, serial, unit, uncertainty: unit.digits(uncertainty) }
+}
+
+pub fn GaugeDraft.gauge(self) -> Gauge {
+  if @name.is_blank() { fail Mistake { advice: "Give the gauge a name." } }
+  amount = read_amount(@uncertainty.trim().strip_prefix("±") else @uncertainty)
+  uncertainty = Uncertainty.of(amount else 0)
+    else fail Mistake { advice: "The uncertainty has to be a number above zero, such as 0.005." }
+  Gauge { name: @name.trim(), serial: @serial.trim(), unit: @unit, uncertainty }
 }

@@ -1,6 +1,7 @@
 // One part's inspection, and the ways in which it can change.
 import json { Json }
 import time
+import ./amount { Unit }
 import ./gauge { Gauges }
 import ./requirement { Demand, Entry, GaugeUse, Number, Places, Requirement, with_places }
 
@@ -60,6 +61,12 @@ pub fn Inspection.requirement(self, number: Int) -> read Requirement? {
 
 pub fn Inspection.next_number(self) -> Int { (@requirements.last()?.number else 0) + 1 }
 
+// A drawing's lengths are usually all in one unit, so forms start with the latest.
+pub fn Inspection.length_unit(self) -> Unit {
+  units = @requirements.filter_map(it => it.demand.unit())
+  units.last_where(it => it is :millimeter | :inch) else Unit.millimeter
+}
+
 pub fn Inspection.add(edit self, definition: Definition) {
   claim fails == (old @requirements).any(it => it.number == definition.number)
   claim if fails { identical(self, old self) }
@@ -111,3 +118,6 @@ pub fn Inspection.choose_gauge(edit self, number: Int, place: Size, use: GaugeUs
   at = @index_of(number) else return
   @requirements[at].choose_gauge(place, use, id)
 }
+
+// Removes a gauge. The readings that were taken with it stay, and wait for another.
+pub fn Inspection.remove_gauge(edit self, id: Str) { @gauges.retain((other, _) => other != id) }

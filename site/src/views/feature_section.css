@@ -5,8 +5,8 @@ h3 { padding: 0.45rem 1rem; border-bottom: 1px solid var(--border); background: 
 .check + .check { border-top: 1px solid var(--border); }
 
 .fields { display: grid; grid-template-columns: repeat(2, minmax(0, 1fr)); gap: 0.4rem 0.6rem; }
-.whole { grid-column: 1 / -1; }
-label { gap: 0.15rem; font-size: 0.75rem; }
+.fields > :global(.whole) { grid-column: 1 / -1; }
+.fields > :global(label) { gap: 0.15rem; font-size: 0.75rem; }
 .input input { min-width: 0; font-family: var(--figures); scroll-margin: 6rem; }
 .segmented button { padding-inline: 0.55rem; }
 

@@ -4,6 +4,7 @@ import ../rules/amount { Unit, read_amount }
 import ../rules/finding { Aspect, Finding, checks }
 import ../rules/requirement { Answer, Demand, Entry, Feature, GaugeUse }
 import ../rules/wording
+import ./gauge_choice { GaugeChoice }
 import ./marks { VerdictBadge }
 import ./plots { Plot }
 
@@ -115,24 +116,6 @@ fn focus_next_reading() {
   stops = Window.find(".enter-stop", "")
   at = stops.find_where(((_, has_focus)) => has_focus) else return
   if at + 1 < stops.size { Window.focus_match(".enter-stop", at + 1) }
-}
-
-view GaugeChoice(name: Str, label: Str, unit: Unit, chosen: Text, on.choose: Text) {
-  live shown: Text = if desk.inspection.gauges.get(chosen)?.unit == some(unit) {
-    chosen
-  } else {
-    ""
-  }
-
-  <label class="whole">
-    {label}
-    <select aria-label="{name}: {label}" value={@shown} on.change={on.choose(value)}>
-      <option value="">"Choose a gauge…"</option>
-      for id, gauge in desk.inspection.gauges if gauge.unit == unit {
-        <option value={id}>{gauge.label_with_uncertainty()}</option>
-      }
-    </select>
-  </label>
 }
 
 view NoteFields(name: Str, feature: Feature, on.enter: Entry) {

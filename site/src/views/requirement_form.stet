@@ -67,11 +67,11 @@ pub view RequirementForm(existing: Requirement? = none, on.close) {
   </dialog.AlertDialog>
 }
 
-// A drawing's lengths are usually all in one unit, so a new requirement starts with the latest.
 fn blank_draft() -> RequirementDraft {
-  units = desk.inspection.requirements.filter_map(it => it.demand.unit())
-  unit = units.last_where(it => it is :millimeter | :inch) else Unit.millimeter
-  RequirementDraft { number: "{desk.inspection.next_number()}", unit }
+  RequirementDraft {
+    number: "{desk.inspection.next_number()}",
+    unit: desk.inspection.length_unit(),
+  }
 }
 
 fn may_drop_places(number: Int, definition: Definition) -> Bool {
