@@ -45,3 +45,9 @@ footer .apart { margin-inline-end: auto; }
 @media screen {
   body { background: light-dark(#f1f4f8, var(--background)); }
 }
+
+@media print {
+  :root { font-size: 13px; }
+  main { display: block; padding: 0; }
+  .screen-only { display: none !important; }
+}

@@ -6,6 +6,7 @@ import widgets/toasts
 import ./navigation { Screen }
 import ./views/gauges_screen { GaugesScreen }
 import ./views/measure_screen { MeasureScreen }
+import ./views/report_screen { ReportScreen }
 import ./views/requirements_screen { RequirementsScreen }
 import ./views/summary { Summary }
 
@@ -35,6 +36,7 @@ view Workspace() {
       :requirements => <RequirementsScreen/>
       :gauges => <GaugesScreen/>
       :measure => <MeasureScreen/>
+      :report => <ReportScreen/>
     }
   </tabs.Panel>
 }

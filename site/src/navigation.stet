@@ -6,6 +6,7 @@ pub table Screen | label: Str {
   requirements   | "Requirements"
   gauges         | "Gauges"
   measure        | "Measure"
+  report         | "Report"
 }
 
 pub var screen = Screen.requirements
@@ -22,4 +23,9 @@ pub fn show(next: Screen) { @screen = next }
 pub fn measure(number: Int) {
   (@screen, @chosen_number) = (:measure, number)
   Window.focus("measuring")
+}
+
+pub fn measure_place(number: Int, place: Int) {
+  (@screen, @chosen_number) = (:measure, number)
+  Window.focus_match("#place-{place} input", 0)
 }

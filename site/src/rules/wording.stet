@@ -2,7 +2,9 @@
 import ./amount { Exact, places_in }
 import ./finding { Finding, Gap, PositionFinding, SizeFinding }
 import ./limits { Limits }
+import ./report { Outcome, with_verdict }
 import ./tolerance { Tolerance }
+import ./verdict { Verdict }
 
 pub fn allowed(finding: Finding) -> Text {
   match finding {
@@ -111,4 +113,45 @@ fn shown_position(found: PositionFinding) -> Exact {
   compared = max(places_in(allowed_position(found)), places_in(clear_position(found)))
   step = 10.pow(Exact.places - max(found.hole.unit.places, compared))
   Exact.units(found.offset.position().units.round_up(step))
+}
+
+// "3.4" is the fourth place of requirement 3.
+pub fn reference(outcome: Outcome) -> Text {
+  if outcome.places == 1 { "{outcome.number}" } else { "{outcome.number}.{outcome.place + 1}" }
+}
+
+pub fn subject(outcome: Outcome) -> Text {
+  is_hole = outcome.aspect is :size | :position
+  var pieces: List<Text> = [outcome.title]
+  if outcome.places > 1 {
+    noun = if is_hole { "hole" } else { "place" }
+    pieces.push("{noun} {outcome.place + 1} of {outcome.places}")
+  }
+
+  if is_hole { pieces.push(outcome.aspect.name) }
+  pieces.join(", ")
+}
+
+pub table conclusion(verdict: Verdict) -> Str {
+  :passed    => "The part conforms"
+  :too_close => "Conformance isn't shown"
+  :failed    => "The part doesn't conform"
+  :open      => "The inspection isn't finished"
+}
+
+pub fn grounds(outcomes: [Outcome]) -> Text {
+  if outcomes.is_empty() { return "No requirements have been entered." }
+  counts = [Verdict.failed, :too_close, :open, :passed].filter_map(verdict => {
+    count = with_verdict(outcomes, verdict).size
+    if count == 0 { none } else { some("{count} {counted_as(verdict)}") }
+  })
+
+  "Of {outcomes.size.with_noun("result")}: {counts.join(", ")}."
+}
+
+table counted_as(verdict: Verdict) -> Str {
+  :passed    => "clearly passed"
+  :too_close => "too close to call"
+  :failed    => "failed"
+  :open      => "not measured"
 }

@@ -67,5 +67,9 @@ view NextButton(after: Int) {
     <button class="next primary enter-stop" on.click={navigation.measure(next.number)}>
       "Next requirement"<Icon name={icons.arrow_right}/>
     </button>
+  } else {
+    <button class="next primary enter-stop" on.click={navigation.show(:report)}>
+      "See the report"<Icon name={icons.arrow_right}/>
+    </button>
   }
 }

@@ -1,0 +1,71 @@
+import test_tabs { BrowserTab, css }
+import ./steps { add_requirement, go_to, measure_hole, open_example, pick }
+
+with test_tabs
+
+fn conclusion(tab: BrowserTab) -> Text {
+  go_to(tab, "Report")
+  tab.texts(css(".conclusion div > *")).join(". ")
+}
+
+test "the report has a section for each failure, and keeps the other verdicts apart" {
+  tab = open_example()
+  expect conclusion(tab)
+    == "The part doesn't conform. Of 21 results: 2 failed, 2 too close to call, 2 not measured, 15 clearly passed."
+  expect tab.texts(css(".report h3"))
+    == ["Failures (2)", "Too close to call (2)", "Not measured (2)", "Passes (15)"]
+  expect tab.texts(css(".failure h4"))
+    == ["Failure 1: Bolt holes, hole 4 of 6, size", "Failure 2: Bolt holes, hole 4 of 6, position"]
+  facts = tab.texts(css(".evidence dd"))
+  expect facts[1..5] == [
+    "6.600 to 6.800 mm",
+    "6.830 mm",
+    "Bore gauge B-17 (±0.004 mm)",
+    "0.030 mm over the upper limit.",
+  ]
+  expect facts[6..9] == ["Ø0.200 mm max", "Ø0.240 mm", "CMM C-02 (±0.006 mm)"]
+  expect tab.texts(css(".group-too_close .subject"))
+    == ["Base thickness", "Bolt holes, hole 3 of 6, position"]
+  expect tab.texts(css(".group-open tbody button")) == ["3.6", "3.6"]
+  expect tab.texts(css(".group-passed tbody button")).join(" ")
+    == "1 3.1 3.1 3.2 3.2 3.3 3.5 3.5 4 4 5.1 5.2 6 7 8"
+  expect tab.texts(css(".group-passed tbody tr > *"))[..5]
+    == ["1", "Overall length", "119.800 to 120.200 mm", "120.060 mm", "Caliper K-31 (±0.030 mm)"]
+}
+
+test "the part conforms only once every result is a clear pass" {
+  tab = open_example()
+  pick(tab, "Bolt holes")
+  measure_hole(tab, 3, "6.7", "0", "0")
+  measure_hole(tab, 4, "6.7", "0", "0")
+  expect conclusion(tab).starts_with("The inspection isn't finished.")
+  tab.click("3.6 Bolt holes, hole 6 of 6, size")
+  expect tab.is_focused("Hole 6: Diameter")
+  measure_hole(tab, 6, "6.7", "0", "0")
+  expect conclusion(tab)
+    == "Conformance isn't shown. Of 21 results: 1 too close to call, 20 clearly passed."
+  tab.click("2 Base thickness")
+  tab.type("Place 1: Gauge", "CMM C-02 (±0.006 mm)")
+  expect conclusion(tab) == "The part conforms. Of 21 results: 21 clearly passed."
+  expect tab.count(css(".failure")) == 0
+}
+
+test "the report names the part as it was typed" {
+  tab = open_example()
+  for (label, typed) in [
+    ("Part name", "Strut"), ("Part number", "S-9"), ("Revision", "D"), ("Serial number", "42"),
+    ("Inspector", ""), ("Date", "2027-02-03"),
+  ] {
+    tab.type(label, typed)
+  }
+
+  go_to(tab, "Report")
+  expect tab.texts(css(".identity dd")) == ["Strut", "S-9", "D", "42", "Not given", "2027-02-03"]
+}
+
+test "a long report draws every row" {
+  tab = open_example()
+  add_requirement(tab, "Slots", "137X 3 max")
+  go_to(tab, "Report")
+  expect tab.count(css(".group-open .subject")) == 139
+}

@@ -1,0 +1,81 @@
+// A table of the results that share a verdict.
+import fields
+import extra/data_table
+import ../navigation
+import ../rules/report { Outcome }
+import ../rules/verdict { Verdict }
+import ../rules/wording
+
+data OutcomeRow {
+  number: Int,
+  place: Int,
+  reference: Text,
+  subject: Text,
+  allowed: Text,
+  found: Text,
+  gauge: Text,
+  reason: Text,
+}
+
+pub OutcomeRow is fields.Fields
+
+fn row_for(outcome: Outcome) -> OutcomeRow {
+  // A plain pass speaks for itself, but a position's limit has to be explained.
+  is_plain = outcome.verdict() == :passed and outcome.aspect != :position
+  OutcomeRow {
+    number: outcome.number,
+    place: outcome.place,
+    reference: wording.reference(outcome),
+    subject: wording.subject(outcome),
+    allowed: wording.allowed(outcome.finding),
+    found: wording.measured(outcome.finding),
+    gauge: wording.checked_with(outcome.finding),
+    reason: if is_plain { "" } else { wording.reason(outcome.finding) },
+  }
+}
+
+fn columns_for(verdict: Verdict) -> List<data_table.Column> {
+  is_open = verdict == :open
+  [
+    data_table.column("reference", "No.", sortable: false),
+    data_table.column("subject", "Feature", sortable: false, cell_class: "wrap"),
+    data_table.column("allowed", "Allowed", sortable: false, hidden: is_open),
+    data_table.column("found", "Found", sortable: false, hidden: is_open),
+    data_table.column(
+      "gauge",
+      "Checked with",
+      sortable: false,
+      hidden: is_open,
+      cell_class: "wrap",
+    ),
+  ]
+}
+
+pub view OutcomeTable(label: Str, verdict: Verdict, outcomes: List<Outcome>) {
+  live rows = outcomes.map(row_for)
+  live columns = columns_for(verdict)
+
+  // One page holds them all, so that a report never leaves a row undrawn.
+  live everything = data_table.Query { page_size: outcomes.size }
+  live table =
+    data_table.table(@rows, row => "{row.reference} {row.subject}", @columns, @everything)
+
+  <data_table.Table table={@table} label={label}>
+    view cell(row, field) {
+      match field {
+        "reference" => <button
+          class="link"
+          aria-label="{row.reference} {row.subject}"
+          on.click={navigation.measure_place(row.number, row.place)}
+        >
+          {row.reference}
+        </button>
+        "subject" => <div>
+          <span class="subject">{row.subject}</span>
+          if not row.reason.is_empty() { <small>{row.reason}</small> }
+        </div>
+        else => "{@table.cell_text(row, field)}"
+      }
+    }
+  </data_table.Table>
+}
