@@ -69,3 +69,18 @@ test "a long report draws every row" {
   go_to(tab, "Report")
   expect tab.count(css(".group-open .subject")) == 139
 }
+
+test "each failure keeps its own follow-up, and none makes the part conform" {
+  tab = open_example()
+  go_to(tab, "Report")
+  tab.type("Failure 1: Nonconformance no.", "NC-118")
+  tab.type("Failure 1: Disposition", "Use as is")
+  tab.type("Failure 2: Disposition", "Use as is")
+  tab.type("Failure 2: Cause and action", "Worn drill bush")
+  go_to(tab, "Gauges")
+  expect conclusion(tab).starts_with("The part doesn't conform.")
+  expect tab.value("Failure 1: Nonconformance no.") == "NC-118"
+  expect tab.value("Failure 1: Disposition") == "use_as_is"
+  expect tab.value("Failure 1: Cause and action") == ""
+  expect tab.value("Failure 2: Cause and action") == "Worn drill bush"
+}

@@ -2,7 +2,7 @@
 import ./finding { Aspect, Finding, checks, is_clear_pass }
 import ./gauge { Gauges }
 import ./inspection { Inspection }
-import ./requirement { Number, Requirement }
+import ./requirement { Followup, Number, Requirement }
 import ./verdict { Verdict }
 
 // One aspect of one feature. `place` counts from 0, among the requirement's `places`.
@@ -13,18 +13,21 @@ pub data Outcome {
   places: Size,
   aspect: Aspect,
   finding: Finding,
+  followup: Followup,
 }
 
 pub fn Outcome.verdict(self) -> Verdict { @finding.verdict() }
 
 pub fn outcomes_at(requirement: Requirement, place: Size, gauges: Gauges) -> List<Outcome> {
-  checks(requirement.demand, requirement.features[place], gauges).map(check => Outcome {
+  feature = requirement.features[place]
+  checks(requirement.demand, feature, gauges).map(check => Outcome {
     number: requirement.number,
     title: requirement.title,
     place,
     places: requirement.features.size,
     aspect: check.aspect,
     finding: check.finding,
+    followup: if check.aspect == :position { feature.position_followup } else { feature.followup },
   })
 }
 

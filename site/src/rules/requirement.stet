@@ -23,6 +23,21 @@ pub table Answer   | label: Str {
   does_not_conform | "Doesn't conform"
 }
 
+pub table Disposition | label: Str {
+  undecided           | "Not decided"
+  rework              | "Rework"
+  repair              | "Repair"
+  use_as_is           | "Use as is"
+  scrap               | "Scrap"
+}
+
+// What's to be done about a failure. It never changes a verdict.
+pub data Followup {
+  record_number: Text = "",
+  disposition: Disposition = :undecided,
+  remarks: Text = "",
+}
+
 // Readings are kept as they were typed, so a half-typed one is never judged by an earlier value.
 // A gauge is named by its id, or is "" until one is chosen.
 pub data Feature {
@@ -33,6 +48,8 @@ pub data Feature {
   position_gauge: Text = "",
   answer: Answer? = none,
   method: Text = "",
+  followup: Followup = Followup {},
+  position_followup: Followup = Followup {},
 }
 
 pub data Requirement {
@@ -83,7 +100,14 @@ pub fn with_places(features: [Feature], places: Places) -> List<Feature> {
 }
 
 // One thing that an inspector types or picks for a feature.
-pub type Entry = size(Text) | offset_x(Text) | offset_y(Text) | answer(Answer?) | method(Text)
+pub type Entry =
+  | size(Text)
+  | offset_x(Text)
+  | offset_y(Text)
+  | answer(Answer?)
+  | method(Text)
+  | followup(Followup)
+  | position_followup(Followup)
 
 pub fn Feature.enter(edit self, entry: Entry) {
   match entry {
@@ -92,6 +116,8 @@ pub fn Feature.enter(edit self, entry: Entry) {
     :offset_y(typed) => @offset_y = typed
     :answer(answer) => @answer = answer
     :method(typed) => @method = typed
+    :followup(followup) => @followup = followup
+    :position_followup(followup) => @position_followup = followup
   }
 }
 

@@ -7,3 +7,14 @@ h4 { color: var(--tone); font-size: 0.95rem; }
 dl { display: grid; flex: 1 1 20rem; grid-template-columns: auto minmax(0, 1fr); gap: 0.3rem 1rem; }
 dt { color: var(--muted-foreground); }
 .found { color: var(--tone); font-weight: 700; }
+
+.followup, .printed { padding: 0.75rem 1rem; border-top: 1px solid var(--border); }
+.followup { display: flex; flex-wrap: wrap; align-items: start; gap: 0.6rem; }
+label { flex: 1 1 8rem; gap: 0.15rem; min-width: 0; font-size: 0.75rem; }
+.remarks { flex: 6 1 16rem; }
+textarea { min-height: 0; }
+.printed dd { white-space: pre-wrap; }
+
+@media screen {
+  .printed { display: none; }
+}

@@ -2,6 +2,7 @@
 import ../desk
 import ../navigation
 import ../rules/report { Outcome }
+import ../rules/requirement { Disposition, Entry, Followup }
 import ../rules/wording
 import ./marks { Callout }
 import ./plots { Plot }
@@ -35,5 +36,63 @@ pub view FailureSection(ordinal: Int, failure: Outcome) {
       </dl>
       <Plot finding={failure.finding}/>
     </div>
+    <FollowupFields ordinal={ordinal} failure={failure}/>
+    <PrintedFollowup followup={failure.followup}/>
   </section>
+}
+
+view FollowupFields(ordinal: Int, failure: Outcome) {
+  live followup = failure.followup
+
+  fn save(changed: Followup) {
+    entry: Entry = if failure.aspect == :position {
+      :position_followup(changed)
+    } else {
+      :followup(changed)
+    }
+
+    desk.change(it => it.enter(failure.number, failure.place, entry))
+  }
+
+  <div class="followup screen-only">
+    <label>
+      "Nonconformance no."
+      <input
+        aria-label="Failure {ordinal}: Nonconformance no."
+        value={@followup.record_number}
+        on.input={save(Followup { ..@followup, record_number: value })}
+      />
+    </label>
+    <label>
+      "Disposition"
+      <select
+        aria-label="Failure {ordinal}: Disposition"
+        value={@followup.disposition}
+        on.change={save(Followup { ..@followup, disposition: value })}
+      >
+        for choice in Disposition.all { <option value={choice.name}>{choice.label}</option> }
+      </select>
+    </label>
+    <label class="remarks">
+      "Cause and action"
+      <textarea
+        rows="1"
+        aria-label="Failure {ordinal}: Cause and action"
+        value={@followup.remarks}
+        on.input={save(Followup { ..@followup, remarks: value })}
+      ></textarea>
+    </label>
+  </div>
+}
+
+// On paper, a field would cut off what doesn't fit in it.
+view PrintedFollowup(followup: Followup) {
+  <dl class="printed">
+    <dt>"Nonconformance no."</dt>
+    <dd>{followup.record_number}</dd>
+    <dt>"Disposition"</dt>
+    <dd>{followup.disposition.label}</dd>
+    <dt>"Cause and action"</dt>
+    <dd>{followup.remarks}</dd>
+  </dl>
 }
