@@ -18,14 +18,15 @@
 .masthead {
   display: flex;
   align-items: center;
-  justify-content: space-between;
-  gap: 1rem;
-  min-height: 3.25rem;
-  padding-inline: var(--gutter);
+  flex-wrap: wrap;
+  gap: 0.5rem;
+  padding: 0.55rem var(--gutter);
   background: #10243f;
   color: white;
 }
-.wordmark { display: flex; align-items: center; gap: 0.6rem; font-weight: 600; }
+.wordmark { display: flex; align-items: center; gap: 0.6rem; flex: 1 1 18rem; font-weight: 600; }
+.on-dark { border-color: #ffffff40; background: transparent; color: white; outline-color: white; }
+.on-dark:hover { background: #ffffff1f; }
 
 main { display: grid; grid-template-columns: minmax(0, 1fr); gap: 1rem; padding: 1.25rem var(--gutter) 4rem; }
 h1, h2, h3, h4, p, dd, strong { overflow-wrap: anywhere; }

@@ -1,20 +1,24 @@
 // An inspection form for the first part that's made from a drawing.
-import icons { Icon }
 import widgets/dialog
 import widgets/tabs
 import widgets/toasts
+import ./desk
 import ./navigation { Screen }
 import ./views/gauges_screen { GaugesScreen }
+import ./views/masthead { Masthead }
 import ./views/measure_screen { MeasureScreen }
 import ./views/report_screen { ReportScreen }
 import ./views/requirements_screen { RequirementsScreen }
 import ./views/summary { Summary }
 
+claim before desk.delete(_) { dialog.confirm returned true }
+
 view Page() {
-  <header class="masthead screen-only">
-    <span class="wordmark"><Icon name={icons.crosshair}/>"First Part Inspection Report"</span>
-  </header>
-  <main><Workspace/></main>
+  <Masthead/>
+  <main>
+    // The key closes any open form when another inspection takes this one's place.
+    if not desk.is_loading { <Workspace key={desk.open_id}/> }
+  </main>
   <dialog.ConfirmDialog/>
   <toasts.ToastList/>
 }

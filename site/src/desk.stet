@@ -1,10 +1,46 @@
-// The inspection that's open. Views read it here, and change it only through `change`.
+// The inspections that this browser keeps, and the one that's open. Views read that here, and
+// change it only through `change`, which saves at once.
+import page
+import storage
 import ./rules/example
-import ./rules/inspection { Inspection }
+import ./rules/inspection { Inspection, Part }
 import ./rules/report
 
-pub var inspection = example.bracket()
+pub const example_id = "example"
 
+live store = storage.records<Inspection>("inspections")
+
+// Each tab has its own open inspection, and a new tab starts with the one that was opened last.
+var chosen_id: Text = Storage.get(:session, "open") else Storage.get(:local, "open") else example_id
+
+pub live is_loading = @store.is_loading
+pub live open_id: Text = if @store.all.has(@chosen_id) { @chosen_id } else { example_id }
+pub live is_example = @open_id == example_id
+
+// The example isn't saved until it's changed.
+pub live inspection: Inspection = @store.all.get(@open_id) else example.bracket()
 pub live outcomes = report.all_outcomes(@inspection)
 
-pub fn change<E>(make_change: fn(edit Inspection) fails E) fails E { make_change(edit @inspection) }
+pub live saved_parts: List<(Text, Part)> =
+  @store.all.map((id, it) => (copy id, copy it.part)).filter(((id, _)) => id != example_id)
+
+pub fn change<E>(make_change: fn(edit Inspection) fails E) fails E {
+  var changed = @inspection
+  make_change(edit changed)
+  @store.set(@open_id, changed)
+}
+
+pub fn open(id: Str) {
+  @chosen_id = id
+  _ = Storage.set(:session, "open", id)
+  _ = Storage.set(:local, "open", id)
+}
+
+pub fn add(take added: Inspection) {
+  id = "{page.uuid()}"
+  @store.set(id, added)
+  open(id)
+}
+
+// Deleting the example puts it back as it began.
+pub fn delete(id: Str) { @store.remove(id) }

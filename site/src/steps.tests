@@ -24,3 +24,8 @@ pub fn add_requirement(tab: BrowserTab, title: Str, callout: Str) {
   tab.type("Size and tolerance", callout)
   tab.click("Save")
 }
+
+pub fn choose(tab: BrowserTab, menu_item: Str) {
+  tab.click("Inspections")
+  tab.click(menu_item)
+}

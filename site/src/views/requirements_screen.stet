@@ -40,7 +40,8 @@ view TitleBlock() {
 
   <div class="title-block" role="group" aria-label="The part">
     <label>
-      "Part name"<input value={@part.name} on.input={desk.change(it => it.part.name = value)}/>
+      "Part name"
+      <input id="part-name" value={@part.name} on.input={desk.change(it => it.part.name = value)}/>
     </label>
     <label>
       "Part number"

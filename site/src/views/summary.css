@@ -1,7 +1,7 @@
-.summary { display: flex; flex-wrap: wrap; align-items: center; justify-content: space-between; gap: 1rem 2rem; }
+.summary { display: flex; flex-wrap: wrap; align-items: center; gap: 0.75rem 1.25rem; }
 h1 { font-size: 1.6rem; letter-spacing: -0.015em; }
 
-.tally { display: flex; gap: 1.75rem; margin: 0; }
+.tally { display: flex; gap: 1.75rem; margin: 0 0 0 auto; }
 .tally div { display: flex; flex-direction: column-reverse; justify-content: start; padding-left: 0.7rem; border-left: 3px solid var(--tone); color: var(--tone); }
 .tally .is-zero { border-color: var(--border); color: var(--muted-foreground); }
 dt { display: flex; align-items: center; gap: 0.3em; color: inherit; font-size: 0.8125rem; }

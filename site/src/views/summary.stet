@@ -10,6 +10,7 @@ pub view Summary() {
       <h1>{desk.inspection.part.title()}</h1>
       <p>{desk.inspection.part.identity()}</p>
     </hgroup>
+    if desk.is_example { <span class="badge primary">"An example to try"</span> }
     <dl class="tally">
       for verdict in Verdict.all {
         count = with_verdict(desk.outcomes, verdict).size

@@ -1,0 +1,51 @@
+// The bar along the top, for starting, opening and deleting inspections.
+import icons { Icon }
+import widgets/dialog
+import widgets/menus
+import ../desk
+import ../navigation
+import ../rules/inspection { Inspection }
+
+pub view Masthead() {
+  <header class="masthead screen-only">
+    <span class="wordmark"><Icon name={icons.crosshair}/>"First Part Inspection Report"</span>
+    <menus.Menu class="on-dark">
+      view label() { "Inspections" <Icon name={icons.chevron_down}/> }
+      for (id, part) in desk.saved_parts key id {
+        <menus.RadioItem checked={id == desk.open_id} on.click={desk.open(id)}>
+          "{part.title()} " <small class="muted">{part.identity()}</small>
+        </menus.RadioItem>
+      }
+      <menus.RadioItem checked={desk.is_example} on.click={desk.open(desk.example_id)}>
+        "Example bracket"
+      </menus.RadioItem>
+      <hr/>
+      <menus.MenuItem on.click={ask_to_delete(desk.open_id)}>
+        if desk.is_example { "Reset the example…" } else { "Delete this inspection…" }
+      </menus.MenuItem>
+    </menus.Menu>
+    <button class="on-dark" on.click={start()}><Icon name={icons.plus}/>"New inspection"</button>
+  </header>
+}
+
+fn start() {
+  // A second press doesn't leave a blank inspection behind.
+  if desk.is_example or desk.inspection != Inspection() { desk.add(Inspection()) }
+  navigation.show(:requirements)
+  Window.focus("part-name")
+}
+
+action ask_to_delete(id: Text) {
+  skip if running
+
+  (question, accept) = if desk.is_example {
+    ("Reset the example?", "Reset")
+  } else {
+    ("Delete this inspection?", "Delete")
+  }
+
+  detail = "All that you've entered for “{desk.inspection.part.title()}” will be lost."
+  if await dialog.confirm(question, detail: detail, accept: accept, is_destructive: true) {
+    desk.delete(id)
+  }
+}
