@@ -13,7 +13,7 @@ test "the report has a section for each failure, and keeps the other verdicts ap
   expect conclusion(tab)
     == "The part doesn't conform. Of 21 results: 2 failed, 2 too close to call, 2 not measured, 15 clearly passed."
   expect tab.texts(css(".report h3"))
-    == ["Failures (2)", "Too close to call (2)", "Not measured (2)", "Passes (15)"]
+    == ["Failures (2)", "Too close to call (2)", "Not measured (2)", "Passes (15)", "Drawing"]
   expect tab.texts(css(".failure h4"))
     == ["Failure 1: Bolt holes, hole 4 of 6, size", "Failure 2: Bolt holes, hole 4 of 6, position"]
   facts = tab.texts(css(".evidence dd"))

@@ -1,4 +1,5 @@
 // Steps that the page tests share.
+import codec
 import test_tabs { BrowserTab, css, open_tab, role }
 
 pub fn open_example() -> BrowserTab { open_tab("/") }
@@ -28,4 +29,13 @@ pub fn add_requirement(tab: BrowserTab, title: Str, callout: Str) {
 pub fn choose(tab: BrowserTab, menu_item: Str) {
   tab.click("Inspections")
   tab.click(menu_item)
+}
+
+// A white picture that's two pixels by one.
+const picture =
+  "iVBORw0KGgoAAAANSUhEUgAAAAIAAAABCAAAAADRSSBWAAAAC0lEQVR4nGP4/x8AAwAB//wl3FEAAAAASUVORK5CYII="
+
+pub fn attach_picture(tab: BrowserTab) {
+  tab.add_file("plan.png", "image/png", codec.from_base64(picture) else panic("it's base64"))
+  tab.drop_files(css(".drop-zone"), ["plan.png"])
 }

@@ -5,7 +5,7 @@ import ./gauge { Gauge }
 import ./inspection { Definition, Inspection, Part }
 import ./limits { Span }
 import ./position { Zone }
-import ./requirement { Demand, Dimension, Hole }
+import ./requirement { Demand, Dimension, Hole, Spot }
 import ./tolerance { read_tolerance }
 
 const gauges = [
@@ -30,6 +30,12 @@ const sensor_bore = Hole {
   zone: Zone { diameter: 0.1, modifier: :regardless_of_size },
 }
 
+// Where each requirement's balloon is on bracket.svg.
+const spots = [
+  (2400, 750), (5580, 7360), (7040, 1860), (5760, 5550), (6730, 4860), (7510, 6040), (4470, 8770),
+  (7400, 3890),
+]
+
 pub fn bracket() -> Inspection {
   var it = Inspection()
   it.part = Part {
@@ -41,6 +47,7 @@ pub fn bracket() -> Inspection {
     date: time.Date.of(2027, 1, 6),
   }
 
+  it.has_example_drawing = true
   it.gauges = Map.of(gauges, gauge => (copy gauge.serial, copy gauge))
 
   add_dimension(edit it, "Overall length", :millimeter, "120 ±0.2", "K-31", ["120.06"])
@@ -60,6 +67,7 @@ pub fn bracket() -> Inspection {
   note = add(edit it, "Remove all burrs and sharp edges", :note, 1)
   it.enter(note, 0, :answer(:conforms))
   it.enter(note, 0, :method("Visual, 10× loupe"))
+  for at, (across, down) in spots { it.place_balloon(at + 1, Spot { across, down }) }
   it
 }
 

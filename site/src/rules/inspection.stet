@@ -3,7 +3,7 @@ import json { Json }
 import time
 import ./amount { Unit }
 import ./gauge { Gauges }
-import ./requirement { Demand, Entry, GaugeUse, Number, Places, Requirement, with_places }
+import ./requirement { Demand, Entry, GaugeUse, Number, Places, Requirement, Spot, with_places }
 
 pub data Part {
   name: Text = "",
@@ -29,6 +29,7 @@ pub fn Part.identity(self) -> Text {
 pub type Inspection {
   pub part: Part = Part {},
   pub gauges: Gauges = Gauges(),
+  pub has_example_drawing: Bool = false,
   pub readonly requirements: List<Requirement>,
 }
   // Requirements are in order, and no two share a number.
@@ -85,7 +86,7 @@ pub fn Inspection.revise(edit self, old_number: Int, definition: Definition) {
   if number != old_number and @index_of(number) is not none { fail NumberTaken {} }
   before = @requirements.remove(at)
   features = with_places(before.features, places)
-  @insert(Requirement { number, title, location, demand, features })
+  @insert(Requirement { number, title, location, demand, features, spot: before.spot })
 }
 
 fn Inspection.insert(edit self, take requirement: Requirement) {
@@ -121,3 +122,7 @@ pub fn Inspection.choose_gauge(edit self, number: Int, place: Size, use: GaugeUs
 
 // Removes a gauge. The readings that were taken with it stay, and wait for another.
 pub fn Inspection.remove_gauge(edit self, id: Str) { @gauges.retain((other, _) => other != id) }
+
+pub fn Inspection.place_balloon(edit self, number: Int, spot: Spot) {
+  if @index_of(number) is some(at) { @requirements[at].spot = spot }
+}

@@ -52,12 +52,18 @@ pub data Feature {
   position_followup: Followup = Followup {},
 }
 
+pub const spot_scale = 10_000
+
+// Where a balloon is on the drawing, from its top left corner, with `spot_scale` as the far edge.
+pub data Spot { across: Int, down: Int } where 0 <= across <= spot_scale and 0 <= down <= spot_scale
+
 pub data Requirement {
   key number: Number,
   title: Text,
   location: Text = "",
   demand: Demand,
   features: List<Feature>,
+  spot: Spot? = none,
 } where 1 <= features.size <= max_places
 
 Requirement is Json

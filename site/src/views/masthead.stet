@@ -3,6 +3,7 @@ import icons { Icon }
 import widgets/dialog
 import widgets/menus
 import ../desk
+import ../drawing
 import ../navigation
 import ../rules/inspection { Inspection }
 
@@ -47,5 +48,6 @@ action ask_to_delete(id: Text) {
   detail = "All that you've entered for “{desk.inspection.part.title()}” will be lost."
   if await dialog.confirm(question, detail: detail, accept: accept, is_destructive: true) {
     desk.delete(id)
+    drawing.attach(id, none)
   }
 }

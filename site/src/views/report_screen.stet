@@ -1,10 +1,12 @@
 // The report, laid out as the sheet of paper that it prints as.
 import icons { Icon }
 import ../desk
+import ../drawing
 import ../rules/inspection { Part }
 import ../rules/report { overall, with_verdict }
 import ../rules/verdict { Verdict }
 import ../rules/wording
+import ./drawing_panel { BalloonedDrawing }
 import ./failure_section { FailureSection }
 import ./marks { VerdictIcon }
 import ./outcome_table { OutcomeTable }
@@ -35,6 +37,10 @@ pub view ReportScreen() {
     <Group title="Too close to call" verdict={:too_close}/>
     <Group title="Not measured" verdict={:open}/>
     <Group title="Passes" verdict={:passed}/>
+    if drawing.has_picture {
+      <h3>"Drawing"</h3>
+      <BalloonedDrawing/>
+    }
     <div class="signatures">
       <p>"Inspected by, and date"</p>
       <p>"Reviewed by, and date"</p>

@@ -2,12 +2,13 @@
 import icons { Icon }
 import ../desk
 import ../navigation
+import ./drawing_panel { DrawingPanel }
 import ./requirement_form { RequirementForm }
 import ./requirement_list { RequirementList }
 
 pub view RequirementsScreen() {
   <div class="overview">
-    <div class="panel"><TitleBlock/></div>
+    <div class="panel"><DrawingPanel/><TitleBlock/></div>
     <Requirements/>
   </div>
 }

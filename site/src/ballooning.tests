@@ -1,0 +1,60 @@
+import test_tabs { BrowserTab, css, wait }
+import ./steps { add_requirement, attach_picture, open_example }
+
+with test_tabs
+
+// Clicks two fifths of the way across the drawing, and half of the way down.
+fn click_drawing(tab: BrowserTab) {
+  paper = tab.bounding_box(css(".paper"))
+  tab.point_at(css(".paper"), paper.width * 0.4, paper.height / 2.0)
+  tab.pointer_down()
+  tab.pointer_up()
+}
+
+fn is_first_balloon_where_clicked(tab: BrowserTab) -> Bool {
+  (paper, pin) = (tab.bounding_box(css(".paper")), tab.bounding_box(css(".pin", text: "1")))
+  (x, y) = (pin.x + pin.width / 2.0 - paper.x, pin.y + pin.height / 2.0 - paper.y)
+  (x - paper.width * 0.4).abs() < 2.0 and (y - paper.height / 2.0).abs() < 2.0
+}
+
+test "a balloon shows its requirement's verdict, and opens it" {
+  tab = open_example()
+  expect tab.count(css(".pin")) == 8 and tab.is_visible("Balloon 2: Too close to call")
+  tab.click("Balloon 3: Fail")
+  expect tab.texts(css(".sheet h2")) == ["Bolt holes"]
+}
+
+test "a balloon lands where it's put on one's own drawing, and stays through a reload" {
+  tab = open_example()
+  tab.click("New inspection")
+  add_requirement(tab, "Width", "60 +-0.2")
+  add_requirement(tab, "Height", "50 +-0.2")
+  attach_picture(tab)
+  tab.click("Place balloons")
+  click_drawing(tab)
+  expect tab.value("Balloon to place") == "2"
+  tab.click("Done")
+  wait(1s)
+  click_drawing(tab)
+  tab.reload()
+  expect tab.texts(css(".pin")) == ["1"]
+  expect is_first_balloon_where_clicked(tab)
+}
+
+test "a file that isn't a picture is refused" {
+  tab = open_example()
+  tab.click("New inspection")
+  tab.add_file("plan.pdf", "application/pdf", "%PDF".bytes)
+  tab.drop_files(css(".drop-zone"), ["plan.pdf"])
+  expect tab.is_visible("The drawing has to be a PNG, JPEG or WebP picture.")
+  expect tab.count(css(".paper")) == 0
+}
+
+test "a balloon lands under the pointer while the drawing is zoomed in" {
+  tab = open_example()
+  tab.click("Place balloons")
+  tab.click("Zoom in")
+  wait(1s)
+  click_drawing(tab)
+  expect is_first_balloon_where_clicked(tab)
+}

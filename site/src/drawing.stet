@@ -1,0 +1,35 @@
+// The picture of the open inspection's drawing. It may be megabytes, so it's stored apart from the
+// inspection, which is saved at every key.
+import widgets/toasts
+import ./desk
+
+pub const picture_types = ["image/png", "image/jpeg", "image/webp"]
+
+pub var picture: File? = none
+var times_attached = 0
+
+pub live has_picture = @picture is not none or desk.inspection.has_example_drawing
+
+task load {
+  restart on desk.open_id, @times_attached
+
+  @picture = none
+  if await Storage.get_file(key_for(desk.open_id)) is :found(file) { @picture = file }
+}
+
+fn key_for(inspection_id: Str) -> Text { "drawing/{inspection_id}" }
+
+// Gives an inspection a picture, or takes its picture away if `file` is none.
+pub action attach(inspection_id: Text, file: File?) {
+  queue if running
+
+  if file is some(chosen) and not picture_types.has(Files.content_type(chosen)) {
+    return toasts.show("The drawing has to be a PNG, JPEG or WebP picture.", kind: :error)
+  }
+
+  if not await Storage.set_file(key_for(inspection_id), file) {
+    toasts.show("This browser couldn't save the picture.", kind: :error)
+  }
+
+  @times_attached += 1
+}
