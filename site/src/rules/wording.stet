@@ -44,6 +44,13 @@ pub fn reason(finding: Finding) -> Text {
   }
 }
 
+// The same for a reader who can't see the form, and so needs a position's readings too.
+pub fn reason_in_full(finding: Finding) -> Text {
+  :position(found) = finding else return reason(finding)
+  (x, y) = (found.hole.unit.digits(found.offset.x), found.hole.unit.digits(found.offset.y))
+  "{reason(finding)} Its offsets are X {x}, Y {y}."
+}
+
 table prompt(gap: Gap) -> Str {
   :reading    => "Waiting for a reading."
   :unreadable => "Enter a plain number such as 6.65, with a point and up to six decimal places."
@@ -84,7 +91,7 @@ fn position_reason(found: PositionFinding) -> Text {
 
 fn bonus_reason(found: PositionFinding) -> Text {
   hole = found.hole
-  size = found.size else return "The drawing allows no bonus."
+  size = found.size else return "The drawing allows this hole no bonus."
   limits = Limits.between(hole.sizes)
   if limits.margin(size.value) < 0 {
     return "The hole is outside its size limits, so it earns no bonus."

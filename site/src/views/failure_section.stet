@@ -32,7 +32,7 @@ pub view FailureSection(ordinal: Int, failure: Outcome) {
         <dt>"Checked with"</dt>
         <dd>{wording.checked_with(failure.finding)}</dd>
         <dt>"Why it fails"</dt>
-        <dd>{wording.reason(failure.finding)}</dd>
+        <dd>{wording.reason_in_full(failure.finding)}</dd>
       </dl>
       <Plot finding={failure.finding}/>
     </div>

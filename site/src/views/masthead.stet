@@ -1,11 +1,13 @@
 // The bar along the top, for starting, opening and deleting inspections.
 import icons { Icon }
+import uploads
 import widgets/dialog
 import widgets/menus
 import ../desk
 import ../drawing
 import ../navigation
 import ../rules/inspection { Inspection }
+import ../transfer
 
 pub view Masthead() {
   <header class="masthead screen-only">
@@ -21,10 +23,18 @@ pub view Masthead() {
         "Example bracket"
       </menus.RadioItem>
       <hr/>
+      <menus.MenuItem on.click={transfer.download_inspection()}>"Save to a file"</menus.MenuItem>
       <menus.MenuItem on.click={ask_to_delete(desk.open_id)}>
         if desk.is_example { "Reset the example…" } else { "Delete this inspection…" }
       </menus.MenuItem>
     </menus.Menu>
+    <uploads.FileButton
+      class="on-dark"
+      accept=".json"
+      on.files={for file in value { transfer.open_file(file) }}
+    >
+      "Open file"
+    </uploads.FileButton>
     <button class="on-dark" on.click={start()}><Icon name={icons.plus}/>"New inspection"</button>
   </header>
 }

@@ -30,7 +30,7 @@ fn row_for(outcome: Outcome) -> OutcomeRow {
     allowed: wording.allowed(outcome.finding),
     found: wording.measured(outcome.finding),
     gauge: wording.checked_with(outcome.finding),
-    reason: if is_plain { "" } else { wording.reason(outcome.finding) },
+    reason: if is_plain { "" } else { wording.reason_in_full(outcome.finding) },
   }
 }
 

@@ -6,6 +6,7 @@ import ../rules/inspection { Part }
 import ../rules/report { overall, with_verdict }
 import ../rules/verdict { Verdict }
 import ../rules/wording
+import ../transfer
 import ./drawing_panel { BalloonedDrawing }
 import ./failure_section { FailureSection }
 import ./marks { VerdictIcon }
@@ -16,6 +17,9 @@ pub view ReportScreen() {
   live failures = with_verdict(desk.outcomes, :failed)
 
   <div class="tools row screen-only">
+    <button on.click={transfer.download_results()}>
+      <Icon name={icons.download}/>"Download CSV"
+    </button>
     <button class="primary" on.click={Window.print()}>
       <Icon name={icons.printer}/>"Print or save as PDF"
     </button>
