@@ -25,12 +25,12 @@
   color: white;
 }
 .wordmark { display: flex; align-items: center; gap: 0.6rem; flex: 1 1 18rem; font-weight: 600; }
-.on-dark { border-color: #ffffff40; background: transparent; color: white; outline-color: white; }
-.on-dark:hover { background: #ffffff1f; }
+.on-dark { background: #ffffff1a; color: white; outline-color: white; }
+.on-dark:hover { background: #ffffff33; }
 
 main { display: grid; grid-template-columns: minmax(0, 1fr); gap: 1rem; padding: 1.25rem var(--gutter) 4rem; }
 h1, h2, h3, h4, p, dd, strong { overflow-wrap: anywhere; }
-.panel :where(h2, h3, h4, p, dl, dd) { margin: 0; }
+:where(.panel) :where(h2, h3, h4, p, dl, dd) { margin: 0; }
 
 .panel { min-width: 0; border: 1px solid var(--border); border-radius: var(--radius); background: var(--card); }
 
@@ -38,13 +38,16 @@ h1, h2, h3, h4, p, dd, strong { overflow-wrap: anywhere; }
 .panel > header > hgroup { flex: 1 1 9rem; }
 .panel > header h2 { font-size: 1rem; }
 
+.panel tr { --row-background: var(--card); }
+
+.panel :is(input, select, textarea) { font-size: 0.875rem; }
 .field-row { display: grid; grid-template-columns: repeat(3, minmax(0, 1fr)); align-items: end; gap: 0.75rem; }
 .field-row .double { grid-column: span 2; }
-.hint { margin-top: -0.5rem; font-size: 0.8125rem; }
+.hint { margin-block: -0.5rem 0; font-size: 0.8125rem; }
 footer .apart { margin-inline-end: auto; }
 
 @media screen {
-  body { background: light-dark(#f1f4f8, var(--background)); }
+  html, body { background: light-dark(#f1f4f8, var(--background)); }
 }
 
 @media print {

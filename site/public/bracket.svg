@@ -45,7 +45,7 @@
     <path d="M406 332h142v22h-142zM432 332v22M482 332v22M504 332v22M526 332v22"/>
     <path d="M262 474L270 460L288 491H298M262 474H278"/>
     <path d="M130 460V480M119 480h22v22h-22zM90 182H68M46 171h22v22h-22zM790 424H812M812 413h22v22h-22z"/>
-    <path d="M546 546V496H886M546 521H886M716 521V546M786 521V546"/>
+    <path d="M666 14V64H886M666 39H886M816 39V64"/>
   </g>
   <path d="M124 460h12l-6 9zM90 176v12l-9 -6zM790 418v12l9 -6z"/>
   <use href="#position" x="515" y="137"/>
@@ -71,9 +71,8 @@
     <text x="690" y="216">REMOVE ALL BURRS</text>
     <text x="690" y="231">AND SHARP EDGES.</text>
     <text x="690" y="254">DIMENSIONS ARE IN MM.</text>
-    <text x="556" y="513" font-weight="bold">FAN CASE SENSOR BRACKET</text>
-    <text x="556" y="538">DWG FB-4471</text>
-    <text x="726" y="538">REV C</text>
-    <text x="796" y="538">SHEET 1 OF 1</text>
+    <text x="676" y="31" font-weight="bold">FAN CASE SENSOR BRACKET</text>
+    <text x="676" y="56">DWG FB-4471</text>
+    <text x="826" y="56">REV C</text>
   </g>
 </svg>

@@ -1,4 +1,5 @@
 // An inspection form for the first part that's made from a drawing.
+import site
 import widgets/dialog
 import widgets/tabs
 import widgets/toasts
@@ -10,6 +11,8 @@ import ./views/measure_screen { MeasureScreen }
 import ./views/report_screen { ReportScreen }
 import ./views/requirements_screen { RequirementsScreen }
 import ./views/summary { Summary }
+
+const config = site.Config { base: "./" }
 
 claim before desk.delete(_) { dialog.confirm returned true }
 

@@ -1,4 +1,5 @@
 import test_tabs { css, open_tab }
+import ./steps { go_to, pick }
 
 with test_tabs
 
@@ -20,4 +21,19 @@ test "a first visit shows the bracket's requirements, and how each stands" {
     "1.60 µm max",
     "Drawing note",
   ]
+}
+
+test "every screen fits a phone" {
+  tab = open_tab("/")
+  tab.resize(360, 740)
+  pick(tab, "Bolt holes")
+  for screen in Screen.all {
+    go_to(tab, screen.label)
+    expect not tab.overflows_horizontally(css("html"))
+  }
+}
+
+test "random use never panics" {
+  set_time_limit(120s)
+  open_tab("/").run_random_steps(150)
 }

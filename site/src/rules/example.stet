@@ -32,7 +32,7 @@ const sensor_bore = Hole {
 
 // Where each requirement's balloon is on bracket.svg.
 const spots = [
-  (2400, 750), (5580, 7360), (7040, 1860), (5760, 5550), (6730, 4860), (7510, 6040), (4470, 8770),
+  (2400, 660), (5580, 7360), (7040, 1860), (5760, 5550), (6730, 4860), (7510, 6040), (4470, 8770),
   (7400, 3890),
 ]
 

@@ -30,6 +30,7 @@
 .balloon[data-verdict="open"] { border-style: dashed; }
 
 .callout { display: inline-flex; flex-wrap: wrap; align-items: center; gap: 0.1em 0.6em; font-family: var(--figures); }
+.callout > span { align-self: center; margin: 0; }
 .control-frame { display: inline-flex; border: 1px solid; line-height: 1.5; }
 .control-frame svg { width: 1.5em; height: 1.5em; border-right: 1px solid; fill: none; stroke: currentColor; stroke-width: 1.2; }
 .control-frame span { display: inline-flex; align-items: center; gap: 0.25em; padding-inline: 0.4em; }

@@ -5,6 +5,7 @@ aside { position: sticky; top: 1rem; max-height: calc(100dvh - 2rem); overflow-y
 header { display: flex; flex-wrap: wrap; align-items: center; gap: 0.5rem 0.9rem; }
 hgroup { flex: 1 1 14rem; }
 h2 { outline: none; font-size: 1.25rem; scroll-margin: 2rem; }
+.progress { margin: 0; }
 .next { justify-self: end; }
 
 @media (width < 60rem) {

@@ -17,3 +17,11 @@ dd { font-weight: 600; }
 @media print {
   .report { max-width: none; padding: 0; border: 0; }
 }
+
+/* Equal columns keep the tables in line with each other. */
+@media (width >= 40rem) {
+  .report :global(tr > :first-child) { width: 3.5rem; }
+  .report :global(tr > :nth-child(3)) { width: 11rem; }
+  .report :global(tr > :nth-child(4)) { width: 7rem; }
+  .report :global(tr > :nth-child(5)) { width: 25%; }
+}
