@@ -46,6 +46,12 @@ pub fn Zone.bonus(self, sizes: Span, size: Measurement) -> Bonus {
   claim if size.value < sizes.low or size.value > sizes.high { result == no_bonus }
   claim if @modifier == :regardless_of_size { result == no_bonus }
 
+  // No more of the bonus is in doubt than the size gauge's uncertainty.
+  claim result.most <= result.earned + size.uncertainty
+  claim if sizes.low + size.uncertainty <= size.value <= sizes.high - size.uncertainty {
+    result.least >= result.earned - size.uncertainty
+  }
+
   // The hole has at least `least`, however the gauge errs within its uncertainty.
   claim every error: Amount {
     if -size.uncertainty <= error <= size.uncertainty {
@@ -99,6 +105,19 @@ pub proof fn a_misplaced_hole_never_passes(
       zone.diameter + bonus_at(zone, sizes, size.value + size_error) - position_error,
     )
   }
+}
+
+// An oversize or undersize hole can pass for position only inside the drawing's own zone.
+pub proof fn a_wrong_size_never_widens_the_zone(
+  zone: Zone,
+  sizes: Span,
+  size: Measurement,
+  offset: Offset,
+  uncertainty: Uncertainty,
+) {
+  require size.value < sizes.low or size.value > sizes.high
+  claim (zone.judge(zone.bonus(sizes, size), offset, uncertainty) == :passed)
+    == is_within(offset, zone.diameter - uncertainty)
 }
 
 // The position to show: the smallest zone that holds the center. It's rounded up at the last

@@ -65,6 +65,9 @@ pub fn all_outcomes(inspection: Inspection) -> List<Outcome> {
 }
 
 pub fn with_verdict(outcomes: [Outcome], verdict: Verdict) -> List<Outcome> {
+  claim result.all(it => it.verdict() == verdict)
+  claim result.size == outcomes.count(it => it.verdict() == verdict)
+
   outcomes.filter(it => it.verdict() == verdict)
 }
 
