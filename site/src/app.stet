@@ -19,11 +19,25 @@ claim before desk.delete(_) { dialog.confirm returned true }
 view Page() {
   <Masthead/>
   <main>
+    <StorageWarnings/>
     // The key closes any open form when another inspection takes this one's place.
     if not desk.is_loading { <Workspace key={desk.open_id}/> }
   </main>
   <dialog.ConfirmDialog/>
   <toasts.ToastList/>
+}
+
+view StorageWarnings() {
+  if desk.is_unsaved {
+    <p class="alert danger screen-only" role="alert">
+      "This browser isn't saving your work. Choose “Save to a file” under Inspections before you leave."
+    </p>
+  }
+  if desk.unreadable_count > 0 {
+    <p class="alert warning screen-only" role="alert">
+      "{desk.unreadable_count.with_noun("saved inspection")} couldn't be read."
+    </p>
+  }
 }
 
 view Workspace() {

@@ -8,12 +8,14 @@ import ./rules/report
 
 pub const example_id = "example"
 
-live store = storage.records<Inspection>("inspections")
+live store = storage.records<Inspection>("inspections", shows_notice: false)
 
 // Each tab has its own open inspection, and a new tab starts with the one that was opened last.
 var chosen_id: Text = Storage.get(:session, "open") else Storage.get(:local, "open") else example_id
 
 pub live is_loading = @store.is_loading
+pub live is_unsaved = @store.is_unavailable or @store.has_failed
+pub live unreadable_count = @store.unreadable.size
 pub live open_id: Text = if @store.all.has(@chosen_id) { @chosen_id } else { example_id }
 pub live is_example = @open_id == example_id
 

@@ -1,5 +1,6 @@
 // The picture of the open inspection's drawing. It may be megabytes, so it's stored apart from the
 // inspection, which is saved at every key.
+import storage
 import widgets/toasts
 import ./desk
 
@@ -7,6 +8,8 @@ pub const picture_types = ["image/png", "image/jpeg", "image/webp"]
 
 pub var picture: File? = none
 var times_attached = 0
+
+live other_tabs = storage.watch("drawing/", on.outside_change: @times_attached += 1)
 
 pub live has_picture = @picture is not none or desk.inspection.has_example_drawing
 

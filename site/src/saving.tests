@@ -1,5 +1,5 @@
 import test_tabs { css, wait }
-import ./steps { add_requirement, choose, go_to, open_example, pick, tally }
+import ./steps { add_requirement, attach_picture, choose, go_to, open_example, pick, tally }
 
 with test_tabs
 
@@ -57,4 +57,27 @@ test "two tabs see each other's readings, and can't both take a number" {
   one.type("Place 1: Reading", "11")
   other.type("Place 2: Reading", "9")
   expect tally(one) == "13 2 4 3" and tally(other) == "13 2 4 3"
+}
+
+test "a picture that's attached in one tab shows in the other" {
+  (one, other) = (open_example(), open_example())
+  attach_picture(one)
+  wait(1s)
+  expect other.attribute(css("img"), "alt") == "The part's drawing"
+}
+
+test "the inspector is told when work can't be saved, and can go on" {
+  tab = open_example()
+  tab.set_storage_full(true)
+  pick(tab, "Overall length")
+  tab.type("Place 1: Reading", "121")
+  wait(1s)
+  expect tab.has_text(css(".alert"), "isn't saving your work") and tally(tab) == "14 2 3 2"
+}
+
+test "a damaged inspection doesn't vanish unmentioned" {
+  tab = open_example()
+  tab.store_file("inspections/damaged", "[".bytes)
+  tab.reload()
+  expect tab.is_visible("1 saved inspection couldn't be read.")
 }

@@ -49,7 +49,12 @@ fn attach(files: [File]) {
 }
 
 pub view BalloonedDrawing(is_placing: Bool = false, on.point: PointerEvent) {
-  <div class="paper light" class.is-placing={is_placing} on.click={on.point(event)}>
+  <div
+    role="presentation"
+    class="paper light"
+    class.is-placing={is_placing}
+    on.click={on.point(event)}
+  >
     if drawing.picture is some(picture) {
       <img file={picture} alt="The part's drawing"/>
     } else {

@@ -58,7 +58,11 @@ view EditButton(requirement: Requirement) {
 
   <button on.click={@is_editing = true}><Icon name={icons.pencil}/>"Edit"</button>
   if @is_editing {
-    <RequirementForm existing={requirement} on.close={@is_editing = false}/>
+    <RequirementForm
+      key={requirement.number}
+      existing={copy requirement}
+      on.close={@is_editing = false}
+    />
   }
 }
 
