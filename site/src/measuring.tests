@@ -96,3 +96,13 @@ test "a reading with one limit is drawn on the right side of it" {
   expect tab.attribute(css(".strip [data-verdict=too_close]"), "x") == "137.5"
   expect tab.attribute(css(".strip [data-verdict=too_close]"), "width") == "25"
 }
+
+test "a reading that's under a minimum is drawn to the left of it" {
+  tab = open_example()
+  pick(tab, "Base thickness")
+  tab.click("Edit")
+  tab.type("Size and tolerance", "6.5 min")
+  tab.click("Save")
+  expect verdicts(tab) == ["Fail"] and tab.attribute(css(".strip .dot"), "cx") == "0"
+  expect tab.attribute(css(".strip [data-verdict=passed]"), "x") == "50"
+}

@@ -84,3 +84,28 @@ test "each failure keeps its own follow-up, and none makes the part conform" {
   expect tab.value("Failure 1: Cause and action") == ""
   expect tab.value("Failure 2: Cause and action") == "Worn drill bush"
 }
+
+test "the report explains each close result, and each position's limit" {
+  tab = open_example()
+  go_to(tab, "Report")
+  expect tab.texts(css(".group-too_close small"))[0]
+    == "0.020 mm inside the upper limit, but the gauge is only good to ±0.030 mm."
+  expect tab.texts(css(".group-passed small"))[3]
+    == "0.060 mm inside the limit. The drawing allows this hole no bonus. Its offsets are X 0.012, Y −0.016."
+}
+
+test "on paper, a failure has its place on the drawing and its follow-up, and no fields" {
+  tab = open_example()
+  pick(tab, "Bolt holes")
+  tab.click("Edit")
+  tab.type("Sheet and zone", "1 B4")
+  tab.click("Save")
+  go_to(tab, "Report")
+  tab.type("Failure 1: Nonconformance no.", "NC-118")
+  tab.type("Failure 1: Disposition", "Scrap")
+  tab.type("Failure 1: Cause and action", "Worn drill bush")
+  tab.set_printing(true)
+  expect tab.texts(css(".evidence dd"))[1] == "1 B4"
+  expect tab.texts(css(".printed dd"))[..3] == ["NC-118", "Scrap", "Worn drill bush"]
+  expect not tab.is_visible("Failure 1: Disposition")
+}
