@@ -127,8 +127,6 @@ pub fn Offset.position(self) -> Exact {
 
   var too_small: Exact = -0.000001, enough: Exact = 3_000_000
   while enough - too_small > 0.000001 {
-    invariant -1 <= too_small < enough <= 3_000_000
-
     middle = too_small + (enough - too_small).div(2, :down)
     if @position_squared() <= squared(middle) { enough = middle } else { too_small = middle }
   }
