@@ -15,7 +15,7 @@ pub table Symbol | sign: Str {
 
 // Reads "25 ±0.1", "Ø6.6 +0.2/-0", "6.6 - 6.8", "R3 max" or "1.5 min".
 pub fn read_tolerance(typed: Str) -> Tolerance? {
-  text = typed.trim().lower_ascii().replace("−", "-").replace("–", "-").replace("°", "")
+  text = typed.trim().lower_ascii().replace("−", "-").replace("–", "-")
   (symbol, rest) = cut_symbol(text)
   tolerance = try read_numbers(rest.replace("+/-", "±").replace("+-", "±").trim())
   Tolerance { ..tolerance, symbol }
@@ -31,16 +31,16 @@ fn cut_symbol(text: Str) -> (Symbol, Str) {
 
 fn read_numbers(text: Str) -> Tolerance? {
   if text.strip_suffix("max") is some(high) {
-    return Tolerance { limits: :at_most(try read_amount(high)) }
+    return Tolerance { limits: :at_most(try read_figure(high)) }
   }
 
   if text.strip_suffix("min") is some(low) {
-    return Tolerance { limits: :at_least(try read_amount(low)) }
+    return Tolerance { limits: :at_least(try read_figure(low)) }
   }
 
   if text.cut_text("±") is (nominal, some(rest)) {
     either_way = try read_unsigned(rest)
-    return around(try read_amount(nominal), either_way, -either_way)
+    return around(try read_figure(nominal), either_way, -either_way)
   }
 
   read_deviations(text) else read_range(text)
@@ -50,7 +50,7 @@ fn read_numbers(text: Str) -> Tolerance? {
 fn read_deviations(text: Str) -> Tolerance? {
   (rest, second) = try cut_at_last_sign(text)
   (nominal, first) = try cut_at_last_sign(rest.strip_suffix("/") else rest)
-  around(try read_amount(nominal), try read_amount(first), try read_amount(second))
+  around(try read_figure(nominal), try read_figure(first), try read_figure(second))
 }
 
 fn cut_at_last_sign(text: Str) -> (Str, Str)? {
@@ -62,13 +62,17 @@ fn cut_at_last_sign(text: Str) -> (Str, Str)? {
 // would allow anything from 0.1 to 25.
 fn read_range(text: Str) -> Tolerance? {
   (first, second) = if text.contains("to") { text.cut_text("to") } else { text.cut('-') }
-  (low, high) = (try read_amount(first), try read_amount(try second))
+  (low, high) = (try read_figure(first), try read_figure(try second))
   if low >= high { return none }
   Tolerance { limits: :between(Span { low, high }) }
 }
 
+// A degree sign may end a number. Inside one it's refused, since "0°30" is half a degree and
+// not 30.
+fn read_figure(text: Str) -> Amount? { read_amount(text.trim().strip_suffix("°") else text) }
+
 fn read_unsigned(text: Str) -> Amount? {
-  if text.has('-') or text.has('+') { none } else { read_amount(text) }
+  if text.has('-') or text.has('+') { none } else { read_figure(text) }
 }
 
 fn around(nominal: Amount, one: Amount, other: Amount) -> Tolerance? {

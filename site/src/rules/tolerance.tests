@@ -46,6 +46,15 @@ test "a tolerance that's missing, half typed or backward is refused" {
   expect limits_of(typed) == "refused"
 }
 
+test "degrees and minutes aren't run together into one number" {
+  expect limits_of(each("45 ±0°30", "1°30 ±1", "45°30 min", "44°30 to 45°30")) == "refused"
+}
+
+test "any number may end in a degree sign" {
+  expect limits_of(each("45° +1°/-1°", "44°-46°", "44 ° to 46 °")) == "44.000 to 46.000"
+  expect limits_of("45° max") == "45.000 max"
+}
+
 expect read_tolerance("⌀6.6+.2-0")?.callout(:millimeter) == "Ø6.600 +0.200/−0.000"
 
 // The form for changing a requirement starts from its callout, so nothing may be lost in that.
