@@ -58,13 +58,18 @@ fn cut_at_last_sign(text: Str) -> (Str, Str)? {
   (text[..at].trim(), text[at..])
 }
 
-// Reads "6.6 - 6.8" or "6.6 to 6.8". The smaller has to come first, or else a half-typed "25 -0.1"
-// would allow anything from 0.1 to 25.
+// Reads "6.6 - 6.8" or "6.6 to 6.8". The smaller has to come first.
 fn read_range(text: Str) -> Tolerance? {
-  (first, second) = if text.contains("to") { text.cut_text("to") } else { text.cut('-') }
+  (first, second) = if text.contains("to") { text.cut_text("to") } else { cut_at_dash(text) }
   (low, high) = (try read_figure(first), try read_figure(try second))
   if low >= high { return none }
   Tolerance { limits: :between(Span { low, high }) }
+}
+
+// The dash in "0 -0.1" or "+0.1-0.2" is a deviation's sign, and doesn't make a range.
+fn cut_at_dash(text: Str) -> (Str, Str?) {
+  is_sign = text.has('+') or (text.contains(" -") and not text.contains("- "))
+  if is_sign { (text, none) } else { text.cut('-') }
 }
 
 // A degree sign may end a number. Inside one it's refused, since "0°30" is half a degree and

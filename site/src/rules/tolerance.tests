@@ -46,6 +46,11 @@ test "a tolerance that's missing, half typed or backward is refused" {
   expect limits_of(typed) == "refused"
 }
 
+test "a minus sign isn't taken for the dash in a range" {
+  expect limits_of(each("0 -0.1", "0.05 −0.1", "+0.1 -0.2", "+0.1-0.2", "0-+0.1")) == "refused"
+  expect limits_of(each("0-0.1", "0 - 0.1", "0 – 0.1", "0 to +0.1")) == "0.000 to 0.100"
+}
+
 test "degrees and minutes aren't run together into one number" {
   expect limits_of(each("45 ±0°30", "1°30 ±1", "45°30 min", "44°30 to 45°30")) == "refused"
 }
