@@ -17,6 +17,7 @@ Work is saved in this browser as you type. *Inspections → Save to a file* make
 - **A hole's position** is twice its center's distance from true. Where the drawing has Ⓜ, its tolerance grows by the amount that the hole is over its minimum size.
 - **A hole outside its size limits earns no bonus.**
 - **A bonus is only as sure as the size that it comes from.** A position passes on the bonus less the size gauge's uncertainty, and on no bonus if the size is itself too close to call.
+- **A position fails** when it's over its tolerance by at least its gauge's uncertainty, even with the most bonus that the size gauge's error could have hidden. Between a pass and that, it's too close to call. A size that's read outside its limits, however narrowly, has no bonus here either.
 - **The part conforms only if every result is a clear pass.** A note's "Can't tell" is too close to call, and no disposition turns a failure into a pass.
 
 The brief leaves one thing open that an inspector should know: a position gauge's uncertainty is taken to be that of the position, which is a diameter. If yours is quoted for where the center is, enter twice that. Datum shift, least material condition and pins aren't covered.

@@ -29,6 +29,20 @@ pub spec fn bonus_at(zone: Zone, sizes: Span, size: Exact) -> Exact {
   if is_earned { size - sizes.low } else { 0 }
 }
 
+// The smallest bonus among the sizes that the gauge can't tell from its reading.
+pub spec fn least_bonus(zone: Zone, sizes: Span, size: Measurement) -> Exact {
+  min(
+    bonus_at(zone, sizes, size.value - size.uncertainty),
+    bonus_at(zone, sizes, size.value + size.uncertainty),
+  )
+}
+
+// The largest, unless the reading is outside the limits. Such a hole has no benefit of the doubt.
+pub spec fn most_bonus(zone: Zone, sizes: Span, size: Measurement) -> Exact {
+  if not (sizes.low <= size.value <= sizes.high) { return 0 }
+  bonus_at(zone, sizes, min(size.value + size.uncertainty, sizes.high))
+}
+
 // Whether the center is within a zone of this diameter, or on its edge.
 pub spec fn is_within(offset: Offset, diameter: Exact) -> Bool {
   (x, y, across) = (offset.x.units, offset.y.units, diameter.units)
@@ -43,6 +57,8 @@ spec fn is_beyond(offset: Offset, diameter: Exact) -> Bool {
 
 pub fn Zone.bonus(self, sizes: Span, size: Measurement) -> Bonus {
   claim result.earned == bonus_at(self, sizes, size.value)
+  claim result.least == least_bonus(self, sizes, size)
+  claim result.most == most_bonus(self, sizes, size)
   claim if size.value < sizes.low or size.value > sizes.high { result == no_bonus }
   claim if @modifier == :regardless_of_size { result == no_bonus }
 
@@ -107,7 +123,37 @@ pub proof fn a_misplaced_hole_never_passes(
   }
 }
 
-// An oversize or undersize hole can pass for position only inside the drawing's own zone.
+// A hole that's read within its size limits fails for position only if it's outside its zone
+// however both gauges err: the size gauge by up to its uncertainty, and the other by less than its
+// own.
+pub proof fn a_well_placed_hole_never_fails(
+  zone: Zone,
+  sizes: Span,
+  size: Measurement,
+  offset: Offset,
+  uncertainty: Uncertainty,
+  size_error: Amount,
+  position_error: Amount,
+) {
+  require sizes.low <= size.value <= sizes.high
+  require -size.uncertainty <= size_error <= size.uncertainty
+  require -uncertainty < position_error < uncertainty
+
+  spec allowed = zone.diameter + bonus_at(zone, sizes, size.value + size_error) - position_error
+  claim if zone.judge(zone.bonus(sizes, size), offset, uncertainty) == :failed {
+    not is_within(offset, allowed)
+  }
+
+  spec fails_from = zone.diameter + zone.bonus(sizes, size).most + uncertainty
+  a_smaller_zone_is_missed_too(offset, allowed, fails_from)
+}
+
+proof fn a_smaller_zone_is_missed_too(offset: Offset, smaller: Exact, larger: Exact) {
+  require smaller < larger
+  claim if is_beyond(offset, larger) { not is_within(offset, smaller) }
+}
+
+// An oversize or undersize hole passes or fails for position by the drawing's own zone.
 pub proof fn a_wrong_size_never_widens_the_zone(
   zone: Zone,
   sizes: Span,
@@ -118,6 +164,8 @@ pub proof fn a_wrong_size_never_widens_the_zone(
   require size.value < sizes.low or size.value > sizes.high
   claim (zone.judge(zone.bonus(sizes, size), offset, uncertainty) == :passed)
     == is_within(offset, zone.diameter - uncertainty)
+  claim (zone.judge(zone.bonus(sizes, size), offset, uncertainty) == :failed)
+    == is_beyond(offset, zone.diameter + uncertainty)
 }
 
 // The position to show: the smallest zone that holds the center. It's rounded up at the last

@@ -32,6 +32,13 @@ test "a hole that may be oversize can't pass on its bonus" {
   expect judged(with_bonus, 6.797, 0.075, 0.1) == :too_close
 }
 
+test "a size that's read just outside its limits can't save a position from failing" {
+  expect judged(with_bonus, 6.8, 0.202999, 0) == :too_close
+  expect judged(with_bonus, 6.8, 0.203, 0) == :failed
+  expect judged(with_bonus, 6.800001, 0.102999, 0) == :too_close
+  expect judged(with_bonus, 6.800001, 0.103, 0) == :failed
+}
+
 test "both gauges' uncertainties count, to the last decimal place" {
   expect judged(with_bonus, 6.66, 0.075, 0.1) == :passed
   expect judged(with_bonus, 6.659999, 0.075, 0.1) == :too_close
