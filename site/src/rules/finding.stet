@@ -1,8 +1,8 @@
 // Turns what was entered for one feature into what was found.
-import ./amount { Unit, read_amount }
+import ./amount { Exact, Unit, read_amount }
 import ./gauge { Gauge, Gauges }
 import ./limits { Limits, Measurement, allows, is_near_a_limit }
-import ./position { Bonus, Offset, is_within, no_bonus }
+import ./position { Bonus, Offset, is_beyond, is_within, least_bonus, most_bonus, no_bonus }
 import ./requirement { Answer, Demand, Feature, Hole }
 import ./verdict { Verdict }
 
@@ -78,6 +78,12 @@ pub fn checks(demand: Demand, feature: Feature, gauges: Gauges) -> List<Check> {
   claim result.size == if demand is :hole(_) { 2 } else { 1 }
   claim result.all(check => check.finding.verdict() == :passed)
     == is_clear_pass(demand, feature, gauges)
+  claim result.map(check => check.aspect) == aspects_of(demand)
+  claim every check in result {
+    check.finding.verdict() == verdict_due(demand, check.aspect, feature, gauges)
+  }
+
+  claim every check in result { has_own_figures(check.finding, demand, feature, gauges) }
 
   match demand {
     :dimension(dimension) => {
@@ -124,4 +130,126 @@ spec fn has_clear_position(hole: Hole, feature: Feature, gauges: Gauges) -> Bool
   bonus = hole.zone.bonus(hole.sizes, Measurement { value, uncertainty: size_gauge.uncertainty })
   gauge.unit == hole.unit
     and is_within(Offset { x, y }, hole.zone.diameter + bonus.least - gauge.uncertainty)
+}
+
+pub spec fn aspects_of(demand: Demand) -> [Aspect] {
+  match demand {
+    :dimension(_) => [:dimension]
+    :hole(_) => [:size, :position]
+    :note => [:note]
+  }
+}
+
+// The verdict that README.md's rules give to one aspect of a feature.
+pub spec fn verdict_due(
+  demand: Demand,
+  aspect: Aspect,
+  feature: Feature,
+  gauges: Gauges,
+) -> Verdict {
+  match demand {
+    :dimension(it) => size_verdict(it.unit, it.tolerance.limits, feature, gauges)
+    :hole(hole) if aspect == :position => position_verdict(hole, feature, gauges)
+    :hole(hole) => size_verdict(hole.unit, :between(hole.sizes), feature, gauges)
+    :note => note_verdict(feature)
+  }
+}
+
+spec fn measured_size(unit: Unit, feature: Feature, gauges: Gauges) -> Measurement? {
+  gauge = try gauges.get(feature.size_gauge)
+  if gauge.unit != unit { return none }
+  Measurement { value: try read_amount(feature.size), uncertainty: gauge.uncertainty }
+}
+
+spec fn size_verdict(unit: Unit, limits: Limits, feature: Feature, gauges: Gauges) -> Verdict {
+  measured = measured_size(unit, feature, gauges) else return :open
+  if is_near_a_limit(limits, measured) { return :too_close }
+  if allows(limits, measured.value) { :passed } else { :failed }
+}
+
+spec fn position_verdict(hole: Hole, feature: Feature, gauges: Gauges) -> Verdict {
+  if hole.zone.modifier == :regardless_of_size {
+    return verdict_in_zone(hole, feature, gauges, 0, 0)
+  }
+
+  size = measured_size(hole.unit, feature, gauges) else return :open
+  least = least_bonus(hole.zone, hole.sizes, size)
+  most = most_bonus(hole.zone, hole.sizes, size)
+  verdict_in_zone(hole, feature, gauges, least, most)
+}
+
+// A position's verdict in the drawing's zone, with a bonus that's between `least` and `most`.
+spec fn verdict_in_zone(
+  hole: Hole,
+  feature: Feature,
+  gauges: Gauges,
+  least: Exact,
+  most: Exact,
+) -> Verdict {
+  x = read_amount(feature.offset_x) else return :open
+  y = read_amount(feature.offset_y) else return :open
+  gauge = gauges.get(feature.position_gauge) else return :open
+  if gauge.unit != hole.unit { return :open }
+  if is_within(Offset { x, y }, hole.zone.diameter + least - gauge.uncertainty) { return :passed }
+  if is_beyond(Offset { x, y }, hole.zone.diameter + most + gauge.uncertainty) { return :failed }
+  :too_close
+}
+
+spec fn note_verdict(feature: Feature) -> Verdict {
+  if feature.method.is_blank() { return :open }
+  match feature.answer {
+    some(:conforms) => :passed
+    some(:unsure) => :too_close
+    some(:does_not_conform) => :failed
+    none => :open
+  }
+}
+
+// Whether a finding quotes the drawing's limits, and this feature's readings and gauge.
+pub spec fn has_own_figures(
+  finding: Finding,
+  demand: Demand,
+  feature: Feature,
+  gauges: Gauges,
+) -> Bool {
+  match finding {
+    :missing(_) => true
+    :size(found) => demand.unit() == some(found.unit)
+      and size_limits(demand) == some(found.limits)
+      and measured_size(found.unit, feature, gauges) == some(found.measured)
+      and gauges.get(feature.size_gauge) == found.gauge
+    :position(found) => demand == :hole(found.hole)
+      and read_amount(feature.offset_x) == some(found.offset.x)
+      and read_amount(feature.offset_y) == some(found.offset.y)
+      and gauges.get(feature.position_gauge) == found.gauge
+      and found.size == size_for_bonus(found.hole, feature, gauges)
+    :note(answer, method) => feature.answer == some(answer) and feature.method == method
+  }
+}
+
+spec fn size_limits(demand: Demand) -> Limits? {
+  match demand {
+    :dimension(it) => it.tolerance.limits
+    :hole(hole) => Limits.between(hole.sizes)
+    :note => none
+  }
+}
+
+spec fn size_for_bonus(hole: Hole, feature: Feature, gauges: Gauges) -> Measurement? {
+  if hole.zone.modifier == :regardless_of_size { return none }
+  measured_size(hole.unit, feature, gauges)
+}
+
+// A hole whose size isn't a clear pass can't pass for position on a bonus, and one that's read
+// outside its size limits has the very verdict that it would have without Ⓜ.
+pub proof fn a_doubtful_size_never_helps_a_position(hole: Hole, feature: Feature, gauges: Gauges) {
+  spec found = checks(:hole(hole), feature, gauges)
+  spec without_bonus = verdict_in_zone(hole, feature, gauges, 0, 0)
+  claim if found[0].finding.verdict() != :passed and found[1].finding.verdict() == :passed {
+    without_bonus == :passed
+  }
+
+  claim if measured_size(hole.unit, feature, gauges) is some(size) {
+    hole.sizes.low <= size.value <= hole.sizes.high or found[1].finding.verdict() == without_bonus
+  }
 }

@@ -50,7 +50,7 @@ pub spec fn is_within(offset: Offset, diameter: Exact) -> Bool {
 }
 
 // Whether the center is outside a zone of this diameter, or on its edge.
-spec fn is_beyond(offset: Offset, diameter: Exact) -> Bool {
+pub spec fn is_beyond(offset: Offset, diameter: Exact) -> Bool {
   (x, y, across) = (offset.x.units, offset.y.units, diameter.units)
   4 * (x * x + y * y) >= across * across
 }
