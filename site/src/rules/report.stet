@@ -1,5 +1,7 @@
 // Gathers an inspection's results, separates them by verdict, and draws the conclusion.
-import ./finding { Aspect, Finding, checks, is_clear_pass }
+import ./finding {
+  Aspect, Finding, aspects_of, checks, has_own_figures, is_clear_pass, verdict_due,
+}
 import ./gauge { Gauges }
 import ./inspection { Inspection }
 import ./requirement { Followup, Number, Requirement }
@@ -18,7 +20,37 @@ pub data Outcome {
 
 pub fn Outcome.verdict(self) -> Verdict { @finding.verdict() }
 
+// Whether all that a result says comes from this requirement's feature, at the place that it names.
+spec fn is_result_of(outcome: Outcome, requirement: Requirement, gauges: Gauges) -> Bool {
+  feature = requirement.features.get(outcome.place) else return false
+  followup = if outcome.aspect == :position { feature.position_followup } else { feature.followup }
+  outcome.number == requirement.number
+    and outcome.title == requirement.title
+    and outcome.places == requirement.features.size
+    and outcome.followup == followup
+    and outcome.verdict() == verdict_due(requirement.demand, outcome.aspect, feature, gauges)
+    and has_own_figures(outcome.finding, requirement.demand, feature, gauges)
+}
+
+// Which result this is.
+spec data Label { number: Int, place: Int, aspect: Aspect }
+
+spec fn label(outcome: Outcome) -> Label {
+  Label { number: outcome.number, place: outcome.place, aspect: outcome.aspect }
+}
+
+spec fn labels_at(requirement: Requirement, place: Int) -> [Label] {
+  aspects_of(requirement.demand).map(aspect => Label { number: requirement.number, place, aspect })
+}
+
+spec fn labels_due(requirement: Requirement) -> [Label] {
+  range_list(0, requirement.features.size).flat_map(place => labels_at(requirement, place))
+}
+
 pub fn outcomes_at(requirement: Requirement, place: Size, gauges: Gauges) -> List<Outcome> {
+  claim result.map(label) == labels_at(requirement, place)
+  claim every outcome in result { is_result_of(outcome, requirement, gauges) }
+
   feature = requirement.features[place]
   checks(requirement.demand, feature, gauges).map(check => Outcome {
     number: requirement.number,
@@ -48,6 +80,8 @@ spec fn outcomes_due(requirement: Requirement) -> Int {
 pub fn outcomes_of(requirement: Requirement, gauges: Gauges) -> List<Outcome> {
   claim result.size == outcomes_due(requirement)
   claim all_pass(result) == is_met(requirement, gauges)
+  claim result.map(label) == labels_due(requirement)
+  claim every outcome in result { is_result_of(outcome, requirement, gauges) }
 
   var outcomes = List<Outcome>()
   for place in 0..requirement.features.size {
@@ -60,6 +94,10 @@ pub fn outcomes_of(requirement: Requirement, gauges: Gauges) -> List<Outcome> {
 pub fn all_outcomes(inspection: Inspection) -> List<Outcome> {
   claim result.size == inspection.requirements.sum(outcomes_due)
   claim all_pass(result) == inspection.requirements.all(it => is_met(it, inspection.gauges))
+  claim result.map(label) == inspection.requirements.flat_map(labels_due)
+  claim every outcome in result {
+    any it in inspection.requirements { is_result_of(outcome, it, inspection.gauges) }
+  }
 
   inspection.requirements.flat_map(it => outcomes_of(it, inspection.gauges))
 }
@@ -67,6 +105,7 @@ pub fn all_outcomes(inspection: Inspection) -> List<Outcome> {
 pub fn with_verdict(outcomes: [Outcome], verdict: Verdict) -> List<Outcome> {
   claim result.all(it => it.verdict() == verdict)
   claim result.size == outcomes.count(it => it.verdict() == verdict)
+  claim result == outcomes.filter(it => it.finding.verdict() == verdict)
 
   outcomes.filter(it => it.verdict() == verdict)
 }
@@ -75,6 +114,9 @@ pub fn with_verdict(outcomes: [Outcome], verdict: Verdict) -> List<Outcome> {
 pub fn overall(outcomes: [Outcome]) -> Verdict {
   claim (result == :passed) == (not outcomes.is_empty() and all_pass(outcomes))
   claim (result == :failed) == outcomes.any(it => it.verdict() == :failed)
+  claim (result == :too_close)
+    == (outcomes.any(it => it.verdict() == :too_close)
+      and outcomes.all(it => it.verdict() is :passed | :too_close))
 
   if outcomes.any(it => it.verdict() == :failed) { return :failed }
   if outcomes.is_empty() or outcomes.any(it => it.verdict() == :open) { return :open }
@@ -85,4 +127,32 @@ pub proof fn a_part_conforms_just_when_every_feature_clearly_passes(inspection: 
   spec is_every_one_met = inspection.requirements.all(it => is_met(it, inspection.gauges))
   claim (overall(all_outcomes(inspection)) == :passed)
     == (is_every_one_met and not inspection.requirements.is_empty())
+}
+
+// No feature is left out of the report, or listed under another verdict than its own.
+pub proof fn every_feature_is_listed_under_its_verdict(
+  inspection: Inspection,
+  requirement: Requirement,
+  place: Size,
+  aspect: Aspect,
+) {
+  require inspection.requirements.has(requirement) and place < requirement.features.size
+  require aspects_of(requirement.demand).has(aspect)
+
+  spec verdict =
+    verdict_due(requirement.demand, aspect, requirement.features[place], inspection.gauges)
+  spec wanted = Label { number: requirement.number, place, aspect }
+  claim with_verdict(all_outcomes(inspection), verdict).any(it => label(it) == wanted)
+
+  spec outcomes = all_outcomes(inspection)
+  prove labels_at(requirement, place).has(wanted)
+  prove range_list(0, requirement.features.size)[place] == place
+  prove labels_due(requirement).has(wanted)
+  prove outcomes.map(label).has(wanted)
+  prove outcomes.any(it => label(it) == wanted)
+  prove every other in inspection.requirements {
+    other.number != requirement.number or other == requirement
+  }
+
+  prove every it in outcomes { label(it) != wanted or it.verdict() == verdict }
 }
