@@ -3,7 +3,9 @@ import json { Json }
 import time
 import ./amount { Unit }
 import ./gauge { Gauges }
-import ./requirement { Demand, Entry, GaugeUse, Number, Places, Requirement, Spot, with_places }
+import ./requirement {
+  Demand, Entry, GaugeUse, Number, Places, Requirement, Spot, with_entry, with_gauge, with_places,
+}
 
 pub data Part {
   name: Text = "",
@@ -57,6 +59,9 @@ fn Inspection.index_of(self, number: Int) -> Size? {
 }
 
 pub fn Inspection.requirement(self, number: Int) -> read Requirement? {
+  claim every it in @requirements { it.number != number or result == it }
+  claim if result is some(found) { found.number == number and @requirements.has(found) }
+
   @requirements[try @index_of(number)]
 }
 
@@ -66,6 +71,24 @@ pub fn Inspection.next_number(self) -> Int { (@requirements.last()?.number else 
 pub fn Inspection.length_unit(self) -> Unit {
   units = @requirements.filter_map(it => it.demand.unit())
   units.last_where(it => it is :millimeter | :inch) else Unit.millimeter
+}
+
+spec fn differs_only_in_requirements(now: Inspection, was: Inspection) -> Bool {
+  now.part == was.part
+    and identical(now.gauges, was.gauges)
+    and now.has_example_drawing == was.has_example_drawing
+}
+
+// Whether nothing has changed, except perhaps what's entered for this requirement.
+spec fn differs_only_in_entries(now: Inspection, was: Inspection, number: Int) -> Bool {
+  differs_only_in_requirements(now, was)
+    and now.requirements.size == was.requirements.size
+    and every at, before in was.requirements {
+      after = now.requirements[at]
+      after == Requirement { ..before, features: after.features }
+        and after.features.size == before.features.size
+        and (before.number == number or after == before)
+    }
 }
 
 pub fn Inspection.add(edit self, definition: Definition) {
@@ -102,6 +125,13 @@ pub fn Inspection.remove(edit self, number: Int) {
 
 // Another tab may have removed the feature, and then this does nothing.
 pub fn Inspection.enter(edit self, number: Int, place: Size, entry: Entry) {
+  claim differs_only_in_entries(self, old self, number)
+  claim every at, before in old @requirements {
+    if before.number == number and before.features.get(place) is some(feature) {
+      @requirements[at].features.get(place) == with_entry(feature, entry)
+    }
+  }
+
   // What's entered for one feature never reaches another.
   claim @requirements.size == old @requirements.size
   claim every at, before in old @requirements {
@@ -116,13 +146,33 @@ pub fn Inspection.enter(edit self, number: Int, place: Size, entry: Entry) {
 }
 
 pub fn Inspection.choose_gauge(edit self, number: Int, place: Size, use: GaugeUse, id: Str) {
+  claim differs_only_in_entries(self, old self, number)
+  claim every at, before in old @requirements {
+    before.number != number or every other, feature in before.features {
+      @requirements[at].features.get(other) == with_gauge(feature, use, id, other == place)
+    }
+  }
+
   at = @index_of(number) else return
   @requirements[at].choose_gauge(place, use, id)
 }
 
 // Removes a gauge. The readings that were taken with it stay, and wait for another.
-pub fn Inspection.remove_gauge(edit self, id: Str) { @gauges.retain((other, _) => other != id) }
+pub fn Inspection.remove_gauge(edit self, id: Str) {
+  claim identical(self, Inspection { ..old self, gauges: @gauges })
+  claim not @gauges.has(id)
+  claim every other: Text {
+    other == id or @gauges.get(other) == (old @gauges).get(other)
+  }
+
+  @gauges.retain((other, _) => other != id)
+}
 
 pub fn Inspection.place_balloon(edit self, number: Int, spot: Spot) {
+  claim differs_only_in_requirements(self, old self)
+  claim @requirements == (old @requirements).map(it => {
+    if it.number == number { Requirement { ..it, spot } } else { it }
+  })
+
   if @index_of(number) is some(at) { @requirements[at].spot = spot }
 }

@@ -115,7 +115,21 @@ pub type Entry =
   | followup(Followup)
   | position_followup(Followup)
 
+pub spec fn with_entry(feature: Feature, entry: Entry) -> Feature {
+  match entry {
+    :size(size) => Feature { ..feature, size }
+    :offset_x(offset_x) => Feature { ..feature, offset_x }
+    :offset_y(offset_y) => Feature { ..feature, offset_y }
+    :answer(answer) => Feature { ..feature, answer }
+    :method(method) => Feature { ..feature, method }
+    :followup(followup) => Feature { ..feature, followup }
+    :position_followup(position_followup) => Feature { ..feature, position_followup }
+  }
+}
+
 pub fn Feature.enter(edit self, entry: Entry) {
+  claim self == with_entry(old self, entry)
+
   match entry {
     :size(typed) => @size = typed
     :offset_x(typed) => @offset_x = typed
@@ -129,8 +143,37 @@ pub fn Feature.enter(edit self, entry: Entry) {
 
 pub type GaugeUse = size | position
 
+// A feature after a gauge was chosen, either for it or for another place of its requirement.
+pub spec fn with_gauge(feature: Feature, use: GaugeUse, id: Str, is_own: Bool) -> Feature {
+  match use {
+    :size if is_own or (feature.size_gauge == "" and feature.size.is_blank()) =>
+      Feature { ..feature, size_gauge: id }
+    :position if is_own or (feature.position_gauge == "" and has_no_offset(feature)) =>
+      Feature { ..feature, position_gauge: id }
+    else => feature
+  }
+}
+
+spec fn has_no_offset(feature: Feature) -> Bool {
+  feature.offset_x.is_blank() and feature.offset_y.is_blank()
+}
+
 // The same gauge is suggested for the features that have neither a gauge nor a reading yet.
 pub fn Requirement.choose_gauge(edit self, place: Int, use: GaugeUse, id: Str) {
+  claim self == Requirement { ..old self, features: @features }
+  claim @features.size == old @features.size
+  claim every at, before in old @features {
+    @features[at] == with_gauge(before, use, id, at == place)
+  }
+
+  // A reading is never put down to a gauge that was chosen for another place after it was typed.
+  claim every at, before in old @features {
+    at == place or before.size.is_blank() or @features[at].size_gauge == before.size_gauge
+  }
+  claim every at, before in old @features {
+    at == place or has_no_offset(before) or @features[at].position_gauge == before.position_gauge
+  }
+
   for at in 0..@features.size {
     edit feature = @features[at]
     readings = if use == :size { "{feature.size}" } else { "{feature.offset_x}{feature.offset_y}" }
