@@ -4,7 +4,8 @@ import time
 import ./amount { Unit }
 import ./gauge { Gauges }
 import ./requirement {
-  Demand, Entry, GaugeUse, Number, Places, Requirement, Spot, with_entry, with_gauge, with_places,
+  Demand, Entry, Feature, GaugeUse, Number, Places, Requirement, Spot, with_entry, with_gauge,
+  with_places,
 }
 
 pub data Part {
@@ -91,9 +92,32 @@ spec fn differs_only_in_entries(now: Inspection, was: Inspection, number: Int) -
     }
 }
 
+spec fn all_but(inspection: Inspection, number: Int) -> [Requirement] {
+  inspection.requirements.filter(it => it.number != number)
+}
+
+// Whether the inspection has this requirement, whose places hold `kept` and then are blank.
+spec fn has_defined(
+  inspection: Inspection,
+  definition: Definition,
+  kept: [Feature],
+  spot: Spot?,
+) -> Bool {
+  found = inspection.requirement(definition.number) else return false
+  found.title == definition.title
+    and found.location == definition.location
+    and found.demand == definition.demand
+    and found.spot == spot
+    and found.features.size == definition.places
+    and every place, feature in found.features { feature == (kept.get(place) else Feature {}) }
+}
+
 pub fn Inspection.add(edit self, definition: Definition) {
   claim fails == (old @requirements).any(it => it.number == definition.number)
   claim if fails { identical(self, old self) }
+  claim if succeeds { has_defined(self, definition, [], none) }
+  claim if succeeds { all_but(self, definition.number) == old @requirements }
+  claim differs_only_in_requirements(self, old self)
 
   Definition { number, title, location, demand, places } = definition
   if @index_of(number) is not none { fail NumberTaken {} }
@@ -102,11 +126,25 @@ pub fn Inspection.add(edit self, definition: Definition) {
 
 // Changes what a requirement asks for. Its readings stay, and are judged by the new limits.
 pub fn Inspection.revise(edit self, old_number: Int, definition: Definition) {
+  claim fails == all_but(old self, old_number).any(it => it.number == definition.number)
   claim if fails { identical(self, old self) }
+  claim if succeeds {
+    match (old self).requirement(old_number) {
+      some(was) => has_defined(self, definition, was.features, was.spot)
+      none => has_defined(self, definition, [], none)
+    }
+  }
+
+  claim if succeeds {
+    all_but(self, definition.number) == all_but(old self, old_number)
+  }
+
+  claim differs_only_in_requirements(self, old self)
 
   at = @index_of(old_number) else return @add(definition)
   Definition { number, title, location, demand, places } = definition
   if number != old_number and @index_of(number) is not none { fail NumberTaken {} }
+  proof only_one_has_its_number(self, at)
   before = @requirements.remove(at)
   features = with_places(before.features, places)
   @insert(Requirement { number, title, location, demand, features, spot: before.spot })
@@ -114,13 +152,33 @@ pub fn Inspection.revise(edit self, old_number: Int, definition: Definition) {
 
 fn Inspection.insert(edit self, take requirement: Requirement) {
   proved require @requirements.all(it => it.number != requirement.number)
+  claim @requirements.has(requirement)
+  claim all_but(self, requirement.number) == old @requirements
 
   at = @requirements.find_where(it => it.number > requirement.number) else @requirements.size
   @requirements.insert(at, requirement)
+  proof only_one_has_its_number(self, at)
 }
 
 pub fn Inspection.remove(edit self, number: Int) {
-  if @index_of(number) is some(at) { _ = @requirements.remove(at) }
+  claim @requirements == all_but(old self, number)
+  claim differs_only_in_requirements(self, old self)
+
+  at = @index_of(number) else return
+  proof only_one_has_its_number(self, at)
+  _ = @requirements.remove(at)
+}
+
+proof fn only_one_has_its_number(inspection: Inspection, at: Size) {
+  require at < inspection.requirements.size
+
+  spec all = inspection.requirements
+  spec number = all[at].number
+  claim all_but(inspection, number) == all.without(at)
+
+  prove identical(all, all[..at] + [all[at]] + all[at + 1..])
+  prove identical(all[..at].filter(it => it.number != number), all[..at])
+  prove identical(all[at + 1..].filter(it => it.number != number), all[at + 1..])
 }
 
 // Another tab may have removed the feature, and then this does nothing.

@@ -87,7 +87,13 @@ pub fn Hole.tolerance(self) -> Tolerance {
 
 // How many features would lose their entries if there were only this many places.
 pub fn Requirement.entered_beyond(self, places: Places) -> Int {
+  claim (result == 0) == every at, feature in @features { at < places or is_unmeasured(feature) }
+
   @features[min(places, @features.size)..].count(it => it.has_entries())
+}
+
+spec fn is_unmeasured(feature: Feature) -> Bool {
+  feature.size.is_blank() and has_no_offset(feature) and feature.answer is none
 }
 
 fn Feature.has_entries(self) -> Bool {
