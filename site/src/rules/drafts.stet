@@ -65,7 +65,35 @@ pub fn cut_count(callout: Str) -> (Int?, Text) {
 
 pub fn RequirementDraft.tolerance(self) -> Tolerance? { read_tolerance(cut_count(@callout).1) }
 
+// Whether this is just what the form asks of each feature.
+spec fn asks_for(draft: RequirementDraft, demand: Demand) -> Bool {
+  match demand {
+    :dimension(it) =>
+      draft.kind == :dimension and draft.unit == it.unit and draft.tolerance() == some(it.tolerance)
+    :hole(hole) => draft.kind == :hole
+      and draft.unit == hole.unit
+      and draft.tolerance() is some(tolerance)
+      and tolerance.limits == :between(hole.sizes)
+      and tolerance.nominal == hole.nominal
+      and read_diameter(draft.zone) == some(hole.zone.diameter)
+      and draft.allows_bonus == (hole.zone.modifier == :at_maximum_material)
+    :note => draft.kind == :note
+  }
+}
+
 pub fn RequirementDraft.definition(self) -> Definition {
+  claim if succeeds { asks_for(self, result.demand) }
+  claim if succeeds { @number.trim().to_int() == some(Int(result.number)) }
+  claim if succeeds { @places.trim().to_int() == some(Int(result.places)) }
+  claim if succeeds {
+    result.title == @title.trim() and result.location == @location.trim()
+  }
+
+  // A callout for six holes never opens any other number of places.
+  claim if succeeds and @kind != :note and cut_count(@callout).0 is some(count) {
+    result.places == count
+  }
+
   number = Number.of(@number.trim().to_int() else 0)
     else fail Mistake { advice: "The number has to be a whole number from 1 to {max_number}." }
   if @title.is_blank() { fail Mistake { advice: "Say what this requirement is for." } }
@@ -126,6 +154,12 @@ pub fn GaugeDraft.from(gauge: Gauge) -> GaugeDraft {
 }
 
 pub fn GaugeDraft.gauge(self) -> Gauge {
+  spec typed = read_amount(@uncertainty.trim().strip_prefix("±") else @uncertainty)
+  claim succeeds == (not @name.is_blank() and typed is some(number) and number > 0)
+  claim if succeeds {
+    result.unit == @unit and (typed else 0) == result.uncertainty
+  }
+
   if @name.is_blank() { fail Mistake { advice: "Give the gauge a name." } }
   amount = read_amount(@uncertainty.trim().strip_prefix("±") else @uncertainty)
   uncertainty = Uncertainty.of(amount else 0)

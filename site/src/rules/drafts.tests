@@ -1,4 +1,7 @@
+import ./amount { Amount }
 import ./example
+import ./inspection { Inspection }
+import ./limits { Span }
 
 const holes = RequirementDraft {
   number: "3",
@@ -39,4 +42,66 @@ test "saving a requirement's form untouched changes nothing" {
   }
 
   expect bracket == example.bracket()
+}
+
+type Length = Amount where 0 < it <= 500_000
+
+test "a form for any hole is accepted, gives the numbers that were typed, and opens again as it was" (
+  number: Number,
+  places: Places,
+  low: Length,
+  spread: Length,
+  diameter: Length,
+  allows_bonus: Bool,
+) {
+  unit = each(Unit.millimeter, Unit.inch)
+  draft = RequirementDraft {
+    ..holes,
+    number: "{number}",
+    places: "{places}",
+    unit,
+    callout: "{places}X Ø{low} +{spread}/-0",
+    zone: "{each("", "Ø", " Ø ")}{diameter}",
+    allows_bonus,
+  }
+
+  zone = Zone {
+    diameter,
+    modifier: if allows_bonus { :at_maximum_material } else { :regardless_of_size },
+  }
+
+  hole = Hole { unit, sizes: Span { low, high: low + spread }, nominal: low, zone }
+  definition = Definition { number, title: "Holes", demand: :hole(hole), places }
+  expect draft.definition() == definition
+  expect reopened(definition) == definition
+}
+
+fn reopened(definition: Definition) -> Definition {
+  var inspection = Inspection()
+  inspection.add(definition)
+  RequirementDraft.from(inspection.requirements[0]).definition()
+}
+
+test "a dimension's form opens again as it was, in any unit" (unit: Unit) {
+  tolerance = read_tolerance(each("R3 max", "-1.5 min", "0 to 0.000001", "Ø20 -0.007/-0.020"))
+    else panic("it's a callout")
+  definition = Definition {
+    number: 1,
+    title: "Size",
+    demand: :dimension(Dimension { unit, tolerance }),
+  }
+
+  expect reopened(definition) == definition
+}
+
+test "a position tolerance is refused if there's more to it than a number" {
+  expect advice_on(RequirementDraft {
+    ..holes,
+    zone: each("0.2 M", "0.2Ⓜ", "0,2", "1Ø2", "±0.1", "R0.1"),
+  }).starts_with("The position")
+}
+
+test "saving a gauge's form untouched changes nothing" (unit: Unit, uncertainty: Uncertainty) {
+  gauge = Gauge { name: "CMM", serial: "C-02", unit, uncertainty }
+  expect GaugeDraft.from(gauge).gauge() == gauge
 }
