@@ -1,3 +1,5 @@
+import ./example
+
 fn note(number: Number, places: Places = 1) -> Definition {
   Definition { number, title: "Deburr", demand: :note, places }
 }
@@ -42,4 +44,34 @@ test "a saved inspection reads back, unless it breaks a rule" {
   saved = json.encode(inspection)
   expect json.try_decode<Inspection>(saved) == some(inspection)
   expect json.try_decode<Inspection>(saved.replace(`"number":2`, `"number":1`)) is none
+}
+
+test "any requirement, readings and gauges are saved exactly" (
+  definition: Definition,
+  entries: List<Entry>,
+  gauges: Gauges,
+) {
+  var inspection = Inspection()
+  inspection.gauges = gauges
+  inspection.add(Definition { ..definition, places: min(definition.places, 3) })
+  for entry in entries { inspection.enter(definition.number, 0, entry) }
+  expect json.try_decode<Inspection>(json.encode(inspection)) == some(inspection)
+}
+
+// The proofs take each of these rules for granted, and a file doesn't come through the forms.
+test "a file is refused if it has a number that no form would accept" {
+  (sound, broken) = each(
+    (`"uncertainty":0.006000`, `"uncertainty":0`),
+    (`"uncertainty":0.006000`, `"uncertainty":-0.006`),
+    (`"low":119.800000`, `"low":120.3`),
+    (`"low":6.600000`, `"low":6.9`),
+    (`"high":6.800000`, `"high":6.8000001`),
+    (`"high":6.800000`, `"high":1000001`),
+    (`"diameter":0.200000`, `"diameter":-0.2`),
+    (`"number":1,`, `"number":0,`),
+    (`"number":1,`, `"number":5,`),
+    (`"features":[`, `"features":[],"unused":[`),
+  )
+  saved = json.encode(example.bracket())
+  expect json.try_decode<Inspection>(saved.replace(sound, broken)) is none
 }
