@@ -2,6 +2,7 @@
 import ./amount { Exact, places_in }
 import ./finding { Finding, Gap, PositionFinding, SizeFinding }
 import ./limits { Limits }
+import ./position { is_within }
 import ./report { Outcome, with_verdict }
 import ./tolerance { Tolerance }
 import ./verdict { Verdict }
@@ -117,6 +118,8 @@ fn clear_position(found: PositionFinding) -> Exact {
 // A position is rounded up, to as many places as the figures that it's compared with. So it's shown
 // on the same side of each of them as it really is.
 fn shown_position(found: PositionFinding) -> Exact {
+  claim is_within(found.offset, result)
+
   compared = max(places_in(allowed_position(found)), places_in(clear_position(found)))
   step = 10.pow(Exact.places - max(found.hole.unit.places, compared))
   Exact.units(found.offset.position().units.round_up(step))

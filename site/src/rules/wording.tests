@@ -1,4 +1,9 @@
+import ./amount { Unit }
 import ./example
+import ./gauge { Gauge }
+import ./limits { Span }
+import ./position { Offset, Zone }
+import ./requirement { Hole }
 import ./report { outcomes_at }
 
 // The findings for a bolt hole: Ø6.6 to 6.8 by a gauge of ±0.004, and Ø0.2 Ⓜ by one of ±0.006.
@@ -42,3 +47,35 @@ test "a position is shown rounded up, and never across a figure that it's compar
 }
 
 expect bolt_hole("6.7").map(checked_with) == ["Bore gauge B-17 (±0.004 mm)", "CMM C-02 (±0.006 mm)"]
+
+type Millionths = Int where 1 <= it <= 300_000
+type Nudge = Int where -1500 <= it <= 1500
+
+// The zone is drawn to end near the hole's position, since only there can rounding mislead.
+test "any position is shown on its true side of the limit, and of a clear pass" (
+  x: Millionths,
+  y: Millionths,
+  doubt: Millionths,
+  nudge: Nudge,
+) {
+  (unit, uncertainty) = (each(Unit.millimeter, Unit.inch), Exact.units(doubt))
+  offset = Offset { x: Exact.units(x), y: Exact.units(y) }
+  diameter = max(offset.position() + Exact.units(nudge + each(0, doubt)), 0)
+  hole = Hole {
+    unit,
+    sizes: Span { low: 1, high: 2 },
+    zone: Zone { diameter, modifier: :regardless_of_size },
+  }
+
+  found = PositionFinding {
+    hole,
+    size: none,
+    offset,
+    gauge: Gauge { name: "CMM", unit, uncertainty },
+  }
+
+  shown = shown_position(found)
+  expect (shown <= diameter) == (offset.position() <= diameter)
+  expect (shown <= diameter - uncertainty) == (found.verdict() == :passed)
+  expect shown - offset.position() < if unit == :inch { 0.0001 } else { 0.001 }
+}
