@@ -52,7 +52,12 @@ fn tokens_in(typed: Str) -> List<Token>? {
     (sign, is_after_space) = (sign_at(text, start), start > end)
     end = text.bytes.skip(start + sign.size, digits_and_point)
     if end > start + sign.size {
-      tokens.push(:figure(Figure { value: try plain_amount(text[start..end]), sign, is_after_space }))
+      tokens.push(:figure(Figure {
+        value: try plain_amount(text[start..end]),
+        sign,
+        is_after_space,
+      }))
+
       next = text.bytes.skip(end, spaces)
       if text[next..].starts_with("°") { end = next + "°".size }
     } else {

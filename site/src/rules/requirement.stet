@@ -152,10 +152,14 @@ pub type GaugeUse = size | position
 // A feature after a gauge was chosen, either for it or for another place of its requirement.
 pub spec fn with_gauge(feature: Feature, use: GaugeUse, id: Str, is_own: Bool) -> Feature {
   match use {
-    :size if is_own or (feature.size_gauge == "" and feature.size.is_blank()) =>
-      Feature { ..feature, size_gauge: id }
-    :position if is_own or (feature.position_gauge == "" and has_no_offset(feature)) =>
-      Feature { ..feature, position_gauge: id }
+    :size if is_own or (feature.size_gauge == "" and feature.size.is_blank()) => Feature {
+      ..feature,
+      size_gauge: id,
+    }
+    :position if is_own or (feature.position_gauge == "" and has_no_offset(feature)) => Feature {
+      ..feature,
+      position_gauge: id,
+    }
     else => feature
   }
 }
@@ -176,6 +180,7 @@ pub fn Requirement.choose_gauge(edit self, place: Int, use: GaugeUse, id: Str) {
   claim every at, before in old @features {
     at == place or before.size.is_blank() or @features[at].size_gauge == before.size_gauge
   }
+
   claim every at, before in old @features {
     at == place or has_no_offset(before) or @features[at].position_gauge == before.position_gauge
   }
