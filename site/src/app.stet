@@ -5,6 +5,7 @@ import widgets/tabs
 import widgets/toasts
 import ./desk
 import ./navigation { Screen }
+import ./rules/inspection { Inspection }
 import ./views/gauges_screen { GaugesScreen }
 import ./views/masthead { Masthead }
 import ./views/measure_screen { MeasureScreen }
@@ -15,6 +16,8 @@ import ./views/summary { Summary }
 const config = site.Config { base: "./" }
 
 claim before desk.delete(_) { dialog.confirm returned true }
+claim before Inspection.remove(_, _) { dialog.confirm returned true }
+claim before Inspection.remove_gauge(_, _) { dialog.confirm returned true }
 
 view Page() {
   <Masthead/>

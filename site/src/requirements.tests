@@ -62,6 +62,20 @@ test "dropping measured places asks first" {
   expect tab.count(css(".feature")) == 3 and tally(tab) == "13 2 0 0"
 }
 
+test "dropping a measured place asks first even if the number changes too, and a blank one doesn't" {
+  tab = open_example()
+  pick(tab, "Bolt holes")
+  tab.click("Edit")
+  tab.type("Number", "30")
+  tab.type("Places", "4")
+  tab.click("Save")
+  expect tab.is_visible("Discard what's entered for 1 place?")
+  tab.click("Keep")
+  tab.type("Places", "5")
+  tab.click("Save")
+  expect tab.count(css(".feature")) == 5 and tally(tab) == "15 2 2 0"
+}
+
 test "removing a requirement takes its results with it" {
   tab = open_example()
   pick(tab, "Bolt holes")
