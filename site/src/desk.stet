@@ -2,6 +2,7 @@
 // change it only through `change`, which saves at once.
 import page
 import storage
+import widgets/dialog
 import ./rules/example
 import ./rules/inspection { Inspection, Part }
 import ./rules/report
@@ -30,6 +31,20 @@ pub fn change<E>(make_change: fn(edit Inspection) fails E) fails E {
   var changed = @inspection
   make_change(edit changed)
   @store.set(@open_id, changed)
+}
+
+// Asks before a change that loses work. Another inspection may be open by the time of the answer,
+// as when a second tab deletes this one, and then a yes doesn't count.
+pub fn confirm_loss(question: Text, detail: Text, accept: Text, decline: Text = "Cancel") -> Bool {
+  asked_about = @open_id
+  is_accepted = await dialog.confirm(
+    question,
+    detail: detail,
+    accept: accept,
+    decline: decline,
+    is_destructive: true,
+  )
+  is_accepted and @open_id == asked_about
 }
 
 pub fn open(id: Str) {

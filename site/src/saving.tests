@@ -59,6 +59,24 @@ test "two tabs see each other's readings, and can't both take a number" {
   expect tally(one) == "13 2 4 3" and tally(other) == "13 2 4 3"
 }
 
+test "a yes about an inspection that another tab has deleted doesn't change the example" {
+  one = open_example()
+  one.click("New inspection")
+  add_requirement(one, "Width", "2X 60 +-0.2")
+  pick(one, "Width")
+  one.type("Place 2: Reading", "60")
+  one.click("Edit")
+  one.type("Places", "1")
+  (ask, accept) = each(("Remove", "Remove it"), ("Save", "Discard"))
+  one.click(ask)
+  other = open_example()
+  choose(other, "Delete this inspection…")
+  other.click("Delete")
+  wait(1s)
+  one.click(accept)
+  expect one.texts(css("h1")) == ["Fan case sensor bracket"] and tally(one) == "15 2 2 2"
+}
+
 test "a picture that's attached in one tab shows in the other" {
   (one, other) = (open_example(), open_example())
   attach_picture(one)

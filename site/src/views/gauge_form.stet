@@ -23,12 +23,7 @@ pub view GaugeForm(id: Text? = none, start: GaugeDraft, on.saved: Text, on.close
 
   fn remove(removed_id: Text) {
     detail = "Readings that were taken with it won't count until they're given another gauge."
-    if await dialog.confirm(
-      "Remove this gauge?",
-      detail: detail,
-      accept: "Remove it",
-      is_destructive: true,
-    ) {
+    if await desk.confirm_loss("Remove this gauge?", detail, "Remove it") {
       desk.change(it => it.remove_gauge(removed_id))
       await on.close()
     }

@@ -36,12 +36,7 @@ pub view RequirementForm(existing: Requirement? = none, on.close) {
 
   fn remove(number: Int) {
     detail = "Its measurements will be removed too."
-    if await dialog.confirm(
-      "Remove requirement {number}?",
-      detail: detail,
-      accept: "Remove it",
-      is_destructive: true,
-    ) {
+    if await desk.confirm_loss("Remove requirement {number}?", detail, "Remove it") {
       desk.change(it => it.remove(number))
       await on.close()
     }
@@ -77,12 +72,11 @@ fn blank_draft() -> RequirementDraft {
 fn may_drop_places(number: Int, definition: Definition) -> Bool {
   lost = desk.inspection.requirement(number)?.entered_beyond(definition.places) else 0
   if lost == 0 { return true }
-  await dialog.confirm(
+  await desk.confirm_loss(
     "Discard what's entered for {lost.with_noun("place")}?",
-    detail: "Places are dropped from the end.",
-    accept: "Discard",
+    "Places are dropped from the end.",
+    "Discard",
     decline: "Keep",
-    is_destructive: true,
   )
 }
 
