@@ -46,6 +46,24 @@ test "a finer gauge settles a close result" {
   expect verdicts(tab) == ["Not measured"] and tab.is_visible("Choose the gauge that was used.")
 }
 
+// The other tests of exactness run as native code, and not as the page's JavaScript. These squares
+// are far too large for a float to tell apart.
+test "the page judges a position exactly, to the last decimal place" {
+  tab = open_example()
+  pick(tab, "Sensor bore")
+  tab.click("Edit")
+  tab.type("Position tolerance Ø", "900000.006")
+  tab.click("Save")
+  measure_hole(tab, 1, "22.046", "450000", "0")
+  expect verdicts(tab) == ["Pass", "Pass"]
+  measure_hole(tab, 1, "22.046001", "450000", "0.000001")
+  expect verdicts(tab) == ["Too close to call", "Too close to call"]
+  measure_hole(tab, 1, "22.053999", "450000.005999", "0.000001")
+  expect verdicts(tab) == ["Too close to call", "Too close to call"]
+  measure_hole(tab, 1, "22.054", "450000.006", "0")
+  expect verdicts(tab) == ["Fail", "Fail"]
+}
+
 test "a mistyped reading stays in its field, and takes away the earlier pass" {
   tab = open_example()
   pick(tab, "Overall length")
@@ -73,6 +91,16 @@ test "a note's answer can be changed, or taken back" {
   expect verdicts(tab) == ["Fail"]
   tab.click("Place 1: Doesn't conform")
   expect verdicts(tab) == ["Not measured"]
+}
+
+test "a note that can't be told is too close to call, and waits to hear how it was checked" {
+  tab = open_example()
+  pick(tab, "Remove all burrs and sharp edges")
+  tab.click("Place 1: Can't tell")
+  expect verdicts(tab) == ["Too close to call"]
+  expect tab.is_visible("The check couldn't tell whether the part meets this note.")
+  tab.type("Place 1: Checked with", " ")
+  expect verdicts(tab) == ["Not measured"] and tab.is_visible("Say how this was checked.")
 }
 
 // The strip has 100 units for the 0.2 between the limits, and the target has 42 for a radius of

@@ -85,6 +85,38 @@ test "each failure keeps its own follow-up, and none makes the part conform" {
   expect tab.value("Failure 2: Cause and action") == "Worn drill bush"
 }
 
+test "every kind of failure has a section, and a follow-up stays with its own as others come" {
+  tab = open_example()
+  pick(tab, "Corner radii")
+  tab.type("Place 2: Reading", "9.4")
+  go_to(tab, "Report")
+  tab.type("Failure 3: Nonconformance no.", "NC-7")
+  go_to(tab, "Measure")
+  pick(tab, "Sensor bore")
+  tab.type("Hole 1: X offset", "0.063")
+  pick(tab, "Remove all burrs and sharp edges")
+  tab.click("Place 1: Doesn't conform")
+  tab.type("Place 1: Checked with", "Fingernail")
+  tab.click("Edit")
+  tab.type("Number", "80")
+  tab.click("Save")
+  go_to(tab, "Report")
+  expect tab.texts(css(".failure header button"))
+    == ["No. 3.4", "No. 3.4", "No. 4", "No. 5.2", "No. 80"]
+  expect tab.texts(css(".failure h4"))[2..] == [
+    "Failure 3: Sensor bore, position",
+    "Failure 4: Corner radii, place 2 of 2",
+    "Failure 5: Remove all burrs and sharp edges",
+  ]
+  expect tab.texts(css(".evidence dd")).chunks(5).map(facts => facts[..4].join(" | "))[2..] == [
+    "Ø22.000 +0.050/−0.000 mm Ø0.100 | Ø0.100 mm max | Ø0.130 mm | CMM C-02 (±0.006 mm)",
+    "2X R10.000 ±0.500 mm | 9.500 to 10.500 mm | 9.400 mm | CMM C-02 (±0.006 mm)",
+    "Drawing note | As noted | Doesn't conform | Fingernail",
+  ]
+  expect List.filled_by(5, at => tab.value("Failure {at + 1}: Nonconformance no."))
+    == ["", "", "", "NC-7", ""]
+}
+
 test "the report explains each close result, and each position's limit" {
   tab = open_example()
   go_to(tab, "Report")

@@ -24,7 +24,8 @@ test "each mistake in a requirement has its own advice" {
   expect advice_on(RequirementDraft { ..holes, number: each("", "0", "1.5") })
     .starts_with("The number")
   expect advice_on(RequirementDraft { ..holes, title: " " }).starts_with("Say what")
-  expect advice_on(RequirementDraft { ..holes, places: each("0", "501") }).starts_with("Places has")
+  expect advice_on(RequirementDraft { ..holes, places: each("0", "501", "six") })
+    .starts_with("Places has")
   expect advice_on(RequirementDraft { ..holes, places: "5" }).starts_with("The callout says 6X")
   expect advice_on(RequirementDraft { ..holes, callout: "6.6" }).starts_with("Write the size")
   expect advice_on(RequirementDraft { ..holes, callout: "6.6 min" }).starts_with("A hole needs")

@@ -46,6 +46,18 @@ test "a position is shown rounded up, and never across a figure that it's compar
   expect allowed(bolt_hole("6.68285")[1]) == "Ø0.28285 mm max"
 }
 
+test "a position that's on its limit, or that waits for a size, says so" {
+  expect reason(bolt_hole("6.65")[1])
+    .starts_with("On the limit, but with these gauges a clear pass needs Ø0.240 mm or less.")
+  expect reason(bolt_hole("")[1]).starts_with("Measure this hole's diameter first")
+}
+
+test "gauges that could never pass a position are called too coarse" {
+  :position(found) = bolt_hole("6.65")[1] else panic("it's measured")
+  coarse = PositionFinding { ..found, gauge: Gauge { ..found.gauge, uncertainty: 0.247 } }
+  expect reason(:position(coarse)).contains("but these gauges are too coarse for any clear pass.")
+}
+
 expect bolt_hole("6.7").map(checked_with) == ["Bore gauge B-17 (±0.004 mm)", "CMM C-02 (±0.006 mm)"]
 
 type Millionths = Int where 1 <= it <= 300_000
