@@ -176,7 +176,6 @@ proof fn only_one_has_its_number(inspection: Inspection, at: Size) {
   spec number = all[at].number
   claim all_but(inspection, number) == all.without(at)
 
-  prove identical(all, all[..at] + [all[at]] + all[at + 1..])
   prove identical(all[..at].filter(it => it.number != number), all[..at])
   prove identical(all[at + 1..].filter(it => it.number != number), all[at + 1..])
 }

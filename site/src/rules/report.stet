@@ -144,8 +144,8 @@ pub proof fn every_feature_is_listed_under_its_verdict(
   spec wanted = Label { number: requirement.number, place, aspect }
   claim with_verdict(all_outcomes(inspection), verdict).any(it => label(it) == wanted)
 
+  // Some result has that label, and only this requirement has its number.
   spec outcomes = all_outcomes(inspection)
-  prove labels_at(requirement, place).has(wanted)
   prove range_list(0, requirement.features.size)[place] == place
   prove labels_due(requirement).has(wanted)
   prove outcomes.map(label).has(wanted)
@@ -153,6 +153,4 @@ pub proof fn every_feature_is_listed_under_its_verdict(
   prove every other in inspection.requirements {
     other.number != requirement.number or other == requirement
   }
-
-  prove every it in outcomes { label(it) != wanted or it.verdict() == verdict }
 }
