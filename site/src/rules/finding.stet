@@ -253,3 +253,8 @@ pub proof fn a_doubtful_size_never_helps_a_position(hole: Hole, feature: Feature
     hole.sizes.low <= size.value <= hole.sizes.high or found[1].finding.verdict() == without_bonus
   }
 }
+
+// A place that has just been opened has no verdict, whatever gauges there are.
+pub proof fn a_new_place_is_not_measured(demand: Demand, gauges: Gauges) {
+  claim checks(demand, Feature {}, gauges).all(check => check.finding.verdict() == :open)
+}
