@@ -86,3 +86,25 @@ test "removing a requirement takes its results with it" {
   go_to(tab, "Requirements")
   expect tab.texts(css(".requirements .balloon")) == ["1", "2", "4", "5", "6", "7", "8"]
 }
+
+test "a hole's radius isn't taken for its diameter" {
+  tab = open_example()
+  tab.click("Add requirement")
+  tab.click("Hole and position")
+  tab.type("Description", "Dowel hole")
+  tab.type("Size and tolerance", "R3.3 +0.1/-0")
+  tab.type("Position tolerance Ø", "0.2")
+  tab.click("Save")
+  expect tally(tab) == "15 2 2 2"
+  expect tab.is_visible("Give a hole's size as a diameter, and not as a radius.")
+}
+
+test "an angle isn't saved as a length" {
+  tab = open_example()
+  add_requirement(tab, "Bevel", "45° ±1°")
+  expect tally(tab) == "15 2 2 2"
+  expect tab.is_visible("The callout is in degrees, but Unit says mm.")
+  tab.type("Unit", "degrees")
+  tab.click("Save")
+  expect tab.texts(css(".requirements .callout")).last() == "45.00 ±1.00 degrees"
+}
