@@ -7,7 +7,7 @@ import ./position { Diameter, Zone }
 import ./requirement {
   Demand, Dimension, Hole, Number, Places, Requirement, max_number, max_places,
 }
-import ./tolerance { Tolerance, read_tolerance }
+import ./tolerance { Symbol, Tolerance, read_tolerance }
 
 pub data Mistake { advice: Text }
 
@@ -81,6 +81,14 @@ spec fn asks_for(draft: RequirementDraft, demand: Demand) -> Bool {
   }
 }
 
+spec fn symbol_of(demand: Demand) -> Symbol {
+  match demand {
+    :dimension(it) => it.tolerance.symbol
+    :hole(_) => :diameter
+    :note => :plain
+  }
+}
+
 pub fn RequirementDraft.definition(self) -> Definition {
   claim if succeeds { asks_for(self, result.demand) }
   claim if succeeds { @number.trim().to_int() == some(Int(result.number)) }
@@ -92,6 +100,15 @@ pub fn RequirementDraft.definition(self) -> Definition {
   // A callout for six holes never opens any other number of places.
   claim if succeeds and @kind != :note and cut_count(@callout).0 is some(count) {
     result.places == count
+  }
+
+  // A radius is never measured as a diameter, or an angle as a length.
+  claim if succeeds and @kind != :note and @tolerance() is some(typed) {
+    typed.symbol == :plain or symbol_of(result.demand) == typed.symbol
+  }
+
+  claim if succeeds and @kind != :note and @callout.contains("°") {
+    result.demand.unit() == some(:degree)
   }
 
   number = Number.of(@number.trim().to_int() else 0)
