@@ -127,6 +127,10 @@ fn RequirementDraft.demand(self) -> Demand {
   if @kind == :note { return :note }
   tolerance = @tolerance()
     else fail Mistake { advice: "Write the size with its tolerance, as in 25 ±0.1." }
+  if @callout.contains("°") and @unit != :degree {
+    fail Mistake { advice: "The callout is in degrees, but Unit says {@unit.label}." }
+  }
+
   if @kind == :hole {
     :hole(@hole(tolerance))
   } else {
@@ -137,6 +141,10 @@ fn RequirementDraft.demand(self) -> Demand {
 fn RequirementDraft.hole(self, tolerance: Tolerance) -> Hole {
   if @unit is not :millimeter | :inch {
     fail Mistake { advice: "A hole is measured in mm or in inches." }
+  }
+
+  if tolerance.symbol == :radius {
+    fail Mistake { advice: "Give a hole's size as a diameter, and not as a radius." }
   }
 
   :between(sizes) = tolerance.limits
