@@ -108,3 +108,14 @@ test "an angle isn't saved as a length" {
   tab.click("Save")
   expect tab.texts(css(".requirements .callout")).last() == "45.00 ±1.00 degrees"
 }
+
+test "a chamfer's length isn't taken for a count" {
+  tab = open_example()
+  tab.click("Add requirement")
+  tab.type("Description", "Chamfer")
+  tab.type("Size and tolerance", each("1 X 45° ±1°", "2x45° ±1°"))
+  tab.type("Unit", "degrees")
+  tab.click("Save")
+  expect tally(tab) == "15 2 2 2" and tab.value("Places") == "1"
+  expect tab.has_text(css(".alert"), "enter them as two requirements")
+}
