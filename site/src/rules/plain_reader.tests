@@ -108,7 +108,11 @@ pub fn plain_callout(typed: Str) -> (Int?, Tolerance)? {
   end = text.bytes.skip(sign_at(text, 0).size, digits)
   for times in ["x", "X", "×"] {
     rest = text[end..].trim().strip_prefix(times) else continue
-    return (some(try text[..end].to_int()), try plain_tolerance(rest))
+    tolerance = try plain_tolerance(rest)
+
+    // In "2 X 45°" and "10x20", the X means "by".
+    if tolerance.symbol == :plain and not text[end..].starts_with("{times} ") { return none }
+    return (some(try text[..end].to_int()), tolerance)
   }
 
   (none, try plain_tolerance(text))

@@ -91,3 +91,16 @@ test "a callout with several slips is read as it's written, or refused" (
 test "any other text is read as it's written, or refused" (typed: Text) {
   expect misread_number([typed]) == none and misread_callout([typed]) == none
 }
+
+test "two sizes with an X between them are refused, and a count is still read" (
+  first: u16,
+  second: Amount,
+) {
+  (times, size) = (each("x", "X", "×"), "{second} max")
+  for (before, after) in [(" ", " "), ("", ""), (" ", "")] {
+    expect read_by_form("{first}{before}{times}{after}{size}") is none
+    expect read_by_form("{first}{before}{times}{after}Ø{size}")?.0 == Int(first)
+  }
+
+  expect read_by_form("{first}{times} {size}")?.0 == Int(first)
+}
