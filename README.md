@@ -13,6 +13,7 @@ Work is saved in this browser as you type. *Inspections → Save to a file* make
 
 - **Limits are compared in exact decimals,** of up to six places. A reading with more places, or with a comma, is refused and never rounded.
 - **A tolerance that could be misread is refused.** Write an angle in decimal degrees, and not as `0°30`. Give both deviations, as in `0 +0/-0.1`, and space a range's dash evenly, since `0 -0.1` could be either. A callout with a degree sign needs degrees as its unit, and a hole's size can't be a radius.
+- **An X between two plain numbers is a count only as in `2X 45° ±1°`.** A chamfer or a slot, such as `2 X 45° ±1°` or `10x20 ±0.1`, is refused: enter its two sizes as two requirements. Before Ø or R, a count can have any spacing.
 - **Every repeated feature needs its own measurement,** with a gauge in the requirement's unit. The first gauge that you choose is filled in for the places that are still blank, but a reading never is.
 - **A result that's closer to a limit than its gauge's uncertainty is too close to call,** whether it's just inside or just outside. At exactly that distance, it's a pass or a failure.
 - **A hole's position** is twice its center's distance from true. Where the drawing has Ⓜ, its tolerance grows by the amount that the hole is over its minimum size.
@@ -21,7 +22,7 @@ Work is saved in this browser as you type. *Inspections → Save to a file* make
 - **A position fails** when it's over its tolerance by at least its gauge's uncertainty, even with the most bonus that the size gauge's error could have hidden. Between a pass and that, it's too close to call. A size that's read outside its limits, however narrowly, has no bonus here either.
 - **The part conforms only if every result is a clear pass.** A note's "Can't tell" is too close to call, and no disposition turns a failure into a pass.
 
-The brief leaves one thing open that an inspector should know: a position gauge's uncertainty is taken to be that of the position, which is a diameter. If yours is quoted for where the center is, enter twice that. A whole number before an X is always a count, so a chamfer such as `2 X 45° ±1°` would open two places: enter its length and its angle as two requirements. Datum shift, least material condition and pins aren't covered.
+The brief leaves one thing open that an inspector should know: a position gauge's uncertainty is taken to be that of the position, which is a diameter. If yours is quoted for where the center is, enter twice that. Datum shift, least material condition and pins aren't covered.
 
 ## What's proved, and what's tested
 

@@ -55,12 +55,32 @@ pub fn RequirementDraft.from(requirement: Requirement) -> RequirementDraft {
   }
 }
 
-// A drawing puts the number of places before a callout, as in "6X Ø6.6 +0.2/-0".
+// A drawing puts the number of places before a callout, as in "6X Ø6.6 +0.2/-0". Before a plain
+// number, an X that's spaced in any other way may mean "by", as in the chamfer "2 X 45°".
 pub fn cut_count(callout: Str) -> (Int?, Text) {
-  text = callout.lower_ascii().replace("×", "x")
+  (before, rest) = cut_at_times(callout) else return (none, callout)
+  count = before.trim().to_int() else return (none, callout)
+  is_spaced_as_count = before == before.trim_end() and rest.starts_with(" ")
+  if rest.is_blank() or (starts_with_number(rest) and not is_spaced_as_count) {
+    return (none, callout)
+  }
+
+  (count, rest)
+}
+
+fn cut_at_times(typed: Str) -> (Text, Text)? {
+  text = typed.lower_ascii().replace("×", "x")
   (before, after) = text.cut('x')
-  if before.trim().to_int() is some(count) and after is some(rest) { return (count, rest) }
-  (none, callout)
+  (before, try after)
+}
+
+fn starts_with_number(text: Str) -> Bool {
+  text.trim().chars.first() is some('0'..='9' | '.' | '+' | '-' | '−' | '–')
+}
+
+fn is_one_size_by_another(callout: Str) -> Bool {
+  (before, rest) = cut_at_times(callout) else return false
+  read_amount(before) is not none and starts_with_number(rest) and cut_count(callout).0 is none
 }
 
 pub fn RequirementDraft.tolerance(self) -> Tolerance? { read_tolerance(cut_count(@callout).1) }
@@ -125,6 +145,12 @@ pub fn RequirementDraft.definition(self) -> Definition {
 
 fn RequirementDraft.demand(self) -> Demand {
   if @kind == :note { return :note }
+  if is_one_size_by_another(@callout) {
+    fail Mistake {
+      advice: "If those are two sizes, enter them as two requirements. Write a count as in 6X 25 ±0.1.",
+    }
+  }
+
   tolerance = @tolerance()
     else fail Mistake { advice: "Write the size with its tolerance, as in 25 ±0.1." }
   if @callout.contains("°") and @unit != :degree {
