@@ -119,3 +119,13 @@ test "a chamfer's length isn't taken for a count" {
   expect tally(tab) == "15 2 2 2" and tab.value("Places") == "1"
   expect tab.has_text(css(".alert"), "enter them as two requirements")
 }
+
+test "a note that's typed with its count opens that many sections" {
+  tab = open_example()
+  tab.click("Add requirement")
+  tab.click("Note")
+  tab.type("Description", "6X deburr holes")
+  tab.click("Save")
+  pick(tab, "6X deburr holes")
+  expect tab.count(css(".feature")) == 6
+}
