@@ -117,10 +117,12 @@ pub fn RequirementDraft.definition(self) -> Definition {
     result.title == @title.trim() and result.location == @location.trim()
   }
 
-  // A callout for six holes never opens any other number of places.
+  // A callout or a description for six holes never opens any other number of places.
   claim if succeeds and @kind != :note and cut_count(@callout).0 is some(count) {
     result.places == count
   }
+
+  claim if succeeds and cut_count(@title).0 is some(count) { result.places == count }
 
   // A radius is never measured as a diameter, or an angle as a length.
   claim if succeeds and @kind != :note and @tolerance() is some(typed) {
