@@ -14,7 +14,7 @@ Work is saved in this browser as you type. *Inspections → Save to a file* make
 - **Limits are compared in exact decimals,** of up to six places. A reading with more places, or with a comma, is refused and never rounded.
 - **A tolerance that could be misread is refused.** Write an angle in decimal degrees, and not as `0°30`. Give both deviations, as in `0 +0/-0.1`, and space a range's dash evenly, since `0 -0.1` could be either. A callout with a degree sign needs degrees as its unit, and a hole's size can't be a radius.
 - **An X between two plain numbers is a count only as in `2X 45° ±1°`.** A chamfer or a slot, such as `2 X 45° ±1°` or `10x20 ±0.1`, is refused: enter its two sizes as two requirements. Before Ø or R, a count can have any spacing.
-- **Every repeated feature needs its own measurement,** with a gauge in the requirement's unit. The first gauge that you choose is filled in for the places that are still blank, but a reading never is.
+- **Every repeated feature needs its own measurement,** with a gauge in the requirement's unit. A count at the start of the callout or the description sets the number of places, so write a magnification later, as in `Inspect at 10X`. The first gauge that you choose is filled in for the places that are still blank, but a reading never is.
 - **A result that's closer to a limit than its gauge's uncertainty is too close to call,** whether it's just inside or just outside. At exactly that distance, it's a pass or a failure.
 - **A hole's position** is twice its center's distance from true. Where the drawing has Ⓜ, its tolerance grows by the amount that the hole is over its minimum size.
 - **A hole outside its size limits earns no bonus.**
@@ -33,7 +33,7 @@ These are proved for every input, in site/src/rules/:
 - **Each result** (finding.stet). It has the one of the four verdicts that the rules give to that feature's own readings and gauges, and holds those same figures. A size that isn't a clear pass never helps a position to pass, and a new place has no verdict.
 - **The report** (report.stet). There's one result for each place, or two for a hole, in the drawing's order. Each has its own number, place and follow-up, and is in the group for its verdict. The overall verdict is a pass just when there are requirements and every feature clearly passes, and a failure just when some result fails.
 - **Changes** (inspection.stet and requirement.stet). No two requirements share a number, and adding or revising one is refused only for that. A new one has as many blank places as were asked for, and a revised one keeps what was entered at each place that remains. An entry goes in its own field of its own feature. A chosen gauge goes to its place, and to that requirement's other places that have neither a gauge nor a reading. None of these changes anything else, and nor does placing a balloon, or removing a requirement or a gauge.
-- **Forms** (drafts.stet). If a requirement's form is accepted, it gives the number, places, unit, limits, zone and Ⓜ that were read from it, and its places agree with the callout's count. A radius is never taken as a diameter, or a callout with a degree sign in another unit. A gauge's form is accepted just when it has a name and an uncertainty above zero, and gives that uncertainty and its unit.
+- **Forms** (drafts.stet). If a requirement's form is accepted, it gives the number, places, unit, limits, zone and Ⓜ that were read from it, and its places agree with a count in the callout or the description. A radius is never taken as a diameter, or a callout with a degree sign in another unit. A gauge's form is accepted just when it has a name and an uncertainty above zero, and gives that uncertainty and its unit.
 
 It's also proved, in app.stet, that an inspection is deleted, or a requirement or a gauge removed, only after a confirmation was accepted. That it was about the same one is only tested, and so is asking before measured places are dropped.
 

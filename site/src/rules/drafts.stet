@@ -83,6 +83,10 @@ fn is_one_size_by_another(callout: Str) -> Bool {
   read_amount(before) is not none and starts_with_number(rest) and cut_count(callout).0 is none
 }
 
+pub fn RequirementDraft.take_places_from(edit self, typed: Str) {
+  if cut_count(typed).0 is some(count) { @places = "{count}" }
+}
+
 pub fn RequirementDraft.tolerance(self) -> Tolerance? { read_tolerance(cut_count(@callout).1) }
 
 // Whether this is just what the form asks of each feature.
@@ -140,6 +144,10 @@ pub fn RequirementDraft.definition(self) -> Definition {
     else fail Mistake { advice: "Places has to be a whole number from 1 to {max_places}." }
   if @kind != :note and cut_count(@callout).0 is some(count) and count != places {
     fail Mistake { advice: "The callout says {count}X, but Places says {places}." }
+  }
+
+  if cut_count(@title).0 is some(count) and count != places {
+    fail Mistake { advice: "The description starts with {count}X, but Places says {places}." }
   }
 
   Definition { number, title: @title.trim(), location: @location.trim(), demand: @demand(), places }

@@ -27,6 +27,9 @@ test "each mistake in a requirement has its own advice" {
   expect advice_on(RequirementDraft { ..holes, places: each("0", "501", "six") })
     .starts_with("Places has")
   expect advice_on(RequirementDraft { ..holes, places: "5" }).starts_with("The callout says 6X")
+  expect advice_on(RequirementDraft { ..holes, title: "8X holes" }).starts_with("The description")
+  expect advice_on(RequirementDraft { ..holes, title: each("6X holes", "2 X 45° chamfers") })
+    == "fine"
   expect advice_on(RequirementDraft { ..holes, callout: "6.6" }).starts_with("Write the size")
   expect advice_on(RequirementDraft { ..holes, callout: "6.6 min" }).starts_with("A hole needs")
   expect advice_on(RequirementDraft { ..holes, callout: "1 ±1" }).starts_with("A hole's smallest")

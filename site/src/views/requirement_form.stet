@@ -4,7 +4,7 @@ import widgets/toasts
 import ../desk
 import ../navigation
 import ../rules/amount { Unit }
-import ../rules/drafts { Kind, RequirementDraft, cut_count }
+import ../rules/drafts { Kind, RequirementDraft }
 import ../rules/inspection { Definition }
 import ../rules/requirement { Requirement }
 import ../rules/tolerance { Tolerance }
@@ -88,7 +88,15 @@ view Fields(edit draft: RequirementDraft) {
       </button>
     }
   </div>
-  <label>"Description"<input autofocus autocomplete="off" value={edit @draft.title}/></label>
+  <label>
+    "Description"
+    <input
+      autofocus
+      autocomplete="off"
+      value={edit @draft.title}
+      on.input={@draft.take_places_from(value)}
+    />
+  </label>
   <div class="field-row">
     <label>"Number"<input inputmode="numeric" value={edit @draft.number}/></label>
     <label>"Places"<input inputmode="numeric" value={edit @draft.places}/></label>
@@ -111,7 +119,7 @@ view SizeFields(edit draft: RequirementDraft) {
       <input
         autocomplete="off"
         value={edit @draft.callout}
-        on.input={if cut_count(@draft.callout).0 is some(count) { @draft.places = "{count}" }}
+        on.input={@draft.take_places_from(value)}
       />
     </label>
     <label>
