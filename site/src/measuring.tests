@@ -134,3 +134,11 @@ test "a reading that's under a minimum is drawn to the left of it" {
   expect verdicts(tab) == ["Fail"] and tab.attribute(css(".strip .dot"), "cx") == "0"
   expect tab.attribute(css(".strip [data-verdict=passed]"), "x") == "50"
 }
+
+test "a reading that's typed after Enter replaces the one that was there" {
+  tab = open_example()
+  pick(tab, "Corner radii")
+  tab.press_in("Place 1: Reading", "enter")
+  for key in ["1", "1"] { tab.press(key) }
+  expect tab.value("Place 2: Reading") == "11" and verdicts(tab) == ["Pass", "Fail"]
+}
