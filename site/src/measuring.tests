@@ -1,5 +1,5 @@
 import test_tabs { css }
-import ./steps { measure_hole, open_example, pick, tally, verdicts }
+import ./steps { go_to, measure_hole, open_example, pick, tally, verdicts }
 
 with test_tabs
 
@@ -141,4 +141,20 @@ test "a reading that's typed after Enter replaces the one that was there" {
   tab.press_in("Place 1: Reading", "enter")
   for key in ["1", "1"] { tab.press(key) }
   expect tab.value("Place 2: Reading") == "11" and verdicts(tab) == ["Pass", "Fail"]
+}
+
+test "wherever the page puts the focus on a reading, the next key starts it afresh" {
+  tab = open_example()
+  go_to(tab, "Report")
+  tab.click(
+    each(css(".failure:first-of-type header button"), "3.3 Bolt holes, hole 3 of 6, position")
+  )
+  var typed = List<Text>()
+  for _ in 0..4 {
+    tab.press("7")
+    typed.push(tab.value(css("input:focus")))
+    tab.press("enter")
+  }
+
+  expect typed == ["7", "7", "7", "7"]
 }
