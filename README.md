@@ -4,7 +4,7 @@ A form for showing that the first part made from a drawing matches it. It runs i
 
 1. **Requirements.** Press *New inspection*, and add each dimension, hole and note. Type a tolerance as the drawing has it: `25 +-0.1`, `6X 6.6 +0.2/-0`, `9.9 to 10.1` or `R3 max`. If you add a picture of the drawing, you can put a numbered balloon on each one.
 2. **Gauges.** List the gauges, each with its uncertainty.
-3. **Measure.** Each place has its own section. A hole takes its diameter, and how far its center is from its true position in X and Y. Enter moves to the next reading.
+3. **Measure.** Each place has its own section. A hole takes its diameter, and how far its center is from its true position in X and Y. Enter moves to the next reading, and what you type there replaces it.
 4. **Report.** Each failure has a section, with room for what's to be done about it. Print it, or download the results as CSV.
 
 Work is saved in this browser as you type. *Inspections → Save to a file* makes a copy to keep or send.

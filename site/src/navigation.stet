@@ -1,4 +1,5 @@
 // Where in the page the inspector is.
+import browser
 import ./desk
 import ./rules/requirement { Requirement }
 
@@ -27,5 +28,14 @@ pub fn measure(number: Int) {
 
 pub fn measure_place(number: Int, place: Int) {
   (@screen, @chosen_number) = (:measure, number)
-  Window.focus_match("#place-{place} input", 0)
+  focus_reading("#place-{place} input", 0)
+}
+
+// Selects what's in the field, as Tab does, so that a new reading isn't added to the end of the old.
+pub action focus_reading(selector: Text, index: Int) {
+  restart if running
+
+  Window.focus_match(selector, index)
+  await next_draw()
+  if document.active_element?.as<HTMLInputElement>() is some(field) { field.select() }
 }

@@ -1,5 +1,6 @@
 // The fields for one feature, and the verdict on what's in them.
 import ../desk
+import ../navigation
 import ../rules/amount { Unit, read_amount }
 import ../rules/finding { Aspect, Finding, checks }
 import ../rules/requirement { Answer, Demand, Entry, Feature, GaugeUse }
@@ -115,7 +116,7 @@ view Reading(name: Str, label: Str, unit: Unit, typed: Text, on.type: Text) {
 fn focus_next_reading() {
   stops = Window.find(".enter-stop", "")
   at = stops.find_where(((_, has_focus)) => has_focus) else return
-  if at + 1 < stops.size { Window.focus_match(".enter-stop", at + 1) }
+  if at + 1 < stops.size { navigation.focus_reading(".enter-stop", at + 1) }
 }
 
 view NoteFields(name: Str, feature: Feature, on.enter: Entry) {
