@@ -129,3 +129,17 @@ test "a note that's typed with its count opens that many sections" {
   pick(tab, "6X deburr holes")
   expect tab.count(css(".feature")) == 6
 }
+
+test "dropping a place asks first if it has a follow-up, though its reading was cleared" {
+  tab = open_example()
+  pick(tab, "Corner radii")
+  tab.type("Place 2: Reading", "9.4")
+  go_to(tab, "Report")
+  tab.type("Failure 3: Cause and action", "Wrong cutter")
+  tab.click("No. 5.2")
+  tab.type("Place 2: Reading", "")
+  tab.click("Edit")
+  tab.type("Places", "1")
+  tab.click("Save")
+  expect tab.is_visible("Discard what's entered for 1 place?")
+}
