@@ -87,13 +87,17 @@ pub fn Hole.tolerance(self) -> Tolerance {
 
 // How many features would lose their entries if there were only this many places.
 pub fn Requirement.entered_beyond(self, places: Places) -> Int {
-  claim (result == 0) == every at, feature in @features { at < places or is_unmeasured(feature) }
+  claim (result == 0) == every at, feature in @features { at < places or is_untouched(feature) }
 
   @features[min(places, @features.size)..].count(it => it.has_entries())
 }
 
-spec fn is_unmeasured(feature: Feature) -> Bool {
-  feature.size.is_blank() and has_no_offset(feature) and feature.answer is none
+// Whether it's as a new place would be. Gauges don't count, since the page fills those in.
+spec fn is_untouched(feature: Feature) -> Bool {
+  Feature { size, size_gauge, offset_x, offset_y, position_gauge, .. } = feature
+  size.is_blank()
+    and has_no_offset(feature)
+    and feature == Feature { size, size_gauge, offset_x, offset_y, position_gauge }
 }
 
 fn Feature.has_entries(self) -> Bool {
