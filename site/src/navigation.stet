@@ -31,7 +31,7 @@ pub fn measure_place(number: Int, place: Int) {
   focus_reading("#place-{place} input", 0)
 }
 
-// Selects what's in the field, as Tab does, so that a new reading isn't added to the end of the old.
+// Selects what's in the field, as Tab does, so that a new reading isn't added to the old.
 pub action focus_reading(selector: Text, index: Int) {
   restart if running
 

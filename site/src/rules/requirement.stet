@@ -101,7 +101,11 @@ spec fn is_untouched(feature: Feature) -> Bool {
 }
 
 fn Feature.has_entries(self) -> Bool {
-  @answer is not none or not "{@size}{@offset_x}{@offset_y}".is_blank()
+  not "{@size}{@offset_x}{@offset_y}".is_blank()
+    or @answer is not none
+    or @method != ""
+    or @followup != Followup {}
+    or @position_followup != Followup {}
 }
 
 // Gives each place its own feature. Those that were there keep their entries, and new ones are
