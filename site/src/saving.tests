@@ -99,3 +99,19 @@ test "a damaged inspection doesn't vanish unmentioned" {
   tab.reload()
   expect tab.is_visible("1 saved inspection couldn't be read.")
 }
+
+test "a yes to removing one requirement doesn't remove another that has taken its number" {
+  (one, other) = (open_example(), open_example())
+  pick(one, "Overall length")
+  one.click("Edit")
+  one.click("Remove")
+  for (title, number) in [("Overall length", "20"), ("Bolt holes", "1")] {
+    pick(other, title)
+    other.click("Edit")
+    other.type("Number", number)
+    other.click("Save")
+  }
+
+  one.click("Remove it")
+  expect tally(one) == "15 2 2 2"
+}
