@@ -15,9 +15,10 @@ import ./views/summary { Summary }
 
 const config = site.Config { base: "./" }
 
-claim before desk.delete(_) { dialog.confirm returned true }
-claim before Inspection.remove(_, _) { dialog.confirm returned true }
-claim before Inspection.remove_gauge(_, _) { dialog.confirm returned true }
+// Work is removed only after a yes that confirm_loss has found to be still good.
+claim before desk.delete(_) { desk.confirm_loss returned true }
+claim before Inspection.remove(_, _) { desk.confirm_loss returned true }
+claim before Inspection.remove_gauge(_, _) { desk.confirm_loss returned true }
 
 view Page() {
   <Masthead/>

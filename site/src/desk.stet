@@ -36,6 +36,8 @@ pub fn change<E>(make_change: fn(edit Inspection) fails E) fails E {
 // Asks before a change that loses work. Another inspection may be open by the time of the answer,
 // as when a second tab deletes this one, and then a yes doesn't count.
 pub fn confirm_loss(question: Text, detail: Text, accept: Text, decline: Text = "Cancel") -> Bool {
+  claim if result { dialog.confirm returned true }
+
   asked_about = @open_id
   is_accepted = await dialog.confirm(
     question,

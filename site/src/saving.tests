@@ -1,5 +1,7 @@
-import test_tabs { css, wait }
-import ./steps { add_requirement, attach_picture, choose, go_to, open_example, pick, tally }
+import test_tabs { BrowserTab, css, wait }
+import ./steps {
+  add_requirement, attach_picture, choose, go_to, measure_hole, open_example, pick, tally,
+}
 
 with test_tabs
 
@@ -114,4 +116,46 @@ test "a yes to removing one requirement doesn't remove another that has taken it
 
   one.click("Remove it")
   expect tally(one) == "15 2 2 2"
+}
+
+// Each question that's asked before work is removed.
+type Question = requirement | places | gauge | example
+
+fn open_form_for(tab: BrowserTab, question: Question) {
+  pick(tab, "Bolt holes")
+  if question is :requirement | :places { tab.click("Edit") }
+  if question == :places { tab.type("Places", "4") }
+  if question == :gauge {
+    go_to(tab, "Gauges")
+    tab.click("Edit Bore gauge B-17")
+  }
+}
+
+fn ask(tab: BrowserTab, question: Question) {
+  match question {
+    :requirement | :gauge => tab.click("Remove")
+    :places => tab.click("Save")
+    :example => choose(tab, "Reset the example…")
+  }
+}
+
+table yes_to(question: Question) -> Str {
+  :requirement or :gauge => "Remove it"
+  :places                => "Discard"
+  :example               => "Reset"
+}
+
+test "no yes counts once another tab has changed the inspection, and the next one does" {
+  question = each(Question.all)
+  (one, other) = (open_example(), open_example())
+  open_form_for(one, question)
+  ask(one, question)
+  pick(other, "Bolt holes")
+  measure_hole(other, 6, "6.7", "0", "0")
+  one.click(yes_to(question))
+  expect tally(one) == "17 2 2 0"
+  expect one.is_visible("Nothing was removed, since another tab has just changed this inspection.")
+  ask(one, question)
+  one.click(yes_to(question))
+  expect tally(one) != "17 2 2 0"
 }
