@@ -3,6 +3,7 @@
 import page
 import storage
 import widgets/dialog
+import widgets/toasts
 import ./rules/example
 import ./rules/inspection { Inspection, Part }
 import ./rules/report
@@ -33,12 +34,12 @@ pub fn change<E>(make_change: fn(edit Inspection) fails E) fails E {
   @store.set(@open_id, changed)
 }
 
-// Asks before a change that loses work. Another inspection may be open by the time of the answer,
-// as when a second tab deletes this one, and then a yes doesn't count.
+// Asks before a change that loses work. If another tab changes or deletes the inspection meanwhile,
+// a yes doesn't count, since it would lose something that wasn't asked about.
 pub fn confirm_loss(question: Text, detail: Text, accept: Text, decline: Text = "Cancel") -> Bool {
   claim if result { dialog.confirm returned true }
 
-  asked_about = @open_id
+  (asked_id, asked_about) = (@open_id, @inspection)
   is_accepted = await dialog.confirm(
     question,
     detail: detail,
@@ -46,7 +47,11 @@ pub fn confirm_loss(question: Text, detail: Text, accept: Text, decline: Text = 
     decline: decline,
     is_destructive: true,
   )
-  is_accepted and @open_id == asked_about
+  if not is_accepted { return false }
+  if @open_id == asked_id and @inspection == asked_about { return true }
+  notice = "Nothing was removed, since another tab has just changed this inspection."
+  toasts.show(notice, kind: :warning)
+  false
 }
 
 pub fn open(id: Str) {

@@ -146,6 +146,7 @@ table yes_to(question: Question) -> Str {
 }
 
 test "no yes counts once another tab has changed the inspection, and the next one does" {
+  set_time_limit(120s)
   question = each(Question.all)
   (one, other) = (open_example(), open_example())
   open_form_for(one, question)

@@ -1,7 +1,6 @@
 // The bar along the top, for starting, opening and deleting inspections.
 import icons { Icon }
 import uploads
-import widgets/dialog
 import widgets/menus
 import ../desk
 import ../drawing
@@ -56,7 +55,7 @@ action ask_to_delete(id: Text) {
   }
 
   detail = "All that you've entered for “{desk.inspection.part.title()}” will be lost."
-  if await dialog.confirm(question, detail: detail, accept: accept, is_destructive: true) {
+  if await desk.confirm_loss(question, detail, accept) {
     desk.delete(id)
     drawing.attach(id, none)
   }
