@@ -160,3 +160,17 @@ test "no yes counts once another tab has changed the inspection, and the next on
   one.click(yes_to(question))
   expect tally(one) != "17 2 2 0"
 }
+
+test "a form that was left open doesn't undo another tab's tighter tolerance" {
+  (one, other) = (open_example(), open_example())
+  for tab in [one, other] {
+    pick(tab, "Overall length")
+    tab.click("Edit")
+  }
+
+  other.type("Size and tolerance", "120 +-0.02")
+  other.click("Save")
+  one.type("Sheet and zone", "1 B4")
+  one.click("Save")
+  expect other.texts(css(".sheet .callout")) == ["120.000 ±0.020 mm"]
+}
