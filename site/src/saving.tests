@@ -174,3 +174,37 @@ test "a form that was left open doesn't undo another tab's tighter tolerance" {
   one.click("Save")
   expect other.texts(css(".sheet .callout")) == ["120.000 ±0.020 mm"]
 }
+
+test "no form saves over a field that another tab has changed" {
+  set_time_limit(120s)
+  (screen, opener, field, typed) = each(
+    ("Measure", "Edit", "Description", "Length"),
+    ("Measure", "Edit", "Places", "2"),
+    ("Measure", "Edit", "Unit", "in"),
+    ("Gauges", "Edit Caliper K-31", "Gauge ID", "K-32"),
+    ("Gauges", "Edit Caliper K-31", "Uncertainty ±", "0.3"),
+  )
+  (one, other) = (open_example(), open_example())
+  for tab in [one, other] {
+    go_to(tab, screen)
+    tab.click(opener)
+  }
+
+  other.type(field, typed)
+  other.click("Save")
+  saved = other.stored_file("inspections/example")
+  one.click("Save")
+  expect saved is not none and other.stored_file("inspections/example") == saved
+  expect one.has_text(css(".alert"), "Another tab has changed this")
+}
+
+test "a form still saves after another tab has typed a reading" {
+  (one, other) = (open_example(), open_example())
+  pick(one, "Overall length")
+  one.click("Edit")
+  one.type("Size and tolerance", "121 +-0.2")
+  pick(other, "Overall length")
+  other.type("Place 1: Reading", "121")
+  one.click("Save")
+  expect one.value("Place 1: Reading") == "121" and tally(one) == "15 2 2 2"
+}
