@@ -45,7 +45,7 @@ These are only tested too: that a sound requirement's form is accepted, and open
 
 A saved inspection or a file is checked as it's read, and refused if its numbers break a rule that the proofs rely on, as backward limits, an uncertainty of zero or a repeated requirement number would.
 
-Stet's pages are experimental, and this one has been tried only in Chromium. Placing a balloon needs a pointer. If two tabs change one inspection at the same instant, the later save wins.
+Stet's pages are experimental, and this one has been tried only in Chromium. Placing a balloon needs a pointer. If two tabs change one inspection at the same instant, the later save wins. Otherwise a form won't save over another tab's change to the same requirement or gauge, and a yes doesn't count if the inspection changed while the question was up.
 
 ## Working on it
 

@@ -6,10 +6,16 @@ import ../rules/amount { Unit }
 import ../rules/drafts { GaugeDraft }
 
 pub view GaugeForm(id: Text? = none, start: GaugeDraft, on.saved: Text, on.close) {
+  var opened_with = start
   var draft = start
   var advice = ""
 
   fn save() {
+    if id is not none and start != @opened_with {
+      @advice = "Another tab has changed this gauge. Press Cancel, and open it again."
+      return
+    }
+
     gauge = @draft.gauge() catch mistake {
       @advice = mistake.advice
       return

@@ -10,10 +10,17 @@ import ../rules/requirement { Requirement }
 import ../rules/tolerance { Tolerance }
 
 pub view RequirementForm(existing: Requirement? = none, on.close) {
-  var draft = existing.map(it => RequirementDraft.from(it)) else blank_draft()
+  live saved = existing.map(it => RequirementDraft.from(it))
+  var opened_with = @saved
+  var draft = @saved else blank_draft()
   var advice = ""
 
   fn save() {
+    if @saved != @opened_with {
+      @advice = "Another tab has changed this requirement. Press Cancel, and open it again."
+      return
+    }
+
     definition = @draft.definition() catch mistake {
       @advice = mistake.advice
       return
