@@ -58,3 +58,17 @@ test "a balloon lands under the pointer while the drawing is zoomed in" {
   click_drawing(tab)
   expect is_first_balloon_where_clicked(tab)
 }
+
+test "a stray picture replaces the drawing only after a yes" {
+  tab = open_example()
+  attach_picture(tab)
+  drawing = tab.stored_file("drawing/example")?.body
+  tab.add_file("photo.png", "image/png", "photo".bytes)
+  tab.drop_files(css(".drop-zone"), ["photo.png"])
+  expect drawing is not none and tab.stored_file("drawing/example")?.body == drawing
+  tab.click("Keep")
+  expect tab.stored_file("drawing/example")?.body == drawing
+  tab.drop_files(css(".drop-zone"), ["photo.png"])
+  tab.click("Replace")
+  expect tab.stored_file("drawing/example")?.text() == "photo"
+}
