@@ -26,6 +26,11 @@ fn key_for(inspection_id: Str) -> Text { "drawing/{inspection_id}" }
 pub action attach(inspection_id: Text, file: File?) {
   queue if running
 
+  // A picture is stored only where there's none, or after a yes.
+  claim before Storage.set_file(key, _) {
+    file is none or Storage.get_file(key) returned :missing or desk.confirm_loss returned true
+  }
+
   if file is some(chosen) and not picture_types.has(Files.content_type(chosen)) {
     return toasts.show("The drawing has to be a PNG, JPEG or WebP picture.", kind: :error)
   }
