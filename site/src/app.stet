@@ -4,6 +4,7 @@ import widgets/dialog
 import widgets/tabs
 import widgets/toasts
 import ./desk
+import ./drawing
 import ./navigation { Screen }
 import ./rules/inspection { Inspection }
 import ./views/gauges_screen { GaugesScreen }
@@ -19,6 +20,11 @@ const config = site.Config { base: "./" }
 claim before desk.delete(_) { desk.confirm_loss returned true }
 claim before Inspection.remove(_, _) { desk.confirm_loss returned true }
 claim before Inspection.remove_gauge(_, _) { desk.confirm_loss returned true }
+
+// A picture is stored only where there's none, or after a yes.
+claim before drawing.store(key, file) {
+  file is none or Storage.get_file(key) returned :missing or desk.confirm_loss returned true
+}
 
 view Page() {
   <Masthead/>

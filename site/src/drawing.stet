@@ -26,18 +26,24 @@ fn key_for(inspection_id: Str) -> Text { "drawing/{inspection_id}" }
 pub action attach(inspection_id: Text, file: File?) {
   queue if running
 
-  // A picture is stored only where there's none, or after a yes.
-  claim before Storage.set_file(key, _) {
-    file is none or Storage.get_file(key) returned :missing or desk.confirm_loss returned true
-  }
-
   if file is some(chosen) and not picture_types.has(Files.content_type(chosen)) {
     return toasts.show("The drawing has to be a PNG, JPEG or WebP picture.", kind: :error)
   }
 
-  if not await Storage.set_file(key_for(inspection_id), file) {
+  stored_as = key_for(inspection_id)
+  if file is not none and await Storage.get_file(stored_as) is not :missing {
+    detail = "The picture that's there now will be lost. The balloons stay where they are."
+    if not await desk.confirm_loss("Replace the drawing?", detail, "Replace", decline: "Keep") {
+      return
+    }
+  }
+
+  if not await store(stored_as, file) {
     toasts.show("This browser couldn't save the picture.", kind: :error)
   }
 
   @times_attached += 1
 }
+
+// Call `attach` instead. This is public for the claim in app.stet, which says when it may be called.
+pub fn store(key: Str, file: File?) -> Bool { await Storage.set_file(key, file) }
