@@ -208,3 +208,12 @@ test "a form still saves after another tab has typed a reading" {
   one.click("Save")
   expect one.value("Place 1: Reading") == "121" and tally(one) == "15 2 2 2"
 }
+
+test "a new inspection doesn't have the last one's picture" {
+  tab = open_example()
+  tab.click("New inspection")
+  attach_picture(tab)
+  expect tab.count(css(".paper")) == 1
+  tab.click("New inspection")
+  expect tab.count(css(".paper")) == 0
+}
