@@ -40,7 +40,8 @@ pub view Masthead() {
 
 fn start() {
   // A second press doesn't leave a blank inspection behind.
-  if desk.is_example or desk.inspection != Inspection() { desk.add(Inspection()) }
+  is_blank = desk.inspection == Inspection() and not drawing.has_picture
+  if desk.is_example or not is_blank { desk.add(Inspection()) }
   navigation.show(:requirements)
   Window.focus("part-name")
 }
