@@ -1,5 +1,5 @@
 import test_tabs { BrowserTab, css, wait }
-import ./steps { add_requirement, attach_picture, open_example }
+import ./steps { add_requirement, attach_picture, go_to, open_example }
 
 with test_tabs
 
@@ -71,4 +71,26 @@ test "a stray picture replaces the drawing only after a yes" {
   tab.drop_files(css(".drop-zone"), ["photo.png"])
   tab.click("Replace")
   expect tab.stored_file("drawing/example")?.text() == "photo"
+}
+
+fn spot_of(tab: BrowserTab, number: Int) -> Text? {
+  tab.attribute(css(".pin", text: "{number}"), "style")
+}
+
+test "opening a balloon by the keyboard doesn't move the one that's being placed" {
+  tab = open_example()
+  tab.click("Place balloons")
+  tab.press_in("Balloon 3: Fail", "enter")
+  go_to(tab, "Requirements")
+  expect spot_of(tab, 1) == "left: 24%; top: 6.6%;"
+}
+
+test "a balloon can be placed with the keyboard alone" {
+  tab = open_example()
+  add_requirement(tab, "Width", "60 +-0.2")
+  tab.press_in("Place balloons", "enter")
+  expect tab.is_focused("Balloon to place")
+  for key in ["tab", "left", "left", "tab", "right", "tab", "enter"] { tab.press(key) }
+  expect spot_of(tab, 9) == "left: 48%; top: 51%;" and spot_of(tab, 1) == "left: 24%; top: 6.6%;"
+  expect tab.is_focused("Place balloons")
 }
