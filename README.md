@@ -2,7 +2,7 @@
 
 A form for showing that the first part made from a drawing matches it. It runs in the browser with no server, and opens on an example bracket that you can change freely.
 
-1. **Requirements.** Press *New inspection*, and add each dimension, hole and note. Type a tolerance as the drawing has it: `25 +-0.1`, `6X 6.6 +0.2/-0`, `9.9 to 10.1` or `R3 max`. If you add a picture of the drawing, you can put a numbered balloon on each one.
+1. **Requirements.** Press *New inspection*, and add each dimension, hole and note. Type a tolerance as the drawing has it: `25 +-0.1`, `6X 6.6 +0.2/-0`, `9.9 to 10.1` or `R3 max`. If you add a picture of the drawing, you can put a numbered balloon on each one, by a click or with two sliders.
 2. **Gauges.** List the gauges, each with its uncertainty.
 3. **Measure.** Each place has its own section. A hole takes its diameter, and how far its center is from its true position in X and Y. Enter moves to the next reading, and what you type there replaces it.
 4. **Report.** Each failure has a section, with room for what's to be done about it. Print it, or download the results as CSV.
@@ -45,7 +45,7 @@ These are only tested too: that a sound requirement's form is accepted, and open
 
 A saved inspection or a file is checked as it's read, and refused if its numbers break a rule that the proofs rely on, as backward limits, an uncertainty of zero or a repeated requirement number would.
 
-Stet's pages are experimental, and this one has been tried only in Chromium. Placing a balloon needs a pointer. If two tabs change one inspection at the same instant, the later save wins. Otherwise a form won't save over another tab's change to the same requirement or gauge, and a yes doesn't count if the inspection changed while the question was up.
+Stet's pages are experimental, and this one has been tried only in Chromium. If two tabs change one inspection at the same instant, the later save wins. Otherwise a form won't save over another tab's change to the same requirement or gauge, and a yes doesn't count if the inspection changed while the question was up.
 
 ## Working on it
 

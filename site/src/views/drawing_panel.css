@@ -7,4 +7,6 @@ img { display: block; width: 100vw; max-width: 100%; }
 .is-placing .pin { pointer-events: none; }
 
 .tools { min-height: 3rem; padding: 0.4rem 1rem; border-top: 1px solid var(--border); }
-select { width: auto; max-width: 18rem; }
+select { width: auto; max-width: 12rem; }
+.slider { display: flex; flex-direction: row; align-items: center; gap: 0.4rem; font-size: 0.75rem; }
+.slider input { width: 5.5rem; }

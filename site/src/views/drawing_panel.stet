@@ -9,6 +9,8 @@ import ../rules/report { outcomes_of, overall }
 import ../rules/requirement { Requirement, Spot, spot_scale }
 import ./marks { Balloon }
 
+const middle = Spot { across: spot_scale / 2, down: spot_scale / 2 }
+
 pub view DrawingPanel() {
   // The number of the balloon that the next click on the drawing places.
   var placing: Int? = none
@@ -74,31 +76,58 @@ view Pin(requirement: Requirement, spot: Spot) {
     style.left="{100.0 * F64(spot.across) / F64(spot_scale)}%"
     style.top="{100.0 * F64(spot.down) / F64(spot_scale)}%"
     aria-label="Balloon {requirement.number}: {@verdict.label}"
-    on.click={navigation.measure(requirement.number)}
+    on.click={
+      // Otherwise a press of Enter would count as a click on the drawing's corner.
+      event.stop_propagation()
+      navigation.measure(requirement.number)
+    }
   >
     <Balloon number={requirement.number} verdict={@verdict}/>
   </button>
 }
 
 view Tools(edit placing: Int?) {
+  fn finish() {
+    @placing = none
+    Window.focus("place-balloons")
+  }
+
   <div class="tools row">
-    if @placing is not none {
+    if @placing is some(number) {
       <span>"Click the drawing to place"</span>
-      <select aria-label="Balloon to place" value={edit @placing}>
+      <select autofocus aria-label="Balloon to place" value={edit @placing}>
         for it in desk.inspection.requirements {
           <option value="{it.number}">"{it.number}. {it.title}"</option>
         }
       </select>
-      <button class="small" on.click={@placing = none}>"Done"</button>
+      <Sliders number={number}/>
+      <button class="small" on.click={finish()}>"Done"</button>
     } else {
       if desk.inspection.requirements.first() is some(first) {
-        <button class="small" on.click={@placing = first_unplaced() else first.number}>
+        <button id="place-balloons" class="small" on.click={@placing = first_unplaced() else first.number}>
           "Place balloons"
         </button>
       }
       <PictureButton label="Change picture"/>
     }
   </div>
+}
+
+// Places a balloon without a pointer. One that has no spot yet starts from the middle.
+view Sliders(number: Int) {
+  live spot = desk.inspection.requirement(number)?.spot else middle
+
+  fn move_to(moved: Spot) { desk.change(it => it.place_balloon(number, moved)) }
+
+  <Slider label="Across" at={@spot.across} on.slide={move_to(Spot { ..@spot, across: value })}/>
+  <Slider label="Down" at={@spot.down} on.slide={move_to(Spot { ..@spot, down: value })}/>
+}
+
+view Slider(label: Str, at: Int, on.slide: Int) {
+  <label class="slider">
+    {label}
+    <input type="range" min="0" max={spot_scale} step={spot_scale / 100} value={at} on.input={on.slide(value)}/>
+  </label>
 }
 
 view PictureButton(label: Str) {
