@@ -91,3 +91,10 @@ test "any position is shown on its true side of the limit, and of a clear pass" 
   expect (shown <= diameter - uncertainty) == (found.verdict() == :passed)
   expect shown - offset.position() < if unit == :inch { 0.0001 } else { 0.001 }
 }
+
+test "a position that fails for want of a bonus says if the hole's size is in doubt" {
+  found = bolt_hole("6.801")
+  expect found.map(it => it.verdict()) == [:too_close, :failed]
+  expect reason(found[1])
+    == "0.050 mm over the limit. The hole was read just outside its size limits, so it earns no bonus. That size is too close to call, so measure it again with a finer gauge."
+}
