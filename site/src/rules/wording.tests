@@ -98,3 +98,15 @@ test "a position that fails for want of a bonus says if the hole's size is in do
   expect reason(found[1])
     == "0.050 mm over the limit. The hole was read just outside its size limits, so it earns no bonus. That size is too close to call, so measure it again with a finer gauge."
 }
+
+test "a position's reason never says more of a hole's size than the size's own verdict does" (
+  nudge: Nudge,
+) {
+  limit: Exact = each(6.6, 6.8)
+  found = bolt_hole("{limit + Exact.units(nudge * 4)}")
+  (size, words) = (found[0].verdict(), reason(found[1]))
+  expect words.contains("is outside its size limits") == (size == :failed)
+  if not words.contains("at its minimum size") {
+    expect words.contains("That size is too close to call") == (size == :too_close)
+  }
+}
