@@ -94,8 +94,12 @@ fn bonus_reason(found: PositionFinding) -> Text {
   hole = found.hole
   size = found.size else return "The drawing allows this hole no bonus."
   limits = Limits.between(hole.sizes)
-  if limits.margin(size.value) < 0 {
+  if limits.judge(size) == :failed {
     return "The hole is outside its size limits, so it earns no bonus."
+  }
+
+  if limits.margin(size.value) < 0 {
+    return "The hole was read just outside its size limits, so it earns no bonus. That size is too close to call, so measure it again with a finer gauge."
   }
 
   if found.bonus().earned == 0 {
