@@ -53,3 +53,12 @@ test "a unit with no gauge offers to add one, which is then chosen" {
   tab.click("Save")
   expect verdicts(tab) == ["Pass"]
 }
+
+test "a length gauge's form says which uncertainty a position needs" {
+  tab = open_example()
+  go_to(tab, "Gauges")
+  tab.click("Add gauge")
+  expect tab.has_text(css(".hint"), "twice the uncertainty of the hole's center")
+  tab.type("Measures in", "degrees")
+  expect tab.count(css(".hint")) == 0
+}

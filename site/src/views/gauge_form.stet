@@ -53,6 +53,11 @@ pub view GaugeForm(id: Text? = none, start: GaugeDraft, on.saved: Text, on.close
           </select>
         </label>
       </div>
+      if @draft.unit is :millimeter | :inch {
+        <p class="hint muted">
+          "For hole positions, enter the uncertainty of the position, which is a diameter. That's twice the uncertainty of the hole's center."
+        </p>
+      }
       if not @advice.is_empty() { <p class="alert danger" role="alert">{@advice}</p> }
       <footer>
         if id is some(existing) {
