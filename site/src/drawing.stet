@@ -45,5 +45,5 @@ pub action attach(inspection_id: Text, file: File?) {
   @times_attached += 1
 }
 
-// Call `attach` instead. This is public for the claim in app.stet, which says when it may be called.
+// This is public only for the claim in app.stet. Call `attach` instead.
 pub fn store(key: Str, file: File?) -> Bool { await Storage.set_file(key, file) }

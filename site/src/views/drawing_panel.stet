@@ -104,7 +104,11 @@ view Tools(edit placing: Int?) {
       <button class="small" on.click={finish()}>"Done"</button>
     } else {
       if desk.inspection.requirements.first() is some(first) {
-        <button id="place-balloons" class="small" on.click={@placing = first_unplaced() else first.number}>
+        <button
+          id="place-balloons"
+          class="small"
+          on.click={@placing = first_unplaced() else first.number}
+        >
           "Place balloons"
         </button>
       }
@@ -126,7 +130,14 @@ view Sliders(number: Int) {
 view Slider(label: Str, at: Int, on.slide: Int) {
   <label class="slider">
     {label}
-    <input type="range" min="0" max={spot_scale} step={spot_scale / 100} value={at} on.input={on.slide(value)}/>
+    <input
+      type="range"
+      min="0"
+      max={spot_scale}
+      step={spot_scale / 100}
+      value={at}
+      on.input={on.slide(value)}
+    />
   </label>
 }
 
