@@ -11,6 +11,7 @@ import ./views/gauges_screen { GaugesScreen }
 import ./views/masthead { Masthead }
 import ./views/measure_screen { MeasureScreen }
 import ./views/report_screen { ReportScreen }
+import ./views/requirement_form
 import ./views/requirements_screen { RequirementsScreen }
 import ./views/summary { Summary }
 
@@ -20,6 +21,10 @@ const config = site.Config { base: "./" }
 claim before desk.delete(_) { desk.confirm_loss returned true }
 claim before Inspection.remove(_, _) { desk.confirm_loss returned true }
 claim before Inspection.remove_gauge(_, _) { desk.confirm_loss returned true }
+
+claim before Inspection.revise(_, _, definition) {
+  requirement_form.may_drop_places(places: definition.places) returned true
+}
 
 // A picture is stored only where there's none, or after a yes.
 claim before drawing.store(key, file) {

@@ -5,8 +5,7 @@ import ../desk
 import ../navigation
 import ../rules/amount { Unit }
 import ../rules/drafts { Kind, RequirementDraft }
-import ../rules/inspection { Definition }
-import ../rules/requirement { Requirement }
+import ../rules/requirement { Places, Requirement }
 import ../rules/tolerance { Tolerance }
 
 pub view RequirementForm(existing: Requirement? = none, on.close) {
@@ -26,7 +25,7 @@ pub view RequirementForm(existing: Requirement? = none, on.close) {
       return
     }
 
-    if existing is some(before) and not await may_drop_places(before.number, definition) { return }
+    if existing is some(before) and not await may_drop_places(before, definition.places) { return }
     desk.change(it => if existing is some(before) {
       it.revise(before.number, definition)
     } else {
@@ -76,8 +75,13 @@ fn blank_draft() -> RequirementDraft {
   }
 }
 
-fn may_drop_places(number: Int, definition: Definition) -> Bool {
-  lost = desk.inspection.requirement(number)?.entered_beyond(definition.places) else 0
+// This is public only for the claim in app.stet.
+pub fn may_drop_places(before: Requirement, places: Places) -> Bool {
+  claim if result {
+    before.entered_beyond(places) == 0 or desk.confirm_loss returned true
+  }
+
+  lost = before.entered_beyond(places)
   if lost == 0 { return true }
   await desk.confirm_loss(
     "Discard what's entered for {lost.with_noun("place")}?",
