@@ -1,5 +1,6 @@
 // Which places get a gauge when it's chosen for one of them.
 import test_tabs { BrowserTab, css }
+import ./rules/requirement { GaugeUse }
 import ./steps { add_requirement, open_example, pick, verdicts }
 
 with test_tabs
@@ -72,4 +73,85 @@ test "a position gauge that's reached by keys goes to each hole's position, and 
   choose_by_keys(tab, "Hole 1: Position gauge", ["down", "down"])
   expect shown(tab, 2, noun: "Hole", list: "Position gauge") == ["B-17", "B-17"]
   expect shown(tab, 2, noun: "Hole") == ["", ""]
+}
+
+// What a list of the example's mm gauges offers, from the top.
+const options: List<(Text, Text)> = [
+  ("", "Choose a gauge…"),
+  ("C-02", cmm),
+  ("B-17", "Bore gauge B-17 (±0.004 mm)"),
+  ("K-31", caliper),
+]
+
+type Row = Int where 0 <= it <= 3
+type Move = down | up | point(Row)
+type Moves = List<Move> where 1 <= it.size <= 4
+type HoleIndex = Int where 0 <= it <= 2
+type Step = visit(HoleIndex, GaugeUse, Moves) | measure(HoleIndex, GaugeUse)
+type Steps = List<Step> where 2 <= it.size <= 6
+
+// One list, as the inspector sees it.
+data Slot { row: Int = 0, has_reading: Bool = false }
+
+table list_for(use: GaugeUse) -> Str {
+  :size     => "Gauge"
+  :position => "Position gauge"
+}
+
+// Makes the moves in a list and leaves it. Returns the row that it ends on, if it ever moved.
+fn visit(tab: BrowserTab, list: Str, start: Int, moves: [Move]) -> Int? {
+  var row = start, has_moved = false
+  tab.focus(list)
+  for move in moves {
+    before = row
+    match move {
+      :down => {
+        tab.press("down")
+        row = min(row + 1, options.size - 1)
+      }
+      :up => {
+        tab.press("up")
+        row = max(row - 1, 0)
+      }
+      :point(to) => if to != row {
+        tab.type(list, options[to].1)
+        row = to
+      }
+    }
+
+    has_moved = has_moved or row != before
+  }
+
+  tab.press("tab")
+  if has_moved { row } else { none }
+}
+
+test "however a list is moved through, only the gauge that it's left on is filled in" (
+  steps: Steps,
+) {
+  set_time_limit(120s)
+  tab = open_holes("3X 5 +0.1/-0")
+  var model = [[Slot {}; 3]; 2]
+  for step in steps {
+    match step {
+      :visit(hole, use, moves) => {
+        edit slots = model[Int(use)]
+        row = visit(tab, "Hole {hole + 1}: {list_for(use)}", slots[hole].row, moves) else continue
+        for edit slot in slots {
+          if slot.row == 0 and not slot.has_reading { slot.row = row }
+        }
+
+        slots[hole].row = row
+      }
+      :measure(hole, use) => {
+        tab.type("Hole {hole + 1}: {if use == :size { "Diameter" } else { "Y offset" }}", "5")
+        model[Int(use)][hole].has_reading = true
+      }
+    }
+
+    for use in GaugeUse.all {
+      expect shown(tab, 3, noun: "Hole", list: list_for(use))
+        == model[Int(use)].map(slot => copy options[slot.row].0)
+    }
+  }
 }
