@@ -1,11 +1,15 @@
 // Which places get a gauge when it's chosen for one of them.
+import json
 import test_tabs { BrowserTab, css }
+import ./rules/example
+import ./rules/inspection { Definition, Inspection }
 import ./rules/requirement { GaugeUse }
-import ./steps { add_requirement, open_example, pick, verdicts }
+import ./steps { add_requirement, go_to, open_example, pick, verdicts }
 
 with test_tabs
 
 const cmm = "CMM C-02 (±0.006 mm)"
+const bore_gauge = "Bore gauge B-17 (±0.004 mm)"
 const caliper = "Caliper K-31 (±0.030 mm)"
 
 fn open_rib(callout: Str) -> BrowserTab {
@@ -15,16 +19,10 @@ fn open_rib(callout: Str) -> BrowserTab {
   tab
 }
 
-fn open_holes(callout: Str) -> BrowserTab {
-  tab = open_example()
-  tab.click("Add requirement")
-  tab.click("Hole and position")
-  tab.type("Description", "Dowel holes")
-  tab.type("Size and tolerance", callout)
-  tab.type("Position tolerance Ø", "0.2")
+fn change_unit(tab: BrowserTab, unit: Str) {
+  tab.click("Edit")
+  tab.type("Unit", unit)
   tab.click("Save")
-  pick(tab, "Dowel holes")
-  tab
 }
 
 // The id of the gauge that each list shows. In the example, that's the gauge's serial number.
@@ -69,17 +67,55 @@ test "coming back to change one place's gauge leaves the others alone" {
 }
 
 test "a position gauge that's reached by keys goes to each hole's position, and to no diameter" {
-  tab = open_holes("2X 5 +0.1/-0")
+  tab = open_example()
+  tab.click("Add requirement")
+  tab.click("Hole and position")
+  tab.type("Description", "Dowel holes")
+  tab.type("Size and tolerance", "2X 5 +0.1/-0")
+  tab.type("Position tolerance Ø", "0.2")
+  tab.click("Save")
+  pick(tab, "Dowel holes")
   choose_by_keys(tab, "Hole 1: Position gauge", ["down", "down"])
   expect shown(tab, 2, noun: "Hole", list: "Position gauge") == ["B-17", "B-17"]
   expect shown(tab, 2, noun: "Hole") == ["", ""]
+}
+
+test "a list that still has the focus leaves alone what another tab enters meanwhile" {
+  one = open_rib("4X 3 ±0.1")
+  other = open_example()
+  pick(other, "Rib")
+  one.press_in("Place 1: Gauge", "down")
+  other.type("Place 2: Reading", "3")
+  other.type("Place 3: Gauge", bore_gauge)
+  for key in ["down", "down", "down", "tab"] { one.press(key) }
+  expect shown(one, 4) == ["K-31", "C-02", "B-17", "K-31"]
+}
+
+test "a look at another window isn't leaving the list" {
+  tab = open_rib("3X 3 ±0.1")
+  tab.press_in("Place 1: Gauge", "down")
+  tab.fire_event("Place 1: Gauge", "blur")
+  choose_by_keys(tab, "Place 1: Gauge", ["down", "down"])
+  expect shown(tab, 3) == ["K-31", "K-31", "K-31"]
+}
+
+test "a gauge that was added for a place stays at the others when that place's is changed" {
+  tab = open_rib("2X 3 ±0.1")
+  change_unit(tab, "in")
+  tab.click(css("#place-0 button"))
+  tab.type("Name", "Tape")
+  tab.type("Uncertainty ±", "0.05")
+  tab.click("Save")
+  tape = tab.value("Place 1: Gauge")
+  choose_by_keys(tab, "Place 1: Gauge", ["up"])
+  expect tape != "" and shown(tab, 2) == ["", tape]
 }
 
 // What a list of the example's mm gauges offers, from the top.
 const options: List<(Text, Text)> = [
   ("", "Choose a gauge…"),
   ("C-02", cmm),
-  ("B-17", "Bore gauge B-17 (±0.004 mm)"),
+  ("B-17", bore_gauge),
   ("K-31", caliper),
 ]
 
@@ -96,6 +132,24 @@ data Slot { row: Int = 0, has_reading: Bool = false }
 table list_for(use: GaugeUse) -> Str {
   :size     => "Gauge"
   :position => "Position gauge"
+}
+
+// The holes come from storage, which is quicker than typing them into the form.
+fn open_three_holes() -> BrowserTab {
+  bracket = example.bracket()
+  var holes = Inspection()
+  holes.gauges = bracket.gauges
+  holes.add(Definition {
+    number: 1,
+    title: "Holes",
+    demand: bracket.requirements[2].demand,
+    places: 3,
+  })
+
+  tab = open_example()
+  tab.store_file("inspections/example", json.encode(holes).bytes)
+  go_to(tab, "Measure")
+  tab
 }
 
 // Makes the moves in a list and leaves it. Returns the row that it ends on, if it ever moved.
@@ -130,7 +184,7 @@ test "however a list is moved through, only the gauge that it's left on is fille
   steps: Steps,
 ) {
   set_time_limit(120s)
-  tab = open_holes("3X 5 +0.1/-0")
+  tab = open_three_holes()
   var model = [[Slot {}; 3]; 2]
   for step in steps {
     match step {

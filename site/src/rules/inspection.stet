@@ -4,8 +4,8 @@ import time
 import ./amount { Unit }
 import ./gauge { Gauges }
 import ./requirement {
-  Demand, Entry, Feature, GaugeUse, Number, Places, Requirement, Spot, with_entry, with_gauge,
-  with_places,
+  Demand, Entry, Feature, Filled, GaugeUse, Number, Places, Requirement, Spot, is_waiting,
+  with_entry, with_gauge, with_places,
 }
 
 pub data Part {
@@ -202,16 +202,28 @@ pub fn Inspection.enter(edit self, number: Int, place: Size, entry: Entry) {
   if place < @requirements[at].features.size { @requirements[at].features[place].enter(entry) }
 }
 
-pub fn Inspection.choose_gauge(edit self, number: Int, place: Size, use: GaugeUse, id: Str) {
+// `earlier` is what the last call returned, if the focus has stayed in the same list since.
+pub fn Inspection.choose_gauge(
+  edit self,
+  number: Int,
+  place: Size,
+  use: GaugeUse,
+  id: Str,
+  earlier: Filled = Filled {},
+) -> ignorable Filled {
   claim differs_only_in_entries(self, old self, number)
   claim every at, before in old @requirements {
     before.number != number or every other, feature in before.features {
-      @requirements[at].features.get(other) == with_gauge(feature, use, id, other == place)
+      is_filled = other != place and is_waiting(feature, other, use, earlier)
+      @requirements[at].features.get(other)
+          == with_gauge(feature, use, id, other == place or is_filled)
+        and result.places.has(other) == is_filled
+        and result.gauge == id
     }
   }
 
-  at = @index_of(number) else return
-  @requirements[at].choose_gauge(place, use, id)
+  at = @index_of(number) else return Filled {}
+  @requirements[at].choose_gauge(place, use, id, earlier)
 }
 
 // Removes a gauge. The readings that were taken with it stay, and wait for another.

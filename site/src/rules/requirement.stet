@@ -157,31 +157,60 @@ pub fn Feature.enter(edit self, entry: Entry) {
 
 pub type GaugeUse = size | position
 
-// A feature after a gauge was chosen, either for it or for another place of its requirement.
-pub spec fn with_gauge(feature: Feature, use: GaugeUse, id: Str, is_own: Bool) -> Feature {
-  match use {
-    :size if is_own or (feature.size_gauge == "" and feature.size.is_blank()) => Feature {
-      ..feature,
-      size_gauge: id,
-    }
-    :position if is_own or (feature.position_gauge == "" and has_no_offset(feature)) => Feature {
-      ..feature,
-      position_gauge: id,
-    }
-    else => feature
-  }
+// The other places that a list has filled in since the focus came to it, and the gauge that they
+// got. They follow the list until the focus leaves, so that none keeps a gauge that was passed
+// over.
+pub data Filled { gauge: Text = "", places: List<Int> = [] }
+
+pub fn Feature.gauge(self, use: GaugeUse) -> Str {
+  if use == :size { @size_gauge } else { @position_gauge }
+}
+
+fn Feature.has_reading(self, use: GaugeUse) -> Bool {
+  not (if use == :size { @size.is_blank() } else { "{@offset_x}{@offset_y}".is_blank() })
 }
 
 spec fn has_no_offset(feature: Feature) -> Bool {
   feature.offset_x.is_blank() and feature.offset_y.is_blank()
 }
 
-// The same gauge is suggested for the features that have neither a gauge nor a reading yet.
-pub fn Requirement.choose_gauge(edit self, place: Int, use: GaugeUse, id: Str) {
+// Whether the feature at `at` takes a gauge that's chosen for another place.
+pub spec fn is_waiting(feature: Feature, at: Int, use: GaugeUse, earlier: Filled) -> Bool {
+  (gauge, is_blank) = match use {
+    :size => (feature.size_gauge, feature.size.is_blank())
+    :position => (feature.position_gauge, has_no_offset(feature))
+  }
+
+  is_blank and (gauge == "" or (gauge == earlier.gauge and earlier.places.has(at)))
+}
+
+pub spec fn with_gauge(feature: Feature, use: GaugeUse, id: Str, is_given: Bool) -> Feature {
+  match use {
+    :size if is_given => Feature { ..feature, size_gauge: id }
+    :position if is_given => Feature { ..feature, position_gauge: id }
+    else => feature
+  }
+}
+
+// The same gauge is filled in for the features that have no reading yet, and either no gauge or
+// just the one that this list gave them `earlier`.
+pub fn Requirement.choose_gauge(
+  edit self,
+  place: Int,
+  use: GaugeUse,
+  id: Str,
+  earlier: Filled,
+) -> Filled {
   claim self == Requirement { ..old self, features: @features }
   claim @features.size == old @features.size
   claim every at, before in old @features {
-    @features[at] == with_gauge(before, use, id, at == place)
+    @features[at]
+      == with_gauge(before, use, id, at == place or is_waiting(before, at, use, earlier))
+  }
+
+  claim result.gauge == id
+  claim every at, before in old @features {
+    result.places.has(at) == (at != place and is_waiting(before, at, use, earlier))
   }
 
   // A reading is never put down to a gauge that was chosen for another place after it was typed.
@@ -193,10 +222,49 @@ pub fn Requirement.choose_gauge(edit self, place: Int, use: GaugeUse, id: Str) {
     at == place or has_no_offset(before) or @features[at].position_gauge == before.position_gauge
   }
 
+  var filled = Filled { gauge: id }
   for at in 0..@features.size {
+    invariant every other: Int {
+      filled.places.has(other)
+        == (0 <= other < at
+          and other != place
+          and is_waiting(old @features[other], other, use, earlier))
+    }
+
     edit feature = @features[at]
-    readings = if use == :size { "{feature.size}" } else { "{feature.offset_x}{feature.offset_y}" }
-    edit gauge = if use == :size { feature.size_gauge } else { feature.position_gauge }
-    if at == place or (gauge.is_empty() and readings.is_blank()) { gauge = id }
+    if at != place {
+      is_following = feature.gauge(use) == earlier.gauge and earlier.places.has(at)
+      if feature.has_reading(use) or not (feature.gauge(use) == "" or is_following) { continue }
+      filled.places.push(at)
+    }
+
+    if use == :size { feature.size_gauge = id } else { feature.position_gauge = id }
   }
+
+  filled
+}
+
+// Passing over a gauge on the way to another is the same as going straight there.
+pub proof fn a_gauge_that_is_passed_over_leaves_no_trace(
+  requirement: Requirement,
+  place: Int,
+  use: GaugeUse,
+  passed_over: Str,
+  meant: Str,
+) {
+  claim after_choosing(requirement, place, use, passed_over, meant)
+    == after_choosing(requirement, place, use, none, meant)
+}
+
+spec fn after_choosing(
+  requirement: Requirement,
+  place: Int,
+  use: GaugeUse,
+  first: Str?,
+  last: Str,
+) -> Requirement {
+  var changed = requirement, filled = Filled {}
+  if first is some(id) { filled = changed.choose_gauge(place, use, id, filled) }
+  _ = changed.choose_gauge(place, use, last, filled)
+  changed
 }

@@ -3,7 +3,7 @@ import ../desk
 import ../navigation
 import ../rules/amount { Unit, read_amount }
 import ../rules/finding { Aspect, Finding, checks }
-import ../rules/requirement { Answer, Demand, Entry, Feature, GaugeUse }
+import ../rules/requirement { Answer, Demand, Entry, Feature }
 import ../rules/wording
 import ./gauge_choice { GaugeChoice }
 import ./marks { VerdictBadge }
@@ -13,9 +13,6 @@ pub view FeatureSection(number: Int, demand: Demand, place: Size, places: Size, 
   live name = "{demand.noun()} {place + 1}"
 
   fn enter(entry: Entry) { desk.change(it => it.enter(number, place, entry)) }
-  fn choose_gauge(use: GaugeUse, id: Str) {
-    desk.change(it => it.choose_gauge(number, place, use, id))
-  }
 
   <section class="feature panel" id="place-{place}" aria-label={@name}>
     if places > 1 { <h3>"{@name} of {places}"</h3> }
@@ -44,7 +41,9 @@ pub view FeatureSection(number: Int, demand: Demand, place: Size, places: Size, 
                 label="Position gauge"
                 unit={unit}
                 chosen={feature.position_gauge}
-                on.choose={choose_gauge(:position, value)}
+                number={number}
+                place={place}
+                use={:position}
               />
             }
             (aspect, some(unit)) => {
@@ -61,7 +60,9 @@ pub view FeatureSection(number: Int, demand: Demand, place: Size, places: Size, 
                 label="Gauge"
                 unit={unit}
                 chosen={feature.size_gauge}
-                on.choose={choose_gauge(:size, value)}
+                number={number}
+                place={place}
+                use={:size}
               />
             }
           }

@@ -3,17 +3,46 @@ import icons { Icon }
 import ../desk
 import ../rules/amount { Unit }
 import ../rules/drafts { GaugeDraft }
+import ../rules/requirement { Filled, GaugeUse }
 import ./gauge_form { GaugeForm }
 
-pub view GaugeChoice(name: Str, label: Str, unit: Unit, chosen: Text, on.choose: Text) {
+pub view GaugeChoice(
+  name: Str,
+  label: Str,
+  unit: Unit,
+  chosen: Text,
+  number: Int,
+  place: Size,
+  use: GaugeUse,
+) {
   var is_adding = false
+  var filled = Filled {}
   live gauges = desk.inspection.gauges
   live shown: Text = if @gauges.get(chosen)?.unit == some(unit) { chosen } else { "" }
+  live list_id: HtmlName = "gauge-{use.name}-{place}"
+
+  fn choose(id: Str) {
+    desk.change(it => @filled = it.choose_gauge(number, place, use, id, earlier: @filled))
+    settle_if_left()
+  }
+
+  // A list keeps the page's focus through a look at another window, though it gets a blur.
+  fn settle_if_left() {
+    if not Window.find("#{@list_id}", "id").any(((_, has_focus)) => has_focus) {
+      @filled = Filled {}
+    }
+  }
 
   if @gauges.any((_, gauge) => gauge.unit == unit) {
     <label class="whole">
       {label}
-      <select aria-label="{name}: {label}" value={@shown} on.change={on.choose(value)}>
+      <select
+        id={@list_id}
+        aria-label="{name}: {label}"
+        value={@shown}
+        on.change={choose(value)}
+        on.blur={settle_if_left()}
+      >
         <option value="">"Choose a gauge…"</option>
         for id, gauge in @gauges if gauge.unit == unit {
           <option value={id}>{gauge.label_with_uncertainty()}</option>
@@ -26,10 +55,6 @@ pub view GaugeChoice(name: Str, label: Str, unit: Unit, chosen: Text, on.choose:
     </button>
   }
   if @is_adding {
-    <GaugeForm
-      start={GaugeDraft { unit }}
-      on.saved={on.choose(value)}
-      on.close={@is_adding = false}
-    />
+    <GaugeForm start={GaugeDraft { unit }} on.saved={choose(value)} on.close={@is_adding = false}/>
   }
 }
