@@ -3,7 +3,7 @@ import ./amount { Exact, Unit, read_amount }
 import ./gauge { Gauge, Gauges }
 import ./limits { Limits, Measurement, allows, is_near_a_limit }
 import ./position { Bonus, Offset, is_beyond, is_within, least_bonus, most_bonus, no_bonus }
-import ./requirement { Answer, Demand, Feature, Hole }
+import ./requirement { Answer, Demand, Dimension, Feature, Hole }
 import ./verdict { Verdict }
 
 // What's needed before there can be a verdict.
@@ -118,7 +118,15 @@ spec fn has_clear_size(unit: Unit, limits: Limits, feature: Feature, gauges: Gau
   value = read_amount(feature.size) else return false
   gauge = gauges.get(feature.size_gauge) else return false
   measured = Measurement { value, uncertainty: gauge.uncertainty }
-  gauge.unit == unit and allows(limits, value) and not is_near_a_limit(limits, measured)
+  gauge.unit == unit
+    and not is_refused(limits, value)
+    and allows(limits, value)
+    and not is_near_a_limit(limits, measured)
+}
+
+// A maximum alone that's above zero is for a magnitude, such as a roughness or a runout.
+spec fn is_refused(limits: Limits, value: Exact) -> Bool {
+  limits is :at_most(high) and high > 0 and value < 0
 }
 
 spec fn has_clear_position(hole: Hole, feature: Feature, gauges: Gauges) -> Bool {
@@ -163,6 +171,7 @@ spec fn measured_size(unit: Unit, feature: Feature, gauges: Gauges) -> Measureme
 
 spec fn size_verdict(unit: Unit, limits: Limits, feature: Feature, gauges: Gauges) -> Verdict {
   measured = measured_size(unit, feature, gauges) else return :open
+  if is_refused(limits, measured.value) { return :open }
   if is_near_a_limit(limits, measured) { return :too_close }
   if allows(limits, measured.value) { :passed } else { :failed }
 }
@@ -251,6 +260,18 @@ pub proof fn a_doubtful_size_never_helps_a_position(hole: Hole, feature: Feature
 
   claim if measured_size(hole.unit, feature, gauges) is some(size) {
     hole.sizes.low <= size.value <= hole.sizes.high or found[1].finding.verdict() == without_bonus
+  }
+}
+
+// A runout or a roughness that's too large never passes, whichever sign its gauge gives it.
+pub proof fn a_sign_never_hides_a_bad_magnitude(
+  dimension: Dimension,
+  feature: Feature,
+  gauges: Gauges,
+) {
+  spec verdict = checks(:dimension(dimension), feature, gauges)[0].finding.verdict()
+  claim if verdict == :passed and dimension.tolerance.limits is :at_most(high) and high > 0 {
+    read_amount(feature.size) is some(value) and -high < value < high
   }
 }
 
