@@ -9,24 +9,18 @@ A form for showing that the first part made from a drawing matches it. It runs i
 
 Work is saved in this browser as you type. *Inspections → Save to a file* makes a copy to keep or send.
 
-## Questions for the owner
-
-SPEC.md doesn't settle these, and each can change a verdict. Decide them before relying on a report.
-
-1. **Is a position gauge's uncertainty that of the position, or of the hole's center?** The page takes it as the position's, which is a diameter, and the gauge's form says to enter twice the center's. So with ±0.006, an X offset of 0.047 passes in a Ø0.1 zone, though a center that's really at 0.053 is outside it. The alternative is for the page to double it, which would make some saved passes too close to call.
-2. **Should a position fail when the size that cost it its bonus is only too close to call?** It does now, since a hole outside its limits earns no bonus. A hole of 6.6 to 6.8 that's read as 6.801 ±0.004 fails at Ø0.25 in a Ø0.2 Ⓜ zone, though it may be a good hole of 6.799. The report says to measure it again. The alternative is to make that position too close to call as well.
-3. **Should a negative reading pass a limit that has only a maximum?** It does now, so a roughness or a runout that's typed as −9 passes `1.6 max`. The alternative is to refuse it unless the maximum is negative too, which would also refuse a true signed reading.
-
 ## The rules
 
 - **Limits are compared in exact decimals,** of up to six places. A reading with more places, or with a comma, is refused and never rounded.
+- **A negative reading is refused where the only limit is a maximum above zero,** as for a roughness or a runout. It stays as typed, is marked as wrong, and counts as not measured. Zero is accepted, also as `-0`. A signed reading needs both limits. A maximum of zero or less, a minimum alone and a hole's readings take either sign.
 - **A tolerance that could be misread is refused.** Write an angle in decimal degrees, and not as `0°30`. Give both deviations, as in `0 +0/-0.1`, and space a range's dash evenly, since `0 -0.1` could be either. A callout with a degree sign needs degrees as its unit, and a hole's size can't be a radius.
 - **An X between two plain numbers is a count only as in `2X 45° ±1°`.** A chamfer or a slot, such as `2 X 45° ±1°` or `10x20 ±0.1`, is refused: enter its two sizes as two requirements. Before Ø or R, a count can have any spacing.
 - **Every repeated feature needs its own measurement,** with a gauge in the requirement's unit. A count at the start of the callout or the description sets the number of places, so write a magnification later, as in `Inspect at 10X`.
 - **A gauge that you choose is filled in for the requirement's places that have no gauge and no reading.** They follow the list until the focus leaves it, so they end up with the gauge that's showing then, or with none. A look at another window isn't leaving the list. Coming back to it later leaves alone the places that have a gauge. A place whose gauge was removed needs another chosen by hand.
 - **A result that's closer to a limit than its gauge's uncertainty is too close to call,** whether it's just inside or just outside. At exactly that distance, it's a pass or a failure.
 - **A hole's position** is twice its center's distance from true. Where the drawing has Ⓜ, its tolerance grows by the amount that the hole is over its minimum size.
-- **A hole outside its size limits earns no bonus.**
+- **A position gauge's uncertainty is that of the position,** which is a diameter. The gauge's form says to enter twice the uncertainty of the hole's center.
+- **A hole that's read outside its size limits earns no bonus,** however narrowly. So its position can fail while its size is only too close to call, and the report then says to measure it again.
 - **A bonus is only as sure as the size that it comes from.** A position passes on the bonus less the size gauge's uncertainty, and on no bonus if the size is itself too close to call.
 - **A position fails** when it's over its tolerance by at least its gauge's uncertainty, even with the most bonus that the size gauge's error could have hidden. Between a pass and that, it's too close to call. A size that's read outside its limits, however narrowly, has no bonus here either.
 - **The part conforms only if every result is a clear pass.** A note's "Can't tell" is too close to call, and no disposition turns a failure into a pass.
@@ -39,7 +33,7 @@ These are proved for every input, in site/src/rules/:
 
 - **Sizes** (limits.stet). A measurement passes, fails or is too close exactly as above. One that passes is within its limits however the gauge errs within its uncertainty, and one that fails is outside them if the gauge errs by any less than that.
 - **Positions** (position.stet). The bonus is as above, and is zero outside the size limits or without Ⓜ. A position is judged with no rounding. One that passes is in its zone however both gauges err within their uncertainties, where the position gauge's error is in the position and not in each offset. A hole that's read within its size limits fails for position only if it's outside its zone whenever both gauges err by less than their uncertainties. That isn't promised for a hole that's read just outside them.
-- **Each result** (finding.stet). It has the one of the four verdicts that the rules give to that feature's own readings and gauges, and holds those same figures. A size that isn't a clear pass never helps a position to pass, and a new place has no verdict.
+- **Each result** (finding.stet). It has the one of the four verdicts that the rules give to that feature's own readings and gauges, and holds those same figures. A size that isn't a clear pass never helps a position to pass, and a new place has no verdict. Nor has a negative reading that's refused, so nothing larger than a lone maximum above zero passes, whatever its sign.
 - **The report** (report.stet). There's one result for each place, or two for a hole, in the drawing's order. Each has its own number, place and follow-up, and is in the group for its verdict. The overall verdict is a pass just when there are requirements and every feature clearly passes, and a failure just when some result fails.
 - **Changes** (inspection.stet and requirement.stet). No two requirements share a number, and adding or revising one is refused only for that. A new one has as many blank places as were asked for, and a revised one keeps what was entered at each place that remains. An entry goes in its own field of its own feature. A chosen gauge goes to its place, and to that requirement's other places that have no reading, and either no gauge or the one that the same list has just given them. Passing over one gauge on the way to another is the same as going straight there. None of these changes anything else, and nor does placing a balloon, or removing a requirement or a gauge.
 - **Forms** (drafts.stet). If a requirement's form is accepted, it gives the number, places, unit, limits, zone and Ⓜ that were read from it, and its places agree with a count in the callout or the description. A radius is never taken as a diameter, or a callout with a degree sign in another unit. A gauge's form is accepted just when it has a name and an uncertainty above zero, and gives that uncertainty and its unit.

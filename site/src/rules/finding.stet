@@ -7,7 +7,7 @@ import ./requirement { Answer, Demand, Dimension, Feature, Hole }
 import ./verdict { Verdict }
 
 // What's needed before there can be a verdict.
-pub type Gap = reading | unreadable | gauge | hole_size | answer | method
+pub type Gap = reading | unreadable | negative | gauge | hole_size | answer | method
 
 pub data SizeFinding { unit: Unit, limits: Limits, measured: Measurement, gauge: Gauge }
 
@@ -52,6 +52,7 @@ fn gauge_in(unit: Unit, id: Str, gauges: Gauges) -> Gauge? {
 
 fn find_size(unit: Unit, limits: Limits, feature: Feature, gauges: Gauges) -> Finding {
   value = read_amount(feature.size) else return :missing(gap_in(feature.size))
+  if value < 0 and limits is :at_most(high) and high > 0 { return :missing(:negative) }
   gauge = gauge_in(unit, feature.size_gauge, gauges) else return :missing(:gauge)
   measured = Measurement { value, uncertainty: gauge.uncertainty }
   :size(SizeFinding { unit, limits, measured, gauge })

@@ -55,6 +55,7 @@ pub fn reason_in_full(finding: Finding) -> Text {
 table prompt(gap: Gap) -> Str {
   :reading    => "Waiting for a reading."
   :unreadable => "Enter a plain number such as 6.65, with a point and up to six decimal places."
+  :negative   => "This reading can't be negative. A signed reading needs both limits."
   :gauge      => "Choose the gauge that was used."
   :hole_size  => "Measure this hole's diameter first, since its tolerance depends on that."
   :answer     => "Waiting for an answer."

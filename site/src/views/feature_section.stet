@@ -53,6 +53,7 @@ pub view FeatureSection(number: Int, demand: Demand, place: Size, places: Size, 
                 label={label}
                 unit={unit}
                 typed={feature.size}
+                is_refused={check.finding is :missing(:negative)}
                 on.type={enter(:size(value))}
               />
               <GaugeChoice
@@ -92,7 +93,14 @@ view Judgment(aspect: Aspect, finding: Finding) {
   </div>
 }
 
-view Reading(name: Str, label: Str, unit: Unit, typed: Text, on.type: Text) {
+view Reading(
+  name: Str,
+  label: Str,
+  unit: Unit,
+  typed: Text,
+  is_refused: Bool = false,
+  on.type: Text,
+) {
   live is_unreadable = not typed.is_blank() and read_amount(typed) is none
 
   <label>
@@ -102,7 +110,7 @@ view Reading(name: Str, label: Str, unit: Unit, typed: Text, on.type: Text) {
       <input
         class="enter-stop"
         aria-label="{name}: {label}"
-        aria-invalid={if @is_unreadable { "true" }}
+        aria-invalid={if @is_unreadable or is_refused { "true" }}
         autocomplete="off"
         value={typed}
         on.input={on.type(value)}
