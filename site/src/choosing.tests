@@ -111,6 +111,40 @@ test "a gauge that was added for a place stays at the others when that place's i
   expect tape != "" and shown(tab, 2) == ["", tape]
 }
 
+test "once a gauge is removed, the next is filled in at the places that have no reading" {
+  tab = open_rib("6X 3 ±0.1")
+  tab.type("Place 1: Gauge", caliper)
+  tab.type("Place 2: Reading", "3")
+  go_to(tab, "Gauges")
+  tab.click("Edit Caliper K-31")
+  tab.click("Remove")
+  tab.click("Remove it")
+  go_to(tab, "Measure")
+  tab.type("Place 1: Gauge", cmm)
+  expect shown(tab, 6) == ["C-02", "", "C-02", "C-02", "C-02", "C-02"]
+  expect tab.value("Place 2: Reading") == "3" and verdicts(tab)[1] == "Not measured"
+}
+
+test "once a requirement's unit is changed, a gauge in the new unit is filled in" {
+  tab = open_rib("3X 3 ±0.5")
+  tab.type("Place 1: Gauge", caliper)
+  change_unit(tab, "degrees")
+  tab.type("Place 1: Gauge", "Protractor P-05 (±0.10°)")
+  expect shown(tab, 3) == ["P-05", "P-05", "P-05"]
+}
+
+test "once a position gauge's unit is changed, the next is filled in at the unmeasured holes" {
+  tab = open_example()
+  go_to(tab, "Gauges")
+  tab.click("Edit CMM C-02")
+  tab.type("Measures in", "in")
+  tab.click("Save")
+  go_to(tab, "Measure")
+  pick(tab, "Bolt holes")
+  choose_by_keys(tab, "Hole 1: Position gauge", ["down", "down"])
+  expect shown(tab, 6, noun: "Hole", list: "Position gauge") == ["K-31", "", "", "", "", "K-31"]
+}
+
 // What a list of the example's mm gauges offers, from the top.
 const options: List<(Text, Text)> = [
   ("", "Choose a gauge…"),
