@@ -222,6 +222,15 @@ pub fn Inspection.choose_gauge(
     }
   }
 
+  // Each place that has no reading ends up with this gauge, or with another that it can use.
+  claim every it in @requirements {
+    it.number != number or every feature in it.features {
+      feature.has_reading(use)
+        or feature.gauge(use) == id
+        or (@gauges.get(feature.gauge(use)) is some(gauge) and it.demand.unit() == some(gauge.unit))
+    }
+  }
+
   at = @index_of(number) else return Filled {}
   @requirements[at].choose_gauge(place, use, id, earlier)
 }

@@ -166,7 +166,7 @@ pub fn Feature.gauge(self, use: GaugeUse) -> Str {
   if use == :size { @size_gauge } else { @position_gauge }
 }
 
-fn Feature.has_reading(self, use: GaugeUse) -> Bool {
+pub fn Feature.has_reading(self, use: GaugeUse) -> Bool {
   not (if use == :size { @size.is_blank() } else { "{@offset_x}{@offset_y}".is_blank() })
 }
 
