@@ -16,7 +16,7 @@ Work is saved in this browser as you type. *Inspections → Save to a file* make
 - **A tolerance that could be misread is refused.** Write an angle in decimal degrees, and not as `0°30`. Give both deviations, as in `0 +0/-0.1`, and space a range's dash evenly, since `0 -0.1` could be either. A callout with a degree sign needs degrees as its unit, and a hole's size can't be a radius.
 - **An X between two plain numbers is a count only as in `2X 45° ±1°`.** A chamfer or a slot, such as `2 X 45° ±1°` or `10x20 ±0.1`, is refused: enter its two sizes as two requirements. Before Ø or R, a count can have any spacing.
 - **Every repeated feature needs its own measurement,** with a gauge in the requirement's unit. A count at the start of the callout or the description sets the number of places, so write a magnification later, as in `Inspect at 10X`.
-- **A gauge that you choose is filled in for the requirement's places that have no gauge and no reading.** They follow the list until the focus leaves it, so they end up with the gauge that's showing then, or with none. A look at another window isn't leaving the list. Coming back to it later leaves alone the places that have a gauge. A place whose gauge was removed needs another chosen by hand.
+- **A gauge that you choose is filled in for the requirement's places that show no gauge and have no reading,** whatever gauge they once had. They follow the list until the focus leaves it, so they end up with the gauge that's showing then, or with none. A look at another window isn't leaving the list. Coming back to it later leaves alone the places that have a gauge. A place that has a reading needs its gauge chosen by hand.
 - **A result that's closer to a limit than its gauge's uncertainty is too close to call,** whether it's just inside or just outside. At exactly that distance, it's a pass or a failure.
 - **A hole's position** is twice its center's distance from true. Where the drawing has Ⓜ, its tolerance grows by the amount that the hole is over its minimum size.
 - **A position gauge's uncertainty is that of the position,** which is a diameter. The gauge's form says to enter twice the uncertainty of the hole's center.
@@ -35,7 +35,7 @@ These are proved for every input, in site/src/rules/:
 - **Positions** (position.stet). The bonus is as above, and is zero outside the size limits or without Ⓜ. A position is judged with no rounding. One that passes is in its zone however both gauges err within their uncertainties, where the position gauge's error is in the position and not in each offset. A hole that's read within its size limits fails for position only if it's outside its zone whenever both gauges err by less than their uncertainties. That isn't promised for a hole that's read just outside them.
 - **Each result** (finding.stet). It has the one of the four verdicts that the rules give to that feature's own readings and gauges, and holds those same figures. A size that isn't a clear pass never helps a position to pass, and a new place has no verdict. Nor has a negative reading that's refused, so nothing larger than a lone maximum above zero passes, whatever its sign.
 - **The report** (report.stet). There's one result for each place, or two for a hole, in the drawing's order. Each has its own number, place and follow-up, and is in the group for its verdict. The overall verdict is a pass just when there are requirements and every feature clearly passes, and a failure just when some result fails.
-- **Changes** (inspection.stet and requirement.stet). No two requirements share a number, and adding or revising one is refused only for that. A new one has as many blank places as were asked for, and a revised one keeps what was entered at each place that remains. An entry goes in its own field of its own feature. A chosen gauge goes to its place, and to that requirement's other places that have no reading, and either no gauge or the one that the same list has just given them. Passing over one gauge on the way to another is the same as going straight there. None of these changes anything else, and nor does placing a balloon, or removing a requirement or a gauge.
+- **Changes** (inspection.stet and requirement.stet). No two requirements share a number, and adding or revising one is refused only for that. A new one has as many blank places as were asked for, and a revised one keeps what was entered at each place that remains. An entry goes in its own field of its own feature. A chosen gauge goes to its place, and to that requirement's other places that have no reading, and either no gauge in its unit or the one that the same list has just given them. Passing over one gauge on the way to another is the same as going straight there. None of these changes anything else, and nor does placing a balloon, or removing a requirement or a gauge.
 - **Forms** (drafts.stet). If a requirement's form is accepted, it gives the number, places, unit, limits, zone and Ⓜ that were read from it, and its places agree with a count in the callout or the description. A radius is never taken as a diameter, or a callout with a degree sign in another unit. A gauge's form is accepted just when it has a name and an uncertainty above zero, and gives that uncertainty and its unit.
 
 It's also proved, in app.stet, that the functions which delete an inspection, remove a requirement or a gauge, drop places that have entries, or replace a picture are called only after a confirmation was accepted. That it was about the same one, and that no other tab has changed it since, is only tested. So is that nothing else removes a gauge or a picture.

@@ -1,6 +1,6 @@
 // Turns what was entered for one feature into what was found.
 import ./amount { Exact, Unit, read_amount }
-import ./gauge { Gauge, Gauges }
+import ./gauge { Gauge, Gauges, gauge_in }
 import ./limits { Limits, Measurement, allows, is_near_a_limit }
 import ./position { Bonus, Offset, is_beyond, is_within, least_bonus, most_bonus, no_bonus }
 import ./requirement { Answer, Demand, Dimension, Feature, Hole }
@@ -42,12 +42,6 @@ pub fn Finding.verdict(self) -> Verdict {
     :note(:unsure, _) => :too_close
     :note(:does_not_conform, _) => :failed
   }
-}
-
-// A gauge's uncertainty means nothing in another unit, so such a gauge counts as none.
-fn gauge_in(unit: Unit, id: Str, gauges: Gauges) -> Gauge? {
-  found = try gauges.get(id)
-  if found.unit == unit { found } else { none }
 }
 
 fn find_size(unit: Unit, limits: Limits, feature: Feature, gauges: Gauges) -> Finding {

@@ -214,7 +214,7 @@ pub fn Inspection.choose_gauge(
   claim differs_only_in_entries(self, old self, number)
   claim every at, before in old @requirements {
     before.number != number or every other, feature in before.features {
-      is_filled = other != place and is_waiting(feature, other, use, earlier)
+      is_filled = other != place and is_waiting(before, other, use, earlier, @gauges)
       @requirements[at].features.get(other)
           == with_gauge(feature, use, id, other == place or is_filled)
         and result.places.has(other) == is_filled
@@ -232,7 +232,7 @@ pub fn Inspection.choose_gauge(
   }
 
   at = @index_of(number) else return Filled {}
-  @requirements[at].choose_gauge(place, use, id, earlier)
+  @requirements[at].choose_gauge(place, use, id, earlier, @gauges)
 }
 
 // Removes a gauge. The readings that were taken with it stay, and wait for another.

@@ -1,4 +1,5 @@
 import ./example
+import ./gauge { Gauge }
 
 fn note(number: Number, places: Places = 1) -> Definition {
   Definition { number, title: "Deburr", demand: :note, places }
@@ -30,7 +31,15 @@ test "a place that's dropped and added again starts blank" {
 
 test "a gauge is suggested only where nothing has been entered" {
   var inspection = Inspection()
-  inspection.add(note(1, places: 3))
+  for name in ["pins", "bore"] {
+    inspection.gauges[name] = Gauge { name, unit: :millimeter, uncertainty: 0.004 }
+  }
+
+  inspection.add(Definition {
+    ..note(1, places: 3),
+    demand: example.bracket().requirements[2].demand,
+  })
+
   inspection.enter(1, 1, :size("6.7"))
   inspection.choose_gauge(1, 0, :size, "pins")
   inspection.choose_gauge(1, 0, :size, "bore")

@@ -1,6 +1,7 @@
 // A numbered requirement from the drawing, and what was entered for each feature that it covers.
 import json { Json }
 import ./amount { Amount, Unit }
+import ./gauge { Gauges, gauge_in }
 import ./limits { Span }
 import ./position { Zone }
 import ./tolerance { Tolerance }
@@ -158,8 +159,7 @@ pub fn Feature.enter(edit self, entry: Entry) {
 pub type GaugeUse = size | position
 
 // The other places that a list has filled in since the focus came to it, and the gauge that they
-// got. They follow the list until the focus leaves, so that none keeps a gauge that was passed
-// over.
+// got. They follow the list until the focus leaves, so none keeps a gauge that was passed over.
 pub data Filled { gauge: Text = "", places: List<Int> = [] }
 
 pub fn Feature.gauge(self, use: GaugeUse) -> Str {
@@ -167,21 +167,32 @@ pub fn Feature.gauge(self, use: GaugeUse) -> Str {
 }
 
 pub fn Feature.has_reading(self, use: GaugeUse) -> Bool {
-  not (if use == :size { @size.is_blank() } else { "{@offset_x}{@offset_y}".is_blank() })
+  match use {
+    :size => not @size.is_blank()
+    :position => not @offset_x.is_blank() or not @offset_y.is_blank()
+  }
 }
 
 spec fn has_no_offset(feature: Feature) -> Bool {
   feature.offset_x.is_blank() and feature.offset_y.is_blank()
 }
 
-// Whether the feature at `at` takes a gauge that's chosen for another place.
-pub spec fn is_waiting(feature: Feature, at: Int, use: GaugeUse, earlier: Filled) -> Bool {
+// Whether the place `at` takes a gauge that's chosen for another.
+pub spec fn is_waiting(
+  requirement: Requirement,
+  at: Int,
+  use: GaugeUse,
+  earlier: Filled,
+  gauges: Gauges,
+) -> Bool {
+  feature = requirement.features.get(at) else return false
   (gauge, is_blank) = match use {
     :size => (feature.size_gauge, feature.size.is_blank())
     :position => (feature.position_gauge, has_no_offset(feature))
   }
 
-  is_blank and (gauge == "" or (gauge == earlier.gauge and earlier.places.has(at)))
+  is_usable = gauges.get(gauge) is some(found) and requirement.demand.unit() == some(found.unit)
+  is_blank and (not is_usable or (gauge == earlier.gauge and earlier.places.has(at)))
 }
 
 pub spec fn with_gauge(feature: Feature, use: GaugeUse, id: Str, is_given: Bool) -> Feature {
@@ -192,25 +203,26 @@ pub spec fn with_gauge(feature: Feature, use: GaugeUse, id: Str, is_given: Bool)
   }
 }
 
-// The same gauge is filled in for the features that have no reading yet, and either no gauge or
-// just the one that this list gave them `earlier`.
+// The same gauge is filled in for the features that have no reading yet, and either no gauge that
+// they can use or just the one that this list gave them `earlier`.
 pub fn Requirement.choose_gauge(
   edit self,
   place: Int,
   use: GaugeUse,
   id: Str,
   earlier: Filled,
+  gauges: Gauges,
 ) -> Filled {
   claim self == Requirement { ..old self, features: @features }
   claim @features.size == old @features.size
   claim every at, before in old @features {
     @features[at]
-      == with_gauge(before, use, id, at == place or is_waiting(before, at, use, earlier))
+      == with_gauge(before, use, id, at == place or is_waiting(old self, at, use, earlier, gauges))
   }
 
   claim result.gauge == id
-  claim every at, before in old @features {
-    result.places.has(at) == (at != place and is_waiting(before, at, use, earlier))
+  claim every at in 0..@features.size {
+    result.places.has(at) == (at != place and is_waiting(old self, at, use, earlier, gauges))
   }
 
   // A reading is never put down to a gauge that was chosen for another place after it was typed.
@@ -222,19 +234,19 @@ pub fn Requirement.choose_gauge(
     at == place or has_no_offset(before) or @features[at].position_gauge == before.position_gauge
   }
 
+  unit = @demand.unit()
   var filled = Filled { gauge: id }
   for at in 0..@features.size {
     invariant every other: Int {
       filled.places.has(other)
-        == (0 <= other < at
-          and other != place
-          and is_waiting(old @features[other], other, use, earlier))
+        == (other < at and other != place and is_waiting(old self, other, use, earlier, gauges))
     }
 
     edit feature = @features[at]
     if at != place {
       is_following = feature.gauge(use) == earlier.gauge and earlier.places.has(at)
-      if feature.has_reading(use) or not (feature.gauge(use) == "" or is_following) { continue }
+      has_own_gauge = gauge_in(unit, feature.gauge(use), gauges) is not none and not is_following
+      if feature.has_reading(use) or has_own_gauge { continue }
       filled.places.push(at)
     }
 
@@ -251,9 +263,10 @@ pub proof fn a_gauge_that_is_passed_over_leaves_no_trace(
   use: GaugeUse,
   passed_over: Str,
   meant: Str,
+  gauges: Gauges,
 ) {
-  claim after_choosing(requirement, place, use, passed_over, meant)
-    == after_choosing(requirement, place, use, none, meant)
+  claim after_choosing(requirement, place, use, passed_over, meant, gauges)
+    == after_choosing(requirement, place, use, none, meant, gauges)
 }
 
 spec fn after_choosing(
@@ -262,9 +275,13 @@ spec fn after_choosing(
   use: GaugeUse,
   first: Str?,
   last: Str,
+  gauges: Gauges,
 ) -> Requirement {
   var changed = requirement, filled = Filled {}
-  if first is some(id) { filled = changed.choose_gauge(place, use, id, filled) }
-  _ = changed.choose_gauge(place, use, last, filled)
+  if first is some(id) {
+    filled = changed.choose_gauge(place, use, id, filled, gauges)
+  }
+
+  _ = changed.choose_gauge(place, use, last, filled, gauges)
   changed
 }

@@ -3,6 +3,7 @@ import icons { Icon }
 import ../desk
 import ../rules/amount { Unit }
 import ../rules/drafts { GaugeDraft }
+import ../rules/gauge { gauge_in }
 import ../rules/requirement { Filled, GaugeUse }
 import ./gauge_form { GaugeForm }
 
@@ -18,7 +19,7 @@ pub view GaugeChoice(
   var is_adding = false
   var filled = Filled {}
   live gauges = desk.inspection.gauges
-  live shown: Text = if @gauges.get(chosen)?.unit == some(unit) { chosen } else { "" }
+  live shown: Text = if gauge_in(unit, chosen, @gauges) is none { "" } else { chosen }
   live list_id: HtmlName = "gauge-{use.name}-{place}"
 
   fn choose(id: Str) {
