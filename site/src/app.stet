@@ -4,7 +4,7 @@ import widgets/dialog
 import widgets/tabs
 import widgets/toasts
 import ./desk
-import ./drawing
+import ./drawing { Pictures, StoredPictures }
 import ./navigation { Screen }
 import ./rules/inspection { Inspection }
 import ./views/gauges_screen { GaugesScreen }
@@ -16,6 +16,8 @@ import ./views/requirements_screen { RequirementsScreen }
 import ./views/summary { Summary }
 
 const config = site.Config { base: "./" }
+
+with Pictures = StoredPictures {}
 
 // Work is removed only after a yes that confirm_loss has found to be still good.
 claim before desk.delete(_) { desk.confirm_loss returned true }

@@ -6,6 +6,23 @@ import ./desk
 
 pub const picture_types = ["image/png", "image/jpeg", "image/webp"]
 
+// Reading is behind a port, since a page test has no other way to make it fail.
+pub port Pictures {
+  find(key: Str) within forever -> found(File) | missing | failed
+}
+
+pub data StoredPictures {}
+
+pub StoredPictures is Pictures {
+  fn find(self, key: Str) -> Pictures.find {
+    match await Storage.get_file(key) {
+      :found(file) => :found(file)
+      :missing => :missing
+      :failed(_) => :failed
+    }
+  }
+}
+
 pub var picture: File? = none
 var times_attached = 0
 
@@ -17,7 +34,7 @@ task load {
   restart on desk.open_id, @times_attached
 
   @picture = none
-  if await Storage.get_file(key_for(desk.open_id)) is :found(file) { @picture = file }
+  if await Pictures.find(key_for(desk.open_id)) is :found(file) { @picture = file }
 }
 
 fn key_for(inspection_id: Str) -> Text { "drawing/{inspection_id}" }

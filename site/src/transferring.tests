@@ -1,4 +1,5 @@
 import test_tabs { BrowserTab, css }
+import ./drawing { Pictures }
 import ./steps { attach_picture, choose, go_to, open_example, pick, tally }
 
 with test_tabs
@@ -20,6 +21,25 @@ test "a saved file opens as a new inspection, with its picture, and overwrites n
   expect tally(tab) == "15 2 2 2" and tab.attribute(css("img"), "alt") == "The part's drawing"
   choose(tab, "Example bracket")
   expect tally(tab) == "14 2 3 2"
+}
+
+const no_picture = "The picture couldn't be read, so the file has none."
+
+type UnreadablePictures {}
+
+UnreadablePictures is Pictures {
+  fn find(self, _key: Str) -> Pictures.find { :failed }
+}
+
+test "a file is still saved if its picture can't be read, with a warning"
+    with Pictures = UnreadablePictures {} {
+  tab = open_example()
+  tab.store_file("drawing/example", "plan".bytes)
+  tab.reload()
+  choose(tab, "Save to a file")
+  expect tab.is_visible(no_picture)
+  open_file(tab, tab.downloads()[0].body)
+  expect tally(tab) == "15 2 2 2"
 }
 
 test "any other file is refused" {
