@@ -26,6 +26,13 @@ pub fn download_results() {
 pub action download_inspection() {
   skip if running
 
+  // A file goes without a picture only if there's none, or with a warning.
+  claim before json.encode<InspectionFile>(saved) {
+    saved.picture is not none
+      or drawing.Pictures.find returned :missing
+      or toasts.show(kind: toasts.Kind.warning) called
+  }
+
   name = file_name("json")
   var contents = InspectionFile { inspection: desk.inspection }
   if drawing.picture is some(file) {
