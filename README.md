@@ -7,7 +7,7 @@ A form for showing that the first part made from a drawing matches it. It runs i
 3. **Measure.** Each place has its own section. A hole takes its diameter, and how far its center is from its true position in X and Y. Enter moves to the next reading, and what you type there replaces it.
 4. **Report.** Each failure has a section, with room for what's to be done about it. Print it, or download the results as CSV.
 
-Work is saved in this browser as you type. *Inspections → Save to a file* makes a copy to keep or send.
+Work is saved in this browser as you type. *Inspections → Save to a file* makes a copy to keep or send. If the browser can't read the drawing's picture, the file is saved without it, and you're warned.
 
 ## The rules
 
@@ -38,7 +38,7 @@ These are proved for every input, in site/src/rules/:
 - **Changes** (inspection.stet and requirement.stet). No two requirements share a number, and adding or revising one is refused only for that. A new one has as many blank places as were asked for, and a revised one keeps what was entered at each place that remains. An entry goes in its own field of its own feature. A chosen gauge goes to its place, and to that requirement's other places that have no reading, and either no gauge in its unit or the one that the same list has just given them. Passing over one gauge on the way to another is the same as going straight there. None of these changes anything else, and nor does placing a balloon, or removing a requirement or a gauge.
 - **Forms** (drafts.stet). If a requirement's form is accepted, it gives the number, places, unit, limits, zone and Ⓜ that were read from it, and its places agree with a count in the callout or the description. A radius is never taken as a diameter, or a callout with a degree sign in another unit. A gauge's form is accepted just when it has a name and an uncertainty above zero, and gives that uncertainty and its unit.
 
-It's also proved, in app.stet, that the functions which delete an inspection, remove a requirement or a gauge, drop places that have entries, or replace a picture are called only after a confirmation was accepted. That it was about the same one, and that no other tab has changed it since, is only tested. So is that nothing else removes a gauge or a picture.
+It's also proved, in app.stet, that the functions which delete an inspection, remove a requirement or a gauge, drop places that have entries, or replace a picture are called only after a confirmation was accepted. That it was about the same one, and that no other tab has changed it since, is only tested. So is that nothing else removes a gauge or a picture. And transfer.stet proves that *Save to a file* leaves out the picture only with a warning, or if the browser has said that there's none.
 
 **The proofs start from the numbers that were read from the text.** Reading them, in `read_amount`, `read_tolerance` and `cut_count`, is only tested. typing.tests compares those with a plain reader that has its own code, on every text of up to four likely keys, on every one-key slip in each form of callout, and on random runs of slips. The two have to refuse the same texts, and read the same numbers from the rest.
 

@@ -37,6 +37,12 @@ task load {
   if await Pictures.find(key_for(desk.open_id)) is :found(file) { @picture = file }
 }
 
+// `picture` is also none while it's loading, and if that failed, so then this asks the browser.
+pub fn find_picture() -> Pictures.find {
+  if @picture is some(file) { return :found(file) }
+  await Pictures.find(key_for(desk.open_id))
+}
+
 fn key_for(inspection_id: Str) -> Text { "drawing/{inspection_id}" }
 
 // Gives an inspection a picture, or takes its picture away if `file` is none.

@@ -35,11 +35,11 @@ pub action download_inspection() {
 
   name = file_name("json")
   var contents = InspectionFile { inspection: desk.inspection }
-  if drawing.picture is some(file) {
-    match await Files.read_bytes(file) {
-      some(bytes) => contents.picture = Picture { content_type: Files.content_type(file), bytes }
-      none => toasts.show("The picture couldn't be read, so the file has none.", kind: :warning)
-    }
+  stored = await drawing.find_picture()
+  if stored is :found(file) and await Files.read_bytes(file) is some(bytes) {
+    contents.picture = Picture { content_type: Files.content_type(file), bytes }
+  } else if stored is not :missing {
+    toasts.show("The picture couldn't be read, so the file has none.", kind: :warning)
   }
 
   Files.download(Files.from_bytes(name, "application/json", json.encode(contents)))

@@ -4,6 +4,8 @@ import ./steps { attach_picture, choose, go_to, open_example, pick, tally }
 
 with test_tabs
 
+const no_picture = "The picture couldn't be read, so the file has none."
+
 fn open_file(tab: BrowserTab, bytes: [u8]) {
   tab.add_file("saved.json", "application/json", bytes)
   tab.type(css(".masthead input[type=file]"), "saved.json")
@@ -14,6 +16,7 @@ test "a saved file opens as a new inspection, with its picture, and overwrites n
   attach_picture(tab)
   choose(tab, "Save to a file")
   saved = tab.downloads()[0]
+  expect not tab.is_visible(no_picture)
   expect saved.name == "Fan case sensor bracket 0001.json"
   pick(tab, "Overall length")
   tab.type("Place 1: Reading", "121")
@@ -22,8 +25,6 @@ test "a saved file opens as a new inspection, with its picture, and overwrites n
   choose(tab, "Example bracket")
   expect tally(tab) == "14 2 3 2"
 }
-
-const no_picture = "The picture couldn't be read, so the file has none."
 
 type UnreadablePictures {}
 
@@ -40,6 +41,13 @@ test "a file is still saved if its picture can't be read, with a warning"
   expect tab.is_visible(no_picture)
   open_file(tab, tab.downloads()[0].body)
   expect tally(tab) == "15 2 2 2"
+}
+
+test "an inspection that has no picture is saved with no warning" {
+  tab = open_example()
+  if each(false, true) { tab.click("New inspection") }
+  choose(tab, "Save to a file")
+  expect tab.downloads().size == 1 and not tab.is_visible(no_picture)
 }
 
 test "any other file is refused" {
