@@ -38,7 +38,7 @@ These are proved for every input, in site/src/rules/:
 - **Changes** (inspection.stet and requirement.stet). No two requirements share a number, and adding or revising one is refused only for that. A new one has as many blank places as were asked for, and a revised one keeps what was entered at each place that remains. An entry goes in its own field of its own feature. A chosen gauge goes to its place, and to that requirement's other places that have no reading, and either no gauge in its unit or the one that the same list has just given them. Passing over one gauge on the way to another is the same as going straight there. None of these changes anything else, and nor does placing a balloon, or removing a requirement or a gauge.
 - **Forms** (drafts.stet). If a requirement's form is accepted, it gives the number, places, unit, limits, zone and Ⓜ that were read from it, and its places agree with a count in the callout or the description. A radius is never taken as a diameter, or a callout with a degree sign in another unit. A gauge's form is accepted just when it has a name and an uncertainty above zero, and gives that uncertainty and its unit.
 
-It's also proved, in app.stet, that the functions which delete an inspection, remove a requirement or a gauge, drop places that have entries, or replace a picture are called only after a confirmation was accepted. That it was about the same one, and that no other tab has changed it since, is only tested. So is that nothing else removes a gauge or a picture. And transfer.stet proves that *Save to a file* leaves out the picture only with a warning, or if the browser has said that there's none.
+It's also proved, in app.stet, that the functions which delete an inspection, remove a requirement or a gauge, drop places that have entries, or replace a picture are called only after a confirmation was accepted. That it was about the same one, and that no other tab has changed it since, is only tested. So is that nothing else removes a gauge or a picture. And transfer.stet proves that *Save to a file* leaves out the picture only with a warning, or if the browser says that there's none, or the page already knew that. What the page knew is only tested, and for a browser that allows no storage it was only tried by hand.
 
 **The proofs start from the numbers that were read from the text.** Reading them, in `read_amount`, `read_tolerance` and `cut_count`, is only tested. typing.tests compares those with a plain reader that has its own code, on every text of up to four likely keys, on every one-key slip in each form of callout, and on random runs of slips. The two have to refuse the same texts, and read the same numbers from the rest.
 
@@ -47,6 +47,8 @@ It's also proved, in app.stet, that the functions which delete an inspection, re
 These are only tested too: that a sound requirement's form is accepted, and opens again as it was; the wording, including the conclusion's and the prompt for what's missing; the plots; noticing that the focus has left a list of gauges; saving, files and the CSV; that a form doesn't save over another tab's change; and all that the screens show, or pass to the rules.
 
 A saved inspection or a file is checked as it's read, and refused if its numbers break a rule that the proofs rely on, as backward limits, an uncertainty of zero or a repeated requirement number would. The page says how many saved inspections it couldn't read, but can't repair them, and an unreadable copy of the example is replaced once the example is changed.
+
+If the browser keeps inspections but fails every read of one's picture, the page can't tell whether there is a picture, so *Save to a file* warns anyway.
 
 Stet's pages are experimental, and this one has been tried only in Chromium. If two tabs change one inspection at the same instant, the later save wins. Otherwise a form won't save over another tab's change to the same requirement or gauge, and a yes doesn't count if the inspection changed while the question was up.
 

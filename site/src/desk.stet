@@ -28,6 +28,14 @@ pub live outcomes = report.all_outcomes(@inspection)
 pub live saved_parts: List<(Text, Part)> =
   @store.all.map((id, it) => (copy id, copy it.part)).filter(((id, _)) => id != example_id)
 
+// Until this is true, nothing here has come from an earlier visit.
+pub var has_read_storage = false
+
+task notice_storage {
+  await until not @store.is_loading and not @store.is_unavailable
+  @has_read_storage = true
+}
+
 pub fn change<E>(make_change: fn(edit Inspection) fails E) fails E {
   var changed = @inspection
   make_change(edit changed)

@@ -24,6 +24,7 @@ pub StoredPictures is Pictures {
 }
 
 pub var picture: File? = none
+var was_missing = false
 var times_attached = 0
 
 live other_tabs = storage.watch("drawing/", on.outside_change: @times_attached += 1)
@@ -33,14 +34,26 @@ pub live has_picture = @picture is not none or desk.inspection.has_example_drawi
 task load {
   restart on desk.open_id, @times_attached
 
-  @picture = none
-  if await Pictures.find(key_for(desk.open_id)) is :found(file) { @picture = file }
+  (@picture, @was_missing) = (none, false)
+  match await Pictures.find(key_for(desk.open_id)) {
+    :found(file) => @picture = file
+    :missing => @was_missing = true
+    else => {}
+  }
 }
 
 // `picture` is also none while it's loading, and if that failed, so then this asks the browser.
 pub fn find_picture() -> Pictures.find {
   if @picture is some(file) { return :found(file) }
-  await Pictures.find(key_for(desk.open_id))
+  has_none = is_known_to_have_none()
+  stored = await Pictures.find(key_for(desk.open_id))
+  if stored is :failed and has_none { :missing } else { stored }
+}
+
+// The picture was missing when it was last looked for, or this browser has had no storage to keep
+// one in. This is public only for the claim in transfer.stet.
+pub fn is_known_to_have_none() -> Bool {
+  @was_missing or (not desk.has_read_storage and @times_attached == 0)
 }
 
 fn key_for(inspection_id: Str) -> Text { "drawing/{inspection_id}" }

@@ -30,6 +30,7 @@ pub action download_inspection() {
   claim before json.encode<InspectionFile>(saved) {
     saved.picture is not none
       or drawing.Pictures.find returned :missing
+      or drawing.is_known_to_have_none returned true
       or toasts.show(kind: toasts.Kind.warning) called
   }
 

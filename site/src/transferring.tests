@@ -50,6 +50,25 @@ test "an inspection that has no picture is saved with no warning" {
   expect tab.downloads().size == 1 and not tab.is_visible(no_picture)
 }
 
+type NoPictures {}
+
+NoPictures is Pictures {
+  fn find(self, _key: Str) -> Pictures.find { :missing }
+}
+
+test "a failed read gives no warning if there was no picture, until one may have come"
+    with Pictures = NoPictures {} {
+  tab = open_example()
+  Pictures.find.answer_next(:failed)
+  choose(tab, "Save to a file")
+  expect tab.downloads().size == 1 and not tab.is_visible(no_picture)
+  Pictures.find.answer_next(:failed)
+  tab.store_file("drawing/example", "plan".bytes)
+  Pictures.find.answer_next(:failed)
+  choose(tab, "Save to a file")
+  expect tab.downloads().size == 2 and tab.is_visible(no_picture)
+}
+
 test "any other file is refused" {
   tab = open_example()
   open_file(tab, each("", "\{}", `{"inspection":{}}`).bytes)
