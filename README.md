@@ -16,7 +16,7 @@ Work is saved in this browser as you type. *Inspections → Save to a file* make
 - **A tolerance that could be misread is refused.** Write an angle in decimal degrees, and not as `0°30`. Give both deviations, as in `0 +0/-0.1`, and space a range's dash evenly, since `0 -0.1` could be either. A callout with a degree sign needs degrees as its unit, and a hole's size can't be a radius.
 - **An X between two plain numbers is a count only as in `2X 45° ±1°`.** A chamfer or a slot, such as `2 X 45° ±1°` or `10x20 ±0.1`, is refused: enter its two sizes as two requirements. Before Ø or R, a count can have any spacing.
 - **Every repeated feature needs its own measurement,** with a gauge in the requirement's unit. A count at the start of the callout or the description sets the number of places, so write a magnification later, as in `Inspect at 10X`.
-- **A gauge that you choose is filled in for the requirement's places that show no gauge and have no reading,** whatever gauge they once had. They follow the list until the focus leaves it, so they end up with the gauge that's showing then, or with none. A look at another window isn't leaving the list. Coming back to it later leaves alone the places that have a gauge. A place that has a reading needs its gauge chosen by hand.
+- **A gauge that you choose is filled in for the requirement's places that show no gauge and have no reading,** whatever gauge they once had. They follow the list until the focus leaves it, so they end up with the gauge that's showing then, or with none. A look at another window isn't leaving the list. Coming back to it later leaves alone the places that have a gauge. A place that has a reading needs its gauge chosen by hand, and a reading is never filled in.
 - **A result that's closer to a limit than its gauge's uncertainty is too close to call,** whether it's just inside or just outside. At exactly that distance, it's a pass or a failure.
 - **A hole's position** is twice its center's distance from true. Where the drawing has Ⓜ, its tolerance grows by the amount that the hole is over its minimum size.
 - **A position gauge's uncertainty is that of the position,** which is a diameter. The gauge's form says to enter twice the uncertainty of the hole's center.
@@ -33,22 +33,24 @@ These are proved for every input, in site/src/rules/:
 
 - **Sizes** (limits.stet). A measurement passes, fails or is too close exactly as above. One that passes is within its limits however the gauge errs within its uncertainty, and one that fails is outside them if the gauge errs by any less than that.
 - **Positions** (position.stet). The bonus is as above, and is zero outside the size limits or without Ⓜ. A position is judged with no rounding. One that passes is in its zone however both gauges err within their uncertainties, where the position gauge's error is in the position and not in each offset. A hole that's read within its size limits fails for position only if it's outside its zone whenever both gauges err by less than their uncertainties. That isn't promised for a hole that's read just outside them.
-- **Each result** (finding.stet). It has the one of the four verdicts that the rules give to that feature's own readings and gauges, and holds those same figures. A size that isn't a clear pass never helps a position to pass, and a new place has no verdict. Nor has a negative reading that's refused, so nothing larger than a lone maximum above zero passes, whatever its sign.
+- **Each result** (finding.stet). It has the one of the four verdicts that the rules give to that feature's own readings and gauges, and holds those same figures. A size that isn't a clear pass never helps a position to pass, and a new place has no verdict. A refused negative reading has none either. Where the only limit is a maximum above zero, nothing larger passes, whatever its sign.
 - **The report** (report.stet). There's one result for each place, or two for a hole, in the drawing's order. Each has its own number, place and follow-up, and is in the group for its verdict. The overall verdict is a pass just when there are requirements and every feature clearly passes, and a failure just when some result fails.
 - **Changes** (inspection.stet and requirement.stet). No two requirements share a number, and adding or revising one is refused only for that. A new one has as many blank places as were asked for, and a revised one keeps what was entered at each place that remains. An entry goes in its own field of its own feature. A chosen gauge goes to its place, and to that requirement's other places that have no reading, and either no gauge in its unit or the one that the same list has just given them. Passing over one gauge on the way to another is the same as going straight there. None of these changes anything else, and nor does placing a balloon, or removing a requirement or a gauge.
 - **Forms** (drafts.stet). If a requirement's form is accepted, it gives the number, places, unit, limits, zone and Ⓜ that were read from it, and its places agree with a count in the callout or the description. A radius is never taken as a diameter, or a callout with a degree sign in another unit. A gauge's form is accepted just when it has a name and an uncertainty above zero, and gives that uncertainty and its unit.
 
-It's also proved, in app.stet, that the functions which delete an inspection, remove a requirement or a gauge, drop places that have entries, or replace a picture are called only after a confirmation was accepted. That it was about the same one, and that no other tab has changed it since, is only tested. So is that nothing else removes a gauge or a picture. And transfer.stet proves that *Save to a file* leaves out the picture only with a warning, or if the browser says that there's none, or the page already knew that. What the page knew is only tested, and for a browser that allows no storage it was only tried by hand.
+It's also proved, in app.stet, that the functions which delete an inspection, remove a requirement or a gauge, drop places that have entries, or replace a picture are called only after a confirmation was accepted. That it was about the same one, and that no other tab has changed it since, is only tested. So is that nothing else removes a gauge or a picture.
+
+It's proved in transfer.stet and drawing.stet that *Save to a file* leaves out the picture only with a warning, or when the browser says that there's none, or the page has already found that. What the page has found is only tested, and a browser that allows no storage was only tried by hand.
 
 **The proofs start from the numbers that were read from the text.** Reading them, in `read_amount`, `read_tolerance` and `cut_count`, is only tested. typing.tests compares those with a plain reader that has its own code, on every text of up to four likely keys, on every one-key slip in each form of callout, and on random runs of slips. The two have to refuse the same texts, and read the same numbers from the rest.
 
 **They stop at the results,** before those are put into words or drawn. The one exception is that a position is never rounded down for showing (wording.stet). They're about calls that return, and don't rule out a panic.
 
-These are only tested too: that a sound requirement's form is accepted, and opens again as it was; the wording, including the conclusion's and the prompt for what's missing; the plots; noticing that the focus has left a list of gauges; saving, files and the CSV; that a form doesn't save over another tab's change; and all that the screens show, or pass to the rules.
+These are only tested too: that a sound requirement's form is accepted, and opens again as it was; the wording, including the conclusion's and the prompt for what's missing; the plots; marking a refused reading; noticing that the focus has left a list of gauges; the rest of saving, files and the CSV; that a form doesn't save over another tab's change; and all that the screens show, or pass to the rules.
 
 A saved inspection or a file is checked as it's read, and refused if its numbers break a rule that the proofs rely on, as backward limits, an uncertainty of zero or a repeated requirement number would. The page says how many saved inspections it couldn't read, but can't repair them, and an unreadable copy of the example is replaced once the example is changed.
 
-If the browser keeps inspections but fails every read of one's picture, the page can't tell whether there is a picture, so *Save to a file* warns anyway.
+If the browser keeps inspections but fails every time that it looks for a picture, the page can't tell whether there is one, so *Save to a file* warns anyway.
 
 Stet's pages are experimental, and this one has been tried only in Chromium. If two tabs change one inspection at the same instant, the later save wins. Otherwise a form won't save over another tab's change to the same requirement or gauge, and a yes doesn't count if the inspection changed while the question was up.
 

@@ -15,6 +15,8 @@ pub data StoredPictures {}
 
 pub StoredPictures is Pictures {
   fn find(self, key: Str) -> Pictures.find {
+    claim if result is :missing { Storage.get_file(key) returned :missing }
+
     match await Storage.get_file(key) {
       :found(file) => :found(file)
       :missing => :missing
@@ -51,8 +53,8 @@ pub fn find_picture() -> Pictures.find {
 }
 
 // The picture was missing when it was last looked for, or this browser has had no storage to keep
-// one in. This is public only for the claim in transfer.stet.
-pub fn is_known_to_have_none() -> Bool {
+// one in.
+fn is_known_to_have_none() -> Bool {
   @was_missing or (not desk.has_read_storage and @times_attached == 0)
 }
 
