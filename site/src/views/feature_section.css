@@ -8,6 +8,7 @@ h3 { padding: 0.45rem 1rem; border-bottom: 1px solid var(--border); background: 
 .fields > :global(.whole) { grid-column: 1 / -1; }
 .fields > :global(label) { gap: 0.15rem; font-size: 0.75rem; }
 .input input { min-width: 0; font-family: var(--figures); scroll-margin: 6rem; }
+.input:has([aria-invalid]) { --wrong: light-dark(#bb2124, #ff8f8a); border-color: var(--wrong); background: color-mix(in srgb, var(--wrong) 11%, var(--card)); }
 .segmented button { padding-inline: 0.55rem; }
 
 .judgment { display: grid; gap: 0.35rem; }
