@@ -4,8 +4,8 @@ A form for showing that the first part made from a drawing matches it. It runs i
 
 1. **Requirements.** Press *New inspection*, and add each dimension, hole and note. Type a tolerance as the drawing has it: `25 +-0.1`, `6X 6.6 +0.2/-0`, `9.9 to 10.1` or `R3 max`. If you add a picture of the drawing, you can put a numbered balloon on each one, by a click or with two sliders.
 2. **Gauges.** List the gauges, each with its uncertainty.
-3. **Measure.** Each place has its own section. A hole takes its diameter, and how far its center is from its true position in X and Y. Enter moves to the next reading, and what you type there replaces it.
-4. **Report.** Each failure has a section, with room for what's to be done about it. Print it, or download the results as CSV.
+3. **Measure.** Each place has its own section. A hole takes its diameter, and how far its center is from its true position in X and Y. Enter moves to the next reading, and what you type there replaces it. After rework, or for a second look, press *Measure again*, which keeps what was found before.
+4. **Report.** Each failure has a section, with room for what's to be done about it, and earlier attempts follow the passes. Print it, or download the results as CSV.
 
 Work is saved in this browser as you type. *Inspections → Save to a file* makes a copy to keep or send. If the browser can't read the drawing's picture, the file is saved without it, and you're warned.
 
@@ -24,6 +24,25 @@ Work is saved in this browser as you type. *Inspections → Save to a file* make
 - **A bonus is only as sure as the size that it comes from.** A position passes on the bonus less the size gauge's uncertainty, and on no bonus if the size is itself too close to call.
 - **A position fails** when it's over its tolerance by at least its gauge's uncertainty, even with the most bonus that the size gauge's error could have hidden. Between a pass and that, it's too close to call. A size that's read outside its limits, however narrowly, has no bonus here either.
 - **The part conforms only if every result is a clear pass.** A note's "Can't tell" is too close to call, and no disposition turns a failure into a pass.
+
+### Measuring again
+
+These must always hold:
+
+- **The part never conforms while a failure stands,** however often it's rechecked.
+- **What a closed attempt found never changes,** and is lost only with its place, requirement or inspection, after a yes.
+- **No reading from an earlier attempt ever helps a result to pass.**
+
+The other rules are:
+
+- **A place where any result has a verdict can be measured again,** as *Reworked* or *Rechecked*, with an optional remark. That closes its current attempt for good, and opens the next. Each place numbers its attempts from 1. Typing over the current attempt just corrects it.
+- **A new attempt has no readings or answer.** Its gauges and "Checked with" stay. A failure's nonconformance number, disposition and cause carry over after a recheck, and start blank after rework.
+- **A closed attempt keeps what it showed:** its readings, gauges and limits, the verdicts that its own readings earned then, and each failure's follow-up, along with why it was closed, the remark and that day's date on this device. That includes a reading that had no verdict yet, and the follow-up of a failure that stood from an earlier attempt.
+- **Closed attempts count as entries when places are dropped.** A requirement that has any can't change between dimension, hole and note, even if the same change would drop their places.
+- **A failure in a closed attempt stands** until that attempt or a later one is closed as *Reworked*, or its own attempt is set aside. Until then that result is a failure everywhere, and its reason gives the number and finding of the latest such attempt. Otherwise only the current attempt decides.
+- **A hole's size and position stand separately, but a hole whose size failure stands earns no bonus.** With Ⓜ, its position still waits for its diameter. If it then fails for position and that attempt is closed, the failure is that attempt's own, so setting aside the earlier one doesn't undo it.
+- **A closed attempt can be set aside, with a reason that isn't blank.** It's still shown, but its failures no longer stand. Rework that closed it still counts. Taking that back drops the reason.
+- **The counts have one for each result, however many attempts it took.** The conclusion says how many places were reworked. In the CSV, each place's closed attempts come before its current one, and a current row has the verdict that's counted, beside the current attempt's own figures.
 
 Datum shift, least material condition and pins aren't covered.
 
