@@ -2,6 +2,7 @@
 import json { Json }
 import time
 import ./amount { Unit }
+import ./attempt { Closing, can_measure_again, measured_again }
 import ./gauge { Gauges }
 import ./requirement {
   Demand, Entry, Feature, Filled, GaugeUse, Number, Places, Requirement, Spot, is_waiting,
@@ -200,6 +201,15 @@ pub fn Inspection.enter(edit self, number: Int, place: Size, entry: Entry) {
 
   at = @index_of(number) else return
   if place < @requirements[at].features.size { @requirements[at].features[place].enter(entry) }
+}
+
+// Closes the place's current attempt, if any of its results has a verdict.
+pub fn Inspection.measure_again(edit self, number: Int, place: Size, closing: Closing) {
+  at = @index_of(number) else return
+  demand = @requirements[at].demand
+  feature = @requirements[at].features.get(place) else return
+  if not can_measure_again(demand, feature, @gauges) { return }
+  @requirements[at].features[place] = measured_again(demand, feature, @gauges, closing)
 }
 
 // `earlier` is what the last call returned, if the focus has stayed in the same list since.

@@ -59,7 +59,7 @@ pub fn outcomes_at(requirement: Requirement, place: Size, gauges: Gauges) -> Lis
     places: requirement.features.size,
     aspect: check.aspect,
     finding: check.finding,
-    followup: if check.aspect == :position { feature.position_followup } else { feature.followup },
+    followup: feature.followup_for(check.aspect),
   })
 }
 

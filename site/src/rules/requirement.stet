@@ -1,6 +1,8 @@
 // A numbered requirement from the drawing, and what was entered for each feature that it covers.
 import json { Json }
 import ./amount { Amount, Unit }
+import ./attempt { Attempt }
+import ./finding { Aspect }
 import ./gauge { Gauges, gauge_in }
 import ./limits { Span }
 import ./position { Zone }
@@ -40,7 +42,8 @@ pub data Followup {
 }
 
 // Readings are kept as they were typed, so a half-typed one is never judged by an earlier value.
-// A gauge is named by its id, or is "" until one is chosen.
+// A gauge is named by its id, or is "" until one is chosen. `attempts` has the closed ones, oldest
+// first, and all the rest is the current attempt.
 pub data Feature {
   size: Text = "",
   size_gauge: Text = "",
@@ -51,6 +54,11 @@ pub data Feature {
   method: Text = "",
   followup: Followup = Followup {},
   position_followup: Followup = Followup {},
+  attempts: List<Attempt> = [],
+}
+
+pub fn Feature.followup_for(self, aspect: Aspect) -> Followup {
+  if aspect == :position { @position_followup } else { @followup }
 }
 
 pub const spot_scale = 10_000
@@ -107,6 +115,7 @@ fn Feature.has_entries(self) -> Bool {
     or @method != ""
     or @followup != Followup {}
     or @position_followup != Followup {}
+    or not @attempts.is_empty()
 }
 
 // Gives each place its own feature. Those that were there keep their entries, and new ones are
