@@ -2,7 +2,8 @@ import json
 import ./example
 import ./inspection { Definition, Inspection }
 import ./report { outcomes_at }
-import ./requirement { Requirement }
+import ./requirement { Entry, Requirement }
+import ./verdict { Verdict }
 
 const before_attempts: [u8] = embed "golden/before_attempts.json"
 const repair = Followup { record_number: "NC-12", disposition: :repair, remarks: "Worn drill" }
@@ -69,4 +70,98 @@ test "any closed attempt is saved exactly" (attempt: Attempt) {
   requirement = example.bracket().requirements[0]
   saved = Requirement { ..requirement, features: [Feature { attempts: [attempt] }] }
   expect json.try_decode<Requirement>(json.encode(saved)) == some(saved)
+}
+
+// What a bolt hole is read as. A `shifted` one is in its zone only with a bonus.
+type Reading = good | shifted | misplaced | oversize | nearly_oversize | offsets_only
+type Earlier = Int where 0 <= it <= 3
+type Step = read_as(Reading) | close(Why) | set_aside(Earlier) | take_back(Earlier)
+
+table typed_for(reading: Reading) -> (Str, Str) {
+  :good            => ("6.75", "0.05")
+  :shifted         => ("6.75", "0.12")
+  :misplaced       => ("6.75", "0.3")
+  :oversize        => ("6.85", "0.05")
+  :nearly_oversize => ("6.799", "0.12")
+  :offsets_only    => ("", "0.05")
+}
+
+// The verdicts for size and position, worked out by hand.
+table earned(reading: Reading?, has_bonus: Bool) -> [Verdict; 2] {
+  some(:good)            | _     => [:passed, :passed]
+  some(:shifted)         | true  => [:passed, :passed]
+  some(:shifted)         | false => [:passed, :failed]
+  some(:misplaced)       | _     => [:passed, :failed]
+  some(:oversize)        | _     => [:failed, :passed]
+  some(:nearly_oversize) | true  => [:too_close, :too_close]
+  some(:nearly_oversize) | false => [:too_close, :failed]
+  _                      | _     => [:open, :open]
+}
+
+data Past { verdicts: [Verdict; 2], why: Why, is_aside: Bool = false }
+
+// Replays the attempts in order, as the ticket words the rule, and gives the one that's to blame.
+fn blamed(history: [Past], result: Int) -> Int? {
+  var latest: Int? = none
+  for at, past in history {
+    if past.verdicts[result] == :failed and not past.is_aside { latest = at + 1 }
+    if past.why == :reworked { latest = none }
+  }
+
+  latest
+}
+
+fn counted(history: [Past], current: Reading?) -> List<Verdict> {
+  own = earned(current, blamed(history, 0) is none)
+  List.filled_by(2, result => if blamed(history, result) is none { own[result] } else { :failed })
+}
+
+test "any run of attempts at a hole is judged as a plain model judges it" (
+  rounds: List<(Reading?, Why)>,
+  steps: List<Step>,
+) {
+  var bracket = example.bracket(), history = List<Past>(), current: Reading? = none
+  var all_steps = List<Step>()
+  for (reading, why) in rounds[..min(rounds.size, 4)] {
+    if reading is some(it) { all_steps.push(:read_as(it)) }
+    all_steps.push(:close(why))
+  }
+
+  for step in all_steps + steps {
+    match step {
+      :read_as(reading) => {
+        (size, x) = typed_for(reading)
+        for entry in [Entry.size(size), :offset_x(x), :offset_y("0")] { bracket.enter(3, 5, entry) }
+        current = reading
+      }
+      :close(why) => {
+        bracket.measure_again(3, 5, as_of_today(why))
+        if counted(history, current) != [:open, :open] {
+          history.push(Past { verdicts: earned(current, blamed(history, 0) is none), why })
+          current = none
+        }
+      }
+      :set_aside(at) | :take_back(at) => {
+        is_aside = step is :set_aside(_)
+        bracket.set_aside(3, 5, at, if is_aside { Reason.of("Not zeroed") } else { none })
+        if at < history.size { history[at].is_aside = is_aside }
+      }
+    }
+
+    outcomes = outcomes_at(bracket.requirements[2], 5, bracket.gauges)
+    expect outcomes.map(it => it.verdict()) == counted(history, current)
+    expect outcomes.map(it => it.standing.map(standing => Int(standing.attempt)))
+      == [blamed(history, 0), blamed(history, 1)]
+    expect hole(bracket, 6).attempts.flat_map(it => it.results.map(kept => kept.finding.verdict()))
+      == history.flat_map(past => past.verdicts.map(it => it))
+  }
+}
+
+test "a file is refused if an attempt is set aside for a blank reason" {
+  var bracket = example.bracket()
+  bracket.measure_again(3, 3, as_of_today(:rechecked))
+  bracket.set_aside(3, 3, 0, Reason.of("Not zeroed"))
+  saved = json.encode(bracket)
+  expect json.try_decode<Inspection>(saved) == some(bracket)
+  expect json.try_decode<Inspection>(saved.replace("Not zeroed", each("", " ", "\u{a0}"))) is none
 }

@@ -1,5 +1,6 @@
 // Turns what was entered for one feature into what was found.
 import ./amount { Exact, Unit, read_amount }
+import ./attempt { Standing, is_latest, standing_failure, stands }
 import ./gauge { Gauge, Gauges, gauge_in }
 import ./limits { Limits, Measurement, allows, is_near_a_limit }
 import ./position { Bonus, Offset, is_beyond, is_within, least_bonus, most_bonus, no_bonus }
@@ -11,7 +12,8 @@ pub type Gap = reading | unreadable | negative | gauge | hole_size | answer | me
 
 pub data SizeFinding { unit: Unit, limits: Limits, measured: Measurement, gauge: Gauge }
 
-// `size` is none if the hole's size makes no difference to its zone.
+// `size` is none if the hole's size makes no difference to its zone: the drawing has no Ⓜ, or a
+// failure for size stands.
 pub data PositionFinding { hole: Hole, size: Measurement?, offset: Offset, gauge: Gauge }
 
 pub type Finding =
@@ -23,7 +25,12 @@ pub type Finding =
 // A hole is judged twice, for its size and for its position.
 pub type Aspect = dimension | size | position | note
 
-pub data Check { aspect: Aspect, finding: Finding }
+// `finding` is the current attempt's own.
+pub data Check { aspect: Aspect, finding: Finding, standing: Standing? }
+
+pub fn Check.verdict(self) -> Verdict {
+  if @standing is none { @finding.verdict() } else { :failed }
+}
 
 pub fn PositionFinding.bonus(self) -> Bonus {
   if @size is some(size) { @hole.zone.bonus(@hole.sizes, size) } else { no_bonus }
@@ -56,8 +63,10 @@ fn find_position(hole: Hole, hole_size: Finding, feature: Feature, gauges: Gauge
   x = read_amount(feature.offset_x) else return :missing(gap_in(feature.offset_x))
   y = read_amount(feature.offset_y) else return :missing(gap_in(feature.offset_y))
   gauge = gauge_in(hole.unit, feature.position_gauge, gauges) else return :missing(:gauge)
+  has_failed_for_size = standing_failure(feature.attempts, :size) is not none
   size: Measurement? = match (hole.zone.modifier, hole_size) {
     (:regardless_of_size, _) => none
+    (:at_maximum_material, :size(_)) if has_failed_for_size => none
     (:at_maximum_material, :size(found)) => found.measured
     else => return :missing(:hole_size)
   }
@@ -71,11 +80,12 @@ fn gap_in(typed: Str) -> Gap {
 
 pub fn checks(demand: Demand, feature: Feature, gauges: Gauges) -> List<Check> {
   claim result.size == if demand is :hole(_) { 2 } else { 1 }
-  claim result.all(check => check.finding.verdict() == :passed)
-    == is_clear_pass(demand, feature, gauges)
+  claim result.all(check => check.verdict() == :passed) == is_clear_pass(demand, feature, gauges)
   claim result.map(check => check.aspect) == aspects_of(demand)
   claim every check in result {
-    check.finding.verdict() == verdict_due(demand, check.aspect, feature, gauges)
+    check.verdict() == verdict_due(demand, check.aspect, feature, gauges)
+      and check.finding.verdict() == own_verdict(demand, check.aspect, feature, gauges)
+      and has_own_standing(check.standing, check.aspect, feature)
   }
 
   claim every check in result { has_own_figures(check.finding, demand, feature, gauges) }
@@ -83,15 +93,19 @@ pub fn checks(demand: Demand, feature: Feature, gauges: Gauges) -> List<Check> {
   match demand {
     :dimension(dimension) => {
       finding = find_size(dimension.unit, dimension.tolerance.limits, feature, gauges)
-      [Check { aspect: :dimension, finding }]
+      [check_of(:dimension, finding, feature)]
     }
     :hole(hole) => {
       size = find_size(hole.unit, :between(hole.sizes), feature, gauges)
       position = find_position(hole, size, feature, gauges)
-      [Check { aspect: :size, finding: size }, Check { aspect: :position, finding: position }]
+      [check_of(:size, size, feature), check_of(:position, position, feature)]
     }
-    :note => [Check { aspect: :note, finding: find_note(feature) }]
+    :note => [check_of(:note, find_note(feature), feature)]
   }
+}
+
+fn check_of(aspect: Aspect, finding: Finding, feature: Feature) -> Check {
+  Check { aspect, finding, standing: standing_failure(feature.attempts, aspect) }
 }
 
 fn find_note(feature: Feature) -> Finding {
@@ -99,8 +113,9 @@ fn find_note(feature: Feature) -> Finding {
   if feature.method.is_blank() { :missing(:method) } else { :note(answer, feature.method) }
 }
 
-// All that it takes for a feature to pass, from what was typed for it alone.
+// All that it takes for a feature to pass: no failure that stands, and what was typed for it alone.
 pub spec fn is_clear_pass(demand: Demand, feature: Feature, gauges: Gauges) -> Bool {
+  if aspects_of(demand).any(aspect => stands(feature.attempts, aspect)) { return false }
   match demand {
     :dimension(it) => has_clear_size(it.unit, it.tolerance.limits, feature, gauges)
     :hole(hole) => has_clear_size(hole.unit, :between(hole.sizes), feature, gauges)
@@ -150,6 +165,20 @@ pub spec fn verdict_due(
   feature: Feature,
   gauges: Gauges,
 ) -> Verdict {
+  if stands(feature.attempts, aspect) {
+    :failed
+  } else {
+    own_verdict(demand, aspect, feature, gauges)
+  }
+}
+
+// The verdict that the current attempt's own readings earn.
+pub spec fn own_verdict(
+  demand: Demand,
+  aspect: Aspect,
+  feature: Feature,
+  gauges: Gauges,
+) -> Verdict {
   match demand {
     :dimension(it) => size_verdict(it.unit, it.tolerance.limits, feature, gauges)
     :hole(hole) if aspect == :position => position_verdict(hole, feature, gauges)
@@ -177,6 +206,7 @@ spec fn position_verdict(hole: Hole, feature: Feature, gauges: Gauges) -> Verdic
   }
 
   size = measured_size(hole.unit, feature, gauges) else return :open
+  if stands(feature.attempts, :size) { return verdict_in_zone(hole, feature, gauges, 0, 0) }
   least = least_bonus(hole.zone, hole.sizes, size)
   most = most_bonus(hole.zone, hole.sizes, size)
   verdict_in_zone(hole, feature, gauges, least, most)
@@ -231,6 +261,13 @@ pub spec fn has_own_figures(
   }
 }
 
+pub spec fn has_own_standing(standing: Standing?, aspect: Aspect, feature: Feature) -> Bool {
+  match standing {
+    some(it) => is_latest(it, feature.attempts, aspect)
+    none => not stands(feature.attempts, aspect)
+  }
+}
+
 spec fn size_limits(demand: Demand) -> Limits? {
   match demand {
     :dimension(it) => it.tolerance.limits
@@ -240,7 +277,7 @@ spec fn size_limits(demand: Demand) -> Limits? {
 }
 
 spec fn size_for_bonus(hole: Hole, feature: Feature, gauges: Gauges) -> Measurement? {
-  if hole.zone.modifier == :regardless_of_size { return none }
+  if hole.zone.modifier == :regardless_of_size or stands(feature.attempts, :size) { return none }
   measured_size(hole.unit, feature, gauges)
 }
 
@@ -249,7 +286,7 @@ spec fn size_for_bonus(hole: Hole, feature: Feature, gauges: Gauges) -> Measurem
 pub proof fn a_doubtful_size_never_helps_a_position(hole: Hole, feature: Feature, gauges: Gauges) {
   spec found = checks(:hole(hole), feature, gauges)
   spec without_bonus = verdict_in_zone(hole, feature, gauges, 0, 0)
-  claim if found[0].finding.verdict() != :passed and found[1].finding.verdict() == :passed {
+  claim if found[0].verdict() != :passed and found[1].finding.verdict() == :passed {
     without_bonus == :passed
   }
 
@@ -272,5 +309,5 @@ pub proof fn a_sign_never_hides_a_bad_magnitude(
 
 // A place that has just been opened has no verdict, whatever gauges there are.
 pub proof fn a_new_place_is_not_measured(demand: Demand, gauges: Gauges) {
-  claim checks(demand, Feature {}, gauges).all(check => check.finding.verdict() == :open)
+  claim checks(demand, Feature {}, gauges).all(check => check.verdict() == :open)
 }

@@ -2,7 +2,7 @@
 import json { Json }
 import time
 import ./amount { Unit }
-import ./attempt { Closing, can_measure_again, measured_again }
+import ./attempt { Closing, Reason, can_measure_again, measured_again }
 import ./gauge { Gauges }
 import ./requirement {
   Demand, Entry, Feature, Filled, GaugeUse, Number, Places, Requirement, Spot, is_waiting,
@@ -210,6 +210,14 @@ pub fn Inspection.measure_again(edit self, number: Int, place: Size, closing: Cl
   feature = @requirements[at].features.get(place) else return
   if not can_measure_again(demand, feature, @gauges) { return }
   @requirements[at].features[place] = measured_again(demand, feature, @gauges, closing)
+}
+
+// With no reason, this takes the setting aside back. `attempt` counts from 0.
+pub fn Inspection.set_aside(edit self, number: Int, place: Size, attempt: Size, reason: Reason?) {
+  at = @index_of(number) else return
+  feature = @requirements[at].features.get(place) else return
+  if attempt >= feature.attempts.size { return }
+  @requirements[at].features[place].attempts[attempt].set_aside = reason
 }
 
 // `earlier` is what the last call returned, if the focus has stayed in the same list since.

@@ -1,13 +1,16 @@
 // Gathers an inspection's results, separates them by verdict, and draws the conclusion.
+import ./attempt { Standing }
 import ./finding {
-  Aspect, Finding, aspects_of, checks, has_own_figures, is_clear_pass, verdict_due,
+  Aspect, Finding, aspects_of, checks, has_own_figures, has_own_standing, is_clear_pass,
+  verdict_due,
 }
 import ./gauge { Gauges }
 import ./inspection { Inspection }
 import ./requirement { Followup, Number, Requirement }
 import ./verdict { Verdict }
 
-// One aspect of one feature. `place` counts from 0, among the requirement's `places`.
+// One aspect of one feature. `place` counts from 0, among the requirement's `places`. `finding` is
+// the current attempt's own, and a failure that stands overrules it.
 pub data Outcome {
   number: Number,
   title: Text,
@@ -15,10 +18,13 @@ pub data Outcome {
   places: Size,
   aspect: Aspect,
   finding: Finding,
+  standing: Standing?,
   followup: Followup,
 }
 
-pub fn Outcome.verdict(self) -> Verdict { @finding.verdict() }
+pub fn Outcome.verdict(self) -> Verdict {
+  if @standing is none { @finding.verdict() } else { :failed }
+}
 
 // Whether all that a result says comes from this requirement's feature, at the place that it names.
 spec fn is_result_of(outcome: Outcome, requirement: Requirement, gauges: Gauges) -> Bool {
@@ -29,6 +35,7 @@ spec fn is_result_of(outcome: Outcome, requirement: Requirement, gauges: Gauges)
     and outcome.places == requirement.features.size
     and outcome.followup == followup
     and outcome.verdict() == verdict_due(requirement.demand, outcome.aspect, feature, gauges)
+    and has_own_standing(outcome.standing, outcome.aspect, feature)
     and has_own_figures(outcome.finding, requirement.demand, feature, gauges)
 }
 
@@ -59,6 +66,7 @@ pub fn outcomes_at(requirement: Requirement, place: Size, gauges: Gauges) -> Lis
     places: requirement.features.size,
     aspect: check.aspect,
     finding: check.finding,
+    standing: check.standing,
     followup: feature.followup_for(check.aspect),
   })
 }
@@ -105,7 +113,9 @@ pub fn all_outcomes(inspection: Inspection) -> List<Outcome> {
 pub fn with_verdict(outcomes: [Outcome], verdict: Verdict) -> List<Outcome> {
   claim result.all(it => it.verdict() == verdict)
   claim result.size == outcomes.count(it => it.verdict() == verdict)
-  claim result == outcomes.filter(it => it.finding.verdict() == verdict)
+  claim result == outcomes.filter(it => {
+    if it.standing is none { it.finding.verdict() == verdict } else { verdict == :failed }
+  })
 
   outcomes.filter(it => it.verdict() == verdict)
 }

@@ -93,7 +93,9 @@ fn position_reason(found: PositionFinding) -> Text {
 
 fn bonus_reason(found: PositionFinding) -> Text {
   hole = found.hole
-  size = found.size else return "The drawing allows this hole no bonus."
+  if hole.zone.modifier == :regardless_of_size { return "The drawing allows this hole no bonus." }
+  size =
+    found.size else return "The hole failed for size in an earlier attempt, so it earns no bonus."
   limits = Limits.between(hole.sizes)
   if limits.judge(size) == :failed {
     return "The hole is outside its size limits, so it earns no bonus."
