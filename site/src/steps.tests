@@ -19,6 +19,13 @@ pub fn measure_hole(tab: BrowserTab, hole: Int, size: Str, x: Str, y: Str) {
   tab.type("Hole {hole}: Y offset", y)
 }
 
+pub fn measure_again(tab: BrowserTab, place: Str, why: Str, remark: Str = "") {
+  tab.click("{place}: Measure again")
+  tab.click(role(:radio, why))
+  if not remark.is_empty() { tab.type("Remark", remark) }
+  tab.click("Close this attempt")
+}
+
 pub fn add_requirement(tab: BrowserTab, title: Str, callout: Str) {
   tab.click("Add requirement")
   tab.type("Description", title)

@@ -17,6 +17,7 @@ pub data Outcome {
   place: Size,
   places: Size,
   aspect: Aspect,
+  attempt: Int,
   finding: Finding,
   standing: Standing?,
   followup: Followup,
@@ -33,6 +34,7 @@ spec fn is_result_of(outcome: Outcome, requirement: Requirement, gauges: Gauges)
   outcome.number == requirement.number
     and outcome.title == requirement.title
     and outcome.places == requirement.features.size
+    and outcome.attempt == feature.attempts.size + 1
     and outcome.followup == followup
     and outcome.verdict() == verdict_due(requirement.demand, outcome.aspect, feature, gauges)
     and has_own_standing(outcome.standing, outcome.aspect, feature)
@@ -65,6 +67,7 @@ pub fn outcomes_at(requirement: Requirement, place: Size, gauges: Gauges) -> Lis
     place,
     places: requirement.features.size,
     aspect: check.aspect,
+    attempt: feature.current_attempt(),
     finding: check.finding,
     standing: check.standing,
     followup: feature.followup_for(check.aspect),

@@ -57,6 +57,8 @@ pub data Feature {
   attempts: List<Attempt> = [],
 }
 
+pub fn Feature.current_attempt(self) -> Int { @attempts.size + 1 }
+
 pub fn Feature.followup_for(self, aspect: Aspect) -> Followup {
   if aspect == :position { @position_followup } else { @followup }
 }

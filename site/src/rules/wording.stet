@@ -1,5 +1,6 @@
 // Puts a result into words, so that a reader can check its arithmetic.
 import ./amount { Exact, places_in }
+import ./attempt { Standing }
 import ./finding { Finding, Gap, PositionFinding, SizeFinding }
 import ./limits { Limits }
 import ./position { is_within }
@@ -50,6 +51,20 @@ pub fn reason_in_full(finding: Finding) -> Text {
   :position(found) = finding else return reason(finding)
   (x, y) = (found.hole.unit.digits(found.offset.x), found.hole.unit.digits(found.offset.y))
   "{reason(finding)} Its offsets are X {x}, Y {y}."
+}
+
+pub fn standing_reason(standing: Standing) -> Text {
+  "Attempt {standing.attempt} failed, with {comparison(standing.finding)}, and a recheck doesn't cure that."
+}
+
+pub fn comparison(finding: Finding) -> Text {
+  if finding is :note(answer, _) { return "“{answer.label}”" }
+  "{measured(finding)} against {allowed(finding)}"
+}
+
+// What the current attempt would come to, if no failure stood.
+pub fn on_its_own(finding: Finding) -> Text {
+  "This attempt on its own: {finding.verdict().label}."
 }
 
 table prompt(gap: Gap) -> Str {
@@ -139,14 +154,13 @@ pub fn reference(outcome: Outcome) -> Text {
 
 pub fn subject(outcome: Outcome) -> Text {
   is_hole = outcome.aspect is :size | :position
-  var pieces: List<Text> = [outcome.title]
-  if outcome.places > 1 {
-    noun = if is_hole { "hole" } else { "place" }
-    pieces.push("{noun} {outcome.place + 1} of {outcome.places}")
-  }
+  name = place_name(outcome.title, is_hole, outcome.place, outcome.places)
+  if is_hole { "{name}, {outcome.aspect.name}" } else { name }
+}
 
-  if is_hole { pieces.push(outcome.aspect.name) }
-  pieces.join(", ")
+pub fn place_name(title: Str, is_hole: Bool, place: Size, places: Size) -> Text {
+  if places == 1 { return title }
+  "{title}, {if is_hole { "hole" } else { "place" }} {place + 1} of {places}"
 }
 
 pub table conclusion(verdict: Verdict) -> Str {

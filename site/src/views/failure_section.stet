@@ -1,6 +1,7 @@
 // One failure in the report, with all that an engineer needs to decide what to do about it.
 import ../desk
 import ../navigation
+import ../rules/finding { Finding }
 import ../rules/report { Outcome }
 import ../rules/requirement { Disposition, Entry, Followup }
 import ../rules/wording
@@ -8,6 +9,9 @@ import ./marks { Callout }
 import ./plots { Plot }
 
 pub view FailureSection(ordinal: Int, failure: Outcome) {
+  // A failure that stands is shown with the figures of the attempt that found it.
+  live finding = failure.standing?.finding else failure.finding
+
   <section class="failure" data-verdict="failed">
     <header>
       <h4>"Failure {ordinal}: {wording.subject(failure)}"</h4>
@@ -26,19 +30,36 @@ pub view FailureSection(ordinal: Int, failure: Outcome) {
           }
         }
         <dt>"Allowed"</dt>
-        <dd>{wording.allowed(failure.finding)}</dd>
-        <dt>"Found"</dt>
-        <dd class="found">{wording.measured(failure.finding)}</dd>
+        <dd>{wording.allowed(@finding)}</dd>
+        <dt>
+          if failure.standing is some(it) { "Found in attempt {it.attempt}" } else { "Found" }
+        </dt>
+        <dd class="found">{wording.measured(@finding)}</dd>
         <dt>"Checked with"</dt>
-        <dd>{wording.checked_with(failure.finding)}</dd>
+        <dd>{wording.checked_with(@finding)}</dd>
         <dt>"Why it fails"</dt>
-        <dd>{wording.reason_in_full(failure.finding)}</dd>
+        <dd>
+          if failure.standing is some(it) { "{wording.standing_reason(it)} " }
+          {wording.reason_in_full(@finding)}
+        </dd>
+        if failure.standing is not none {
+          <dt>"Attempt {failure.attempt} (current)"</dt>
+          <dd><CurrentFinding finding={failure.finding}/></dd>
+        }
       </dl>
-      <Plot finding={failure.finding}/>
+      <Plot finding={@finding}/>
     </div>
     <FollowupFields ordinal={ordinal} failure={failure}/>
     <PrintedFollowup followup={failure.followup}/>
   </section>
+}
+
+view CurrentFinding(finding: Finding) {
+  "{wording.on_its_own(finding)} "
+  if finding is not :missing(_) {
+    "Found {wording.comparison(finding)}, with {wording.checked_with(finding)}. "
+  }
+  {wording.reason_in_full(finding)}
 }
 
 view FollowupFields(ordinal: Int, failure: Outcome) {

@@ -1,23 +1,37 @@
 // The fields for one feature, and the verdict on what's in them.
+import icons { Icon }
 import ../desk
 import ../navigation
 import ../rules/amount { Unit, read_amount }
-import ../rules/finding { Aspect, Finding, checks }
+import ../rules/attempt { can_measure_again }
+import ../rules/finding { Check, checks }
 import ../rules/requirement { Answer, Demand, Entry, Feature }
 import ../rules/wording
 import ./gauge_choice { GaugeChoice }
 import ./marks { VerdictBadge }
+import ./measure_again_form { MeasureAgainForm }
 import ./plots { Plot }
 
-pub view FeatureSection(number: Int, demand: Demand, place: Size, places: Size, feature: Feature) {
+pub view FeatureSection(
+  number: Int,
+  title: Text,
+  demand: Demand,
+  place: Size,
+  places: Size,
+  feature: Feature,
+) {
+  var is_closing = false
   live name = "{demand.noun()} {place + 1}"
 
   fn enter(entry: Entry) { desk.change(it => it.enter(number, place, entry)) }
 
   <section class="feature panel" id="place-{place}" aria-label={@name}>
     if places > 1 { <h3>"{@name} of {places}"</h3> }
+    if not feature.attempts.is_empty() {
+      <h4 class="current">"Attempt {feature.current_attempt()} (current)"</h4>
+    }
     for check in checks(demand, feature, desk.inspection.gauges) key check.aspect {
-      <div class="check" data-verdict={check.finding.verdict()}>
+      <div class="check" data-verdict={check.verdict()}>
         <div class="fields">
           match (check.aspect, demand.unit()) {
             (_, none) => <NoteFields name={@name} feature={feature} on.enter={enter(value)}/>
@@ -68,22 +82,43 @@ pub view FeatureSection(number: Int, demand: Demand, place: Size, places: Size, 
             }
           }
         </div>
-        <Judgment aspect={check.aspect} finding={check.finding}/>
+        <Judgment check={check}/>
         <Plot finding={check.finding}/>
       </div>
     }
+    if can_measure_again(demand, feature, desk.inspection.gauges) {
+      <footer>
+        <button class="small" aria-label="{@name}: Measure again" on.click={@is_closing = true}>
+          <Icon name={icons.repeat}/>"Measure again"
+        </button>
+      </footer>
+    }
   </section>
+  if @is_closing {
+    <MeasureAgainForm
+      number={number}
+      place={place}
+      name={wording.place_name(title, demand is :hole(_), place, places)}
+      demand={demand}
+      feature={feature}
+      on.close={@is_closing = false}
+    />
+  }
 }
 
-view Judgment(aspect: Aspect, finding: Finding) {
+view Judgment(check: Check) {
+  Check { aspect, finding, standing } = check
+
   <div class="judgment">
     <p class="headline">
-      <span role="status"><VerdictBadge verdict={finding.verdict()}/></span>
+      <span role="status"><VerdictBadge verdict={check.verdict()}/></span>
       if finding is :position(_) {
         <strong>"Position {wording.measured(finding)}, of {wording.allowed(finding)}"</strong>
       }
     </p>
+    if standing is some(it) { <p class="stands">{wording.standing_reason(it)}</p> }
     <p class="reason">
+      if standing is not none { "{wording.on_its_own(finding)} " }
       if aspect == :position and finding is :missing(:reading) {
         "Enter how far the hole's center is from its true position, in both X and Y."
       } else {

@@ -2,7 +2,7 @@
 import icons { Icon }
 import ../desk
 import ../navigation
-import ../rules/report { outcomes_of, overall, with_verdict }
+import ../rules/report { outcomes_of, overall }
 import ../rules/requirement { Requirement }
 import ./feature_section { FeatureSection }
 import ./marks { Balloon, Callout }
@@ -27,7 +27,7 @@ pub view MeasureScreen() {
 
 view Sheet(requirement: Requirement) {
   live outcomes = outcomes_of(requirement, desk.inspection.gauges)
-  live entered = @outcomes.size - with_verdict(@outcomes, :open).size
+  live entered = @outcomes.count(it => it.finding is not :missing(_))
 
   <article class="sheet">
     <header>
@@ -43,6 +43,7 @@ view Sheet(requirement: Requirement) {
     for place, feature in requirement.features key place {
       <FeatureSection
         number={requirement.number}
+        title={requirement.title}
         demand={requirement.demand}
         place={place}
         places={requirement.features.size}

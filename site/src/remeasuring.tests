@@ -1,0 +1,149 @@
+// Measuring a place again, and what its closed attempts then count for.
+import test_tabs { BrowserTab, css, role }
+import ./steps { go_to, measure_again, measure_hole, open_example, pick, tally, verdicts }
+
+with test_tabs
+
+const burrs = "Remove all burrs and sharp edges"
+
+fn readings(tab: BrowserTab, hole: Int) -> List<Text> {
+  ["Diameter", "X offset", "Y offset"].map(label => tab.value("Hole {hole}: {label}"))
+}
+
+test "the question names the place, warns, and has no answer until one is chosen" {
+  tab = open_example()
+  pick(tab, "Bolt holes")
+  expect not tab.is_visible("Hole 6: Measure again")
+  tab.type("Hole 6: Diameter", "6.7")
+  saved = tab.stored_file("inspections/example")
+  tab.click("Hole 6: Measure again")
+  expect tab.texts(css("dialog h2")) == ["Measure again: Bolt holes, hole 6 of 6"]
+  expect tab.has_text(css("dialog"), "This can't be undone.")
+  expect not tab.is_checked("Reworked") and not tab.is_checked("Rechecked")
+  tab.click("Close this attempt")
+  expect tab.is_visible("Say whether the part was reworked, or is only being rechecked.")
+  tab.click("Reworked")
+  tab.click("Cancel")
+  expect saved is not none and tab.stored_file("inspections/example") == saved
+  expect readings(tab, 6) == ["6.7", "", ""] and tally(tab) == "16 2 2 1"
+  tab.click("Hole 6: Measure again")
+  expect not tab.is_checked("Reworked")
+}
+
+test "a new attempt is blank, has its gauges, and takes the focus" {
+  tab = open_example()
+  pick(tab, "Bolt holes")
+  measure_again(tab, "Hole 4", "Reworked")
+  expect readings(tab, 4) == ["", "", ""] and tally(tab) == "15 2 0 4"
+  expect tab.value("Hole 4: Gauge") == "B-17" and tab.value("Hole 4: Position gauge") == "C-02"
+  expect tab.is_focused("Hole 4: Diameter") and tab.is_visible("Attempt 2 (current)")
+}
+
+test "a blank place whose failures stand can be measured again, and rework ends them" {
+  tab = open_example()
+  pick(tab, "Bolt holes")
+  measure_again(tab, "Hole 4", "Rechecked")
+  expect verdicts(tab)[6..8] == ["Fail", "Fail"] and tab.is_visible("8 of 12 results entered")
+  measure_again(tab, "Hole 4", "Reworked")
+  expect tab.is_visible("Attempt 3 (current)")
+  expect verdicts(tab)[6..8] == ["Not measured", "Not measured"]
+  expect not tab.is_visible("Hole 4: Measure again")
+}
+
+test "a recheck doesn't cure a failure, and its section says which attempt found what" {
+  tab = open_example()
+  go_to(tab, "Report")
+  tab.type("Failure 1: Nonconformance no.", "NC-12")
+  tab.click(css(".failure:first-of-type header button"))
+  measure_again(tab, "Hole 4", "Rechecked")
+  expect tally(tab) == "15 2 2 2"
+  measure_hole(tab, 4, "6.75", "0.03", "0.04")
+  expect tally(tab) == "15 2 2 2" and verdicts(tab)[6..8] == ["Fail", "Fail"]
+  expect tab.texts(css(".requirements .standing"))[2] == "Fail"
+  expect tab.texts(css("#place-3 .judgment > :not(.headline)")) == [
+    "Attempt 1 failed, with 6.830 mm against 6.600 to 6.800 mm, and a recheck doesn't cure that.",
+    "This attempt on its own: Pass. 0.050 mm inside the upper limit.",
+    "Attempt 1 failed, with Ø0.240 mm against Ø0.200 mm max, and a recheck doesn't cure that.",
+    "This attempt on its own: Pass. 0.100 mm inside the limit. The hole failed for size in an earlier attempt, so it earns no bonus.",
+  ]
+  go_to(tab, "Report")
+  expect tab.count(css(".failure")) == 2 and tab.value("Failure 1: Nonconformance no.") == "NC-12"
+  expect tab.texts(css(".failure:first-of-type .evidence dl > *"))[2..] == [
+    "Allowed",
+    "6.600 to 6.800 mm",
+    "Found in attempt 1",
+    "6.830 mm",
+    "Checked with",
+    "Bore gauge B-17 (±0.004 mm)",
+    "Why it fails",
+    "Attempt 1 failed, with 6.830 mm against 6.600 to 6.800 mm, and a recheck doesn't cure that. 0.030 mm over the upper limit.",
+    "Attempt 2 (current)",
+    "This attempt on its own: Pass. Found 6.750 mm against 6.600 to 6.800 mm, with Bore gauge B-17 (±0.004 mm). 0.050 mm inside the upper limit.",
+  ]
+}
+
+test "a reworked note has no answer, and keeps how it's checked" {
+  tab = open_example()
+  pick(tab, burrs)
+  tab.click("Place 1: Doesn't conform")
+  measure_again(tab, "Place 1", "Reworked")
+  expect tab.count(css("[aria-pressed=true]")) == 0 and verdicts(tab) == ["Not measured"]
+  expect tab.value("Place 1: Checked with") == "Visual, 10× loupe"
+  tab.click("Place 1: Conforms")
+  expect verdicts(tab) == ["Pass"]
+}
+
+test "an earlier pass counts for nothing, and its place isn't dropped without a yes" {
+  tab = open_example()
+  pick(tab, "Corner radii")
+  measure_again(tab, "Place 2", "Reworked")
+  expect verdicts(tab) == ["Pass", "Not measured"]
+  tab.click("Edit")
+  tab.type("Size and tolerance", "R10 ±0.5")
+  tab.type("Places", "1")
+  tab.click("Save")
+  expect tab.is_visible("Discard what's entered for 1 place?")
+  tab.click("Keep")
+  tab.click("Cancel")
+  expect tab.count(css(".feature")) == 2 and tab.is_visible("Attempt 2 (current)")
+}
+
+type Meanwhile = closes_it | retypes_it | changes_its_limits | changes_its_gauge
+
+test "an attempt that another tab has changed meanwhile isn't closed" {
+  set_time_limit(120s)
+  (one, other) = (open_example(), open_example())
+  for tab in [one, other] { pick(tab, "Bolt holes") }
+  one.click("Hole 4: Measure again")
+  one.click("Reworked")
+  match each(Meanwhile.all) {
+    :closes_it => measure_again(other, "Hole 4", "Rechecked")
+    :retypes_it => other.type("Hole 4: Diameter", "6.9")
+    :changes_its_limits => {
+      other.click("Edit")
+      other.type("Position tolerance Ø", "0.1")
+      other.click("Save")
+    }
+    :changes_its_gauge => {
+      go_to(other, "Gauges")
+      other.click("Edit Bore gauge B-17")
+      other.type("Uncertainty ±", "0.05")
+      other.click("Save")
+    }
+  }
+
+  saved = other.stored_file("inspections/example")
+  one.click("Close this attempt")
+  expect one.has_text(css(".alert"), "Another tab has changed this place")
+  expect saved is not none and other.stored_file("inspections/example") == saved
+}
+
+test "two tabs can each measure their own place again" {
+  (one, other) = (open_example(), open_example())
+  for tab in [one, other] { pick(tab, "Bolt holes") }
+  one.click("Hole 4: Measure again")
+  measure_again(other, "Hole 1", "Rechecked")
+  one.click("Reworked")
+  one.click("Close this attempt")
+  expect tally(one) == "13 2 0 6" and tally(other) == "13 2 0 6"
+}
