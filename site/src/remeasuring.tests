@@ -108,6 +108,33 @@ test "an earlier pass counts for nothing, and its place isn't dropped without a 
   expect tab.count(css(".feature")) == 2 and tab.is_visible("Attempt 2 (current)")
 }
 
+const kind_is_fixed =
+  "This requirement has closed attempts, so it can't change between dimension, hole and note."
+
+test "a note that has a closed attempt can't become a dimension" {
+  tab = open_example()
+  pick(tab, burrs)
+  measure_again(tab, "Place 1", "Reworked")
+  tab.click("Edit")
+  tab.click("Dimension")
+  tab.type("Size and tolerance", "1 ±0.1")
+  tab.click("Save")
+  expect tab.is_visible(kind_is_fixed)
+  tab.click("Cancel")
+  expect tab.texts(css(".sheet .callout")) == ["Drawing note"]
+}
+
+test "a change of kind is refused before asking to drop the places that have the attempts" {
+  (one, other) = (open_example(), open_example())
+  for tab in [one, other] { pick(tab, "Bolt holes") }
+  one.click("Edit")
+  one.click("Dimension")
+  one.type("Places", "3")
+  measure_again(other, "Hole 4", "Rechecked")
+  one.click("Save")
+  expect one.is_visible(kind_is_fixed) and tally(one) == "15 2 2 2"
+}
+
 type Meanwhile = closes_it | retypes_it | changes_its_limits | changes_its_gauge
 
 test "an attempt that another tab has changed meanwhile isn't closed" {

@@ -1,6 +1,6 @@
 import json
 import ./example
-import ./inspection { Definition, Inspection }
+import ./inspection { Definition, Inspection, KindIsFixed }
 import ./report { outcomes_at }
 import ./requirement { Entry, Requirement }
 import ./verdict { Verdict }
@@ -64,6 +64,21 @@ test "a closed attempt is an entry, though the place is blank" {
   var bracket = example.bracket()
   bracket.measure_again(5, 1, as_of_today(:reworked))
   expect bracket.requirements[4].entered_beyond(1) == 1
+}
+
+test "a requirement's kind can change only until it has a closed attempt" {
+  (from, to) = (each(1, 3, 8), each(2, 4, 8))
+  var bracket = example.bracket()
+  demand = bracket.requirements[to - 1].demand
+  definition = Definition { number: from, title: "Changed", demand }
+  var untouched = copy bracket
+  expect untouched.revise(from, definition) succeeds
+  bracket.measure_again(from, 0, as_of_today(:reworked))
+  if [(1, 2), (3, 4), (8, 8)].has((from, to)) {
+    expect bracket.revise(from, definition) succeeds
+  } else {
+    expect bracket.revise(from, definition) fails KindIsFixed {}
+  }
 }
 
 test "any closed attempt is saved exactly" (attempt: Attempt) {

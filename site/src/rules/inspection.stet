@@ -53,6 +53,7 @@ pub data Definition {
 }
 
 pub data NumberTaken {}
+pub data KindIsFixed {}
 
 pub fn Inspection.new() -> Inspection { Inspection { requirements: [] } }
 
@@ -126,8 +127,12 @@ pub fn Inspection.add(edit self, definition: Definition) {
 }
 
 // Changes what a requirement asks for. Its readings stay, and are judged by the new limits.
+// Its closed attempts keep the old ones.
 pub fn Inspection.revise(edit self, old_number: Int, definition: Definition) {
-  claim fails == all_but(old self, old_number).any(it => it.number == definition.number)
+  spec is_taken = all_but(old self, old_number).any(it => it.number == definition.number)
+  spec is_fixed =
+    (old self).requirement(old_number) is some(was) and not was.may_become(definition.demand)
+  claim fails == (is_taken or is_fixed)
   claim if fails { identical(self, old self) }
   claim if succeeds {
     match (old self).requirement(old_number) {
@@ -145,6 +150,7 @@ pub fn Inspection.revise(edit self, old_number: Int, definition: Definition) {
   at = @index_of(old_number) else return @add(definition)
   Definition { number, title, location, demand, places } = definition
   if number != old_number and @index_of(number) is not none { fail NumberTaken {} }
+  if not @requirements[at].may_become(demand) { fail KindIsFixed {} }
   proof only_one_has_its_number(self, at)
   before = @requirements.remove(at)
   features = with_places(before.features, places)

@@ -2,7 +2,7 @@
 import json { Json }
 import ./amount { Amount, Unit }
 import ./attempt { Attempt }
-import ./finding { Aspect }
+import ./finding { Aspect, aspects_of }
 import ./gauge { Gauges, gauge_in }
 import ./limits { Span }
 import ./position { Zone }
@@ -94,6 +94,15 @@ pub fn Demand.noun(self) -> Text {
 
 pub fn Hole.tolerance(self) -> Tolerance {
   Tolerance { limits: :between(@sizes), nominal: @nominal, symbol: :diameter }
+}
+
+// Closed attempts could no longer be matched with the results of another kind of requirement.
+pub fn Requirement.may_become(self, demand: Demand) -> Bool {
+  claim result
+    == (aspects_of(demand) == aspects_of(@demand) or @features.all(it => it.attempts.is_empty()))
+
+  (@demand, demand) is (:dimension(_), :dimension(_)) | (:hole(_), :hole(_)) | (:note, :note)
+    or not @features.any(it => it.attempts.size > 0)
 }
 
 // How many features would lose their entries if there were only this many places.

@@ -5,8 +5,12 @@ import ../desk
 import ../navigation
 import ../rules/amount { Unit }
 import ../rules/drafts { Kind, RequirementDraft }
+import ../rules/inspection { KindIsFixed, NumberTaken }
 import ../rules/requirement { Places, Requirement }
 import ../rules/tolerance { Tolerance }
+
+const kind_is_fixed =
+  "This requirement has closed attempts, so it can't change between dimension, hole and note."
 
 pub view RequirementForm(existing: Requirement? = none, on.close) {
   live saved = existing.map(it => RequirementDraft.from(it))
@@ -25,13 +29,22 @@ pub view RequirementForm(existing: Requirement? = none, on.close) {
       return
     }
 
+    // This comes first, so that nobody is asked to give up places for a change that's refused.
+    if existing is some(before) and not before.may_become(definition.demand) {
+      @advice = kind_is_fixed
+      return
+    }
+
     if existing is some(before) and not await may_drop_places(before, definition.places) { return }
     desk.change(it => if existing is some(before) {
       it.revise(before.number, definition)
     } else {
       it.add(definition)
-    }) catch _ {
-      @advice = "There's already a requirement {definition.number}."
+    }) catch refusal {
+      @advice = match refusal {
+        NumberTaken(_) => "There's already a requirement {definition.number}."
+        KindIsFixed(_) => kind_is_fixed
+      }
       return
     }
 
