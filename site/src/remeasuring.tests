@@ -1,6 +1,6 @@
 // Measuring a place again, and what its closed attempts then count for.
-import test_tabs { BrowserTab, css, role }
-import ./steps { go_to, measure_again, measure_hole, open_example, pick, tally, verdicts }
+import test_tabs { BrowserTab, css, open_blank_tab }
+import ./steps { go_to, kept, measure_again, measure_hole, open_example, pick, tally, verdicts }
 
 with test_tabs
 
@@ -106,6 +106,80 @@ test "an earlier pass counts for nothing, and its place isn't dropped without a 
   tab.click("Keep")
   tab.click("Cancel")
   expect tab.count(css(".feature")) == 2 and tab.is_visible("Attempt 2 (current)")
+  expect kept(tab) == ["Pass", "9.940 mm against 9.500 to 10.500 mm · CMM C-02 (±0.006 mm)"]
+}
+
+test "a closed attempt shows the same, whatever becomes of its gauge and its requirement" {
+  tab = open_example()
+  pick(tab, "Base thickness")
+  measure_again(tab, "Place 1", "Rechecked")
+  expect tally(tab) == "15 1 2 3"
+  tab.type("Place 1: Gauge", "CMM C-02 (±0.006 mm)")
+  tab.type("Place 1: Reading", "6.078")
+  expect verdicts(tab) == ["Pass"] and tally(tab) == "16 1 2 2"
+  first: List<Text> = [
+    "Too close to call",
+    "6.080 mm against 5.900 to 6.100 mm · Caliper K-31 (±0.030 mm)",
+  ]
+  go_to(tab, "Gauges")
+  tab.click("Edit Caliper K-31")
+  tab.type("Uncertainty ±", "0.01")
+  tab.click("Save")
+  go_to(tab, "Measure")
+  expect kept(tab) == first
+  go_to(tab, "Gauges")
+  tab.click("Edit Caliper K-31")
+  tab.click("Remove")
+  tab.click("Remove it")
+  go_to(tab, "Measure")
+  expect kept(tab) == first
+  tab.click("Edit")
+  tab.type("Size and tolerance", "6 ±0.5")
+  tab.click("Save")
+  expect tab.texts(css(".sheet .callout")) == ["6.000 ±0.500 mm"] and kept(tab) == first
+  tab.click("Edit")
+  tab.type("Unit", "in")
+  tab.click("Save")
+  expect verdicts(tab) == ["Not measured"] and kept(tab) == first
+}
+
+// A test's clock starts on the morning of 2027-03-01 in UTC, which is the day before in Hawaii.
+test "closed attempts show oldest first, with why they were closed and the inspector's own date" {
+  tab = open_blank_tab()
+  tab.set_time_zone("Pacific/Honolulu")
+  tab.visit("/")
+  pick(tab, "Overall length")
+  measure_again(tab, "Place 1", "Rechecked", remark: "Second opinion")
+  tab.type("Place 1: Reading", "120.5")
+  measure_again(tab, "Place 1", "Reworked")
+  expect tab.texts(css(".attempt > p, .heading p, .current")) == [
+    "Attempt 1 · Rechecked on 2027-02-28",
+    "Remark: Second opinion",
+    "Attempt 2 · Reworked on 2027-02-28",
+    "Attempt 3 (current)",
+  ]
+}
+
+test "a follow-up that's written for a standing failure is kept when rework ends it" {
+  tab = open_example()
+  pick(tab, "Overall length")
+  tab.type("Place 1: Reading", "120.5")
+  measure_again(tab, "Place 1", "Rechecked")
+  go_to(tab, "Report")
+  tab.type("Failure 1: Nonconformance no.", "NC-9")
+  tab.type("Failure 1: Cause and action", "Stop had slipped")
+  tab.click("No. 1")
+  measure_again(tab, "Place 1", "Reworked")
+  expect kept(tab) == [
+    "Fail",
+    "120.500 mm against 119.800 to 120.200 mm · Caliper K-31 (±0.030 mm)",
+    "Not measured",
+    "– against 119.800 to 120.200 mm · Caliper K-31 (±0.030 mm)",
+    "Nonconformance no. NC-9 · Disposition: Not decided · Cause and action: Stop had slipped",
+  ]
+  tab.type("Place 1: Reading", "120.5")
+  go_to(tab, "Report")
+  expect tab.value("Failure 1: Nonconformance no.") == ""
 }
 
 const kind_is_fixed =

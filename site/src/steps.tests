@@ -26,6 +26,9 @@ pub fn measure_again(tab: BrowserTab, place: Str, why: Str, remark: Str = "") {
   tab.click("Close this attempt")
 }
 
+// The verdicts and lines of all the closed attempts that show.
+pub fn kept(tab: BrowserTab) -> List<Text> { tab.texts(css(".kept :is(.verdict, p)")) }
+
 pub fn add_requirement(tab: BrowserTab, title: Str, callout: Str) {
   tab.click("Add requirement")
   tab.type("Description", title)

@@ -7,6 +7,7 @@ import ../rules/attempt { can_measure_again }
 import ../rules/finding { Check, checks }
 import ../rules/requirement { Answer, Demand, Entry, Feature }
 import ../rules/wording
+import ./closed_attempt { ClosedAttempt }
 import ./gauge_choice { GaugeChoice }
 import ./marks { VerdictBadge }
 import ./measure_again_form { MeasureAgainForm }
@@ -27,6 +28,7 @@ pub view FeatureSection(
 
   <section class="feature panel" id="place-{place}" aria-label={@name}>
     if places > 1 { <h3>"{@name} of {places}"</h3> }
+    for at, attempt in feature.attempts key at { <ClosedAttempt ordinal={at + 1} attempt={attempt}/> }
     if not feature.attempts.is_empty() {
       <h4 class="current">"Attempt {feature.current_attempt()} (current)"</h4>
     }

@@ -28,7 +28,7 @@ pub view GaugeForm(id: Text? = none, start: GaugeDraft, on.saved: Text, on.close
   }
 
   fn remove(removed_id: Text) {
-    detail = "Readings that were taken with it won't count until they're given another gauge."
+    detail = "Readings that were taken with it won't count until they're given another gauge. Closed attempts don't change."
     if await desk.confirm_loss("Remove this gauge?", detail, "Remove it") {
       desk.change(it => it.remove_gauge(removed_id))
       await on.close()

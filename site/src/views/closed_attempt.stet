@@ -1,0 +1,26 @@
+// All that a closed attempt keeps.
+import ../rules/attempt { Attempt }
+import ../rules/attempt_wording
+import ../rules/requirement { Followup }
+import ./marks { VerdictBadge }
+
+pub view ClosedAttempt(ordinal: Int, attempt: Attempt) {
+  <div class="attempt">
+    <div class="heading">
+      <p>
+        <strong>"Attempt {ordinal}"</strong>
+        " · {attempt.closing.why.label} on {attempt.closing.date}"
+      </p>
+    </div>
+    for at, kept in attempt.results key at {
+      <div class="kept">
+        <VerdictBadge verdict={kept.finding.verdict()}/>
+        <div>
+          <p>{attempt_wording.line(attempt, kept)}</p>
+          if kept.followup != Followup {} { <p>{attempt_wording.followup_line(kept.followup)}</p> }
+        </div>
+      </div>
+    }
+    if not attempt.closing.remark.is_blank() { <p>"Remark: {attempt.closing.remark}"</p> }
+  </div>
+}
