@@ -26,6 +26,12 @@ pub fn measure_again(tab: BrowserTab, place: Str, why: Str, remark: Str = "") {
   tab.click("Close this attempt")
 }
 
+pub fn set_aside(tab: BrowserTab, place: Str, attempt: Int, reason: Str) {
+  tab.click("{place}, attempt {attempt}: Set aside")
+  tab.type("Reason", reason)
+  tab.click("Set it aside")
+}
+
 // The verdicts and lines of all the closed attempts that show.
 pub fn kept(tab: BrowserTab) -> List<Text> { tab.texts(css(".kept :is(.verdict, p)")) }
 

@@ -1,16 +1,18 @@
-// All that a closed attempt keeps.
+// All that a closed attempt keeps. Its children go at the end of its heading.
 import ../rules/attempt { Attempt }
 import ../rules/attempt_wording
 import ../rules/requirement { Followup }
 import ./marks { VerdictBadge }
 
-pub view ClosedAttempt(ordinal: Int, attempt: Attempt) {
+pub view ClosedAttempt(ordinal: Int, attempt: Attempt, children: view()) {
   <div class="attempt">
     <div class="heading">
       <p>
         <strong>"Attempt {ordinal}"</strong>
         " · {attempt.closing.why.label} on {attempt.closing.date}"
+        if attempt.set_aside is not none { " · " <strong>"Set aside"</strong> }
       </p>
+      children()
     </div>
     for at, kept in attempt.results key at {
       <div class="kept">
@@ -22,5 +24,6 @@ pub view ClosedAttempt(ordinal: Int, attempt: Attempt) {
       </div>
     }
     if not attempt.closing.remark.is_blank() { <p>"Remark: {attempt.closing.remark}"</p> }
+    if attempt.set_aside is some(reason) { <p>"Reason for setting aside: {reason}"</p> }
   </div>
 }

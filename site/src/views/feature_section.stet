@@ -12,6 +12,7 @@ import ./gauge_choice { GaugeChoice }
 import ./marks { VerdictBadge }
 import ./measure_again_form { MeasureAgainForm }
 import ./plots { Plot }
+import ./set_aside { SetAsideButton }
 
 pub view FeatureSection(
   number: Int,
@@ -28,7 +29,11 @@ pub view FeatureSection(
 
   <section class="feature panel" id="place-{place}" aria-label={@name}>
     if places > 1 { <h3>"{@name} of {places}"</h3> }
-    for at, attempt in feature.attempts key at { <ClosedAttempt ordinal={at + 1} attempt={attempt}/> }
+    for at, attempt in feature.attempts key at {
+      <ClosedAttempt ordinal={at + 1} attempt={attempt}>
+        <SetAsideButton name={@name} number={number} place={place} at={at} attempt={attempt}/>
+      </ClosedAttempt>
+    }
     if not feature.attempts.is_empty() {
       <h4 class="current">"Attempt {feature.current_attempt()} (current)"</h4>
     }

@@ -45,6 +45,7 @@ pub view RequirementForm(existing: Requirement? = none, on.close) {
         NumberTaken(_) => "There's already a requirement {definition.number}."
         KindIsFixed(_) => kind_is_fixed
       }
+
       return
     }
 
