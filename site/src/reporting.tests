@@ -1,5 +1,7 @@
 import test_tabs { BrowserTab, css }
-import ./steps { add_requirement, go_to, measure_hole, open_example, pick }
+import ./steps {
+  add_requirement, go_to, measure_again, measure_hole, open_example, pick, set_aside,
+}
 
 with test_tabs
 
@@ -140,4 +142,51 @@ test "on paper, a failure has its place on the drawing and its follow-up, and no
   expect tab.texts(css(".evidence dd"))[1] == "1 B4"
   expect tab.texts(css(".printed dd"))[..3] == ["NC-118", "Scrap", "Worn drill bush"]
   expect not tab.is_visible("Failure 1: Disposition")
+}
+
+test "earlier attempts follow the passes in the drawing's order, on paper too" {
+  tab = open_example()
+  pick(tab, "Corner radii")
+  measure_again(tab, "Place 2", "Rechecked")
+  measure_again(tab, "Place 1", "Rechecked")
+  set_aside(tab, "Place 1", 1, "Wrong probe")
+  pick(tab, "Base thickness")
+  measure_again(tab, "Place 1", "Rechecked", remark: "Needs the CMM")
+  expect not conclusion(tab).contains("reworked")
+  tab.set_printing(each(false, true))
+  expect tab.texts(css(".report h3"))[3..] == ["Passes (13)", "Earlier attempts", "Drawing"]
+  expect tab.texts(css(".history header > *")) == [
+    "Base thickness",
+    "No. 2",
+    "Corner radii, place 1 of 2",
+    "No. 5.1",
+    "Corner radii, place 2 of 2",
+    "No. 5.2",
+  ]
+  expect tab.texts(css(".history :is(p, small, .verdict)"))[..10] == [
+    "Attempt 1 · Rechecked on 2027-03-01",
+    "Too close to call",
+    "6.080 mm against 5.900 to 6.100 mm · Caliper K-31 (±0.030 mm)",
+    "0.020 mm inside the upper limit, but the gauge is only good to ±0.030 mm.",
+    "Remark: Needs the CMM",
+    "Attempt 1 · Rechecked on 2027-03-01 · Set aside",
+    "Pass",
+    "10.120 mm against 9.500 to 10.500 mm · CMM C-02 (±0.006 mm)",
+    "0.380 mm inside the upper limit.",
+    "Reason for setting aside: Wrong probe",
+  ]
+}
+
+test "the conclusion counts each reworked place once, even if its attempt is set aside" {
+  tab = open_example()
+  pick(tab, "Bolt holes")
+  measure_again(tab, "Hole 4", "Reworked")
+  measure_hole(tab, 4, "6.9", "0", "0")
+  measure_again(tab, "Hole 4", "Reworked")
+  measure_again(tab, "Hole 1", "Rechecked")
+  expect conclusion(tab).ends_with(" 1 place was reworked.")
+  go_to(tab, "Measure")
+  measure_again(tab, "Hole 2", "Reworked")
+  set_aside(tab, "Hole 2", 1, "Wrong hole")
+  expect conclusion(tab).ends_with(" 2 places were reworked.")
 }

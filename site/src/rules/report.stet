@@ -1,5 +1,5 @@
 // Gathers an inspection's results, separates them by verdict, and draws the conclusion.
-import ./attempt { Standing }
+import ./attempt { Attempt, Standing }
 import ./finding {
   Aspect, Finding, aspects_of, checks, has_own_figures, has_own_standing, is_clear_pass,
   verdict_due,
@@ -135,6 +135,41 @@ pub fn overall(outcomes: [Outcome]) -> Verdict {
   if outcomes.is_empty() or outcomes.any(it => it.verdict() == :open) { return :open }
   if outcomes.any(it => it.verdict() == :too_close) { :too_close } else { :passed }
 }
+
+// A place that has closed attempts.
+pub data History {
+  number: Number,
+  title: Text,
+  is_hole: Bool,
+  place: Size,
+  places: Size,
+  attempts: List<Attempt>,
+}
+
+pub fn histories(inspection: Inspection) -> List<History> {
+  inspection.requirements.flat_map(it => histories_of(it))
+}
+
+fn histories_of(requirement: Requirement) -> List<History> {
+  Requirement { number, title, demand, features, .. } = requirement
+  var found = List<History>()
+  for place, feature in features {
+    if feature.attempts.is_empty() { continue }
+    found.push(History {
+      number,
+      title,
+      is_hole: demand is :hole(_),
+      place,
+      places: features.size,
+      attempts: feature.attempts,
+    })
+  }
+
+  found
+}
+
+// Rework changed the part, even if the attempt that it closed has been set aside.
+pub fn History.was_reworked(self) -> Bool { @attempts.any(it => it.closing.why == :reworked) }
 
 pub proof fn a_part_conforms_just_when_every_feature_clearly_passes(inspection: Inspection) {
   spec is_every_one_met = inspection.requirements.all(it => is_met(it, inspection.gauges))

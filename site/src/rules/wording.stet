@@ -147,9 +147,13 @@ fn shown_position(found: PositionFinding) -> Exact {
   Exact.units(found.offset.position().units.round_up(step))
 }
 
-// "3.4" is the fourth place of requirement 3.
 pub fn reference(outcome: Outcome) -> Text {
-  if outcome.places == 1 { "{outcome.number}" } else { "{outcome.number}.{outcome.place + 1}" }
+  place_number(outcome.number, outcome.place, outcome.places)
+}
+
+// "3.4" is the fourth place of requirement 3.
+pub fn place_number(number: Int, place: Size, places: Size) -> Text {
+  if places == 1 { "{number}" } else { "{number}.{place + 1}" }
 }
 
 pub fn subject(outcome: Outcome) -> Text {

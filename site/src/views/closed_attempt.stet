@@ -4,7 +4,12 @@ import ../rules/attempt_wording
 import ../rules/requirement { Followup }
 import ./marks { VerdictBadge }
 
-pub view ClosedAttempt(ordinal: Int, attempt: Attempt, children: view()) {
+pub view ClosedAttempt(
+  ordinal: Int,
+  attempt: Attempt,
+  has_reasons: Bool = false,
+  children: view() = view() {},
+) {
   <div class="attempt">
     <div class="heading">
       <p>
@@ -19,6 +24,9 @@ pub view ClosedAttempt(ordinal: Int, attempt: Attempt, children: view()) {
         <VerdictBadge verdict={kept.finding.verdict()}/>
         <div>
           <p>{attempt_wording.line(attempt, kept)}</p>
+          if has_reasons {
+            <small class="muted">{attempt_wording.figures(attempt, kept).reason}</small>
+          }
           if kept.followup != Followup {} { <p>{attempt_wording.followup_line(kept.followup)}</p> }
         </div>
       </div>

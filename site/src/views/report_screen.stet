@@ -3,11 +3,12 @@ import icons { Icon }
 import ../desk
 import ../drawing
 import ../rules/inspection { Part }
-import ../rules/report { overall, with_verdict }
+import ../rules/report { histories, overall, with_verdict }
 import ../rules/verdict { Verdict }
 import ../rules/wording
 import ../transfer
 import ./drawing_panel { BalloonedDrawing }
+import ./earlier_attempts { EarlierAttempts }
 import ./failure_section { FailureSection }
 import ./marks { VerdictIcon }
 import ./outcome_table { OutcomeTable }
@@ -15,6 +16,8 @@ import ./outcome_table { OutcomeTable }
 pub view ReportScreen() {
   live verdict = overall(desk.outcomes)
   live failures = with_verdict(desk.outcomes, :failed)
+  live earlier = histories(desk.inspection)
+  live reworked = @earlier.count(it => it.was_reworked())
 
   <div class="tools row screen-only">
     <button on.click={transfer.download_results()}>
@@ -32,6 +35,9 @@ pub view ReportScreen() {
       <div>
         <strong>{wording.conclusion(@verdict)}</strong>
         <p>{wording.grounds(desk.outcomes)}</p>
+        if @reworked > 0 {
+          <p>"{@reworked.with_noun("place was", "places were")} reworked."</p>
+        }
       </div>
     </div>
     if not @failures.is_empty() { <h3>"Failures ({@failures.size})"</h3> }
@@ -41,6 +47,10 @@ pub view ReportScreen() {
     <Group title="Too close to call" verdict={:too_close}/>
     <Group title="Not measured" verdict={:open}/>
     <Group title="Passes" verdict={:passed}/>
+    if not @earlier.is_empty() { <h3>"Earlier attempts"</h3> }
+    for history in @earlier key (history.number, history.place) {
+      <EarlierAttempts history={history}/>
+    }
     if drawing.has_picture {
       <h3>"Drawing"</h3>
       <BalloonedDrawing/>

@@ -1,0 +1,21 @@
+// The part of the report that has every closed attempt.
+import ../navigation
+import ../rules/report { History }
+import ../rules/wording
+import ./closed_attempt { ClosedAttempt }
+
+pub view EarlierAttempts(history: History) {
+  History { number, title, is_hole, place, places, attempts } = history
+
+  <section class="history">
+    <header>
+      <h4>{wording.place_name(title, is_hole, place, places)}</h4>
+      <button class="link" on.click={navigation.measure_place(number, place)}>
+        "No. {wording.place_number(number, place, places)}"
+      </button>
+    </header>
+    for at, attempt in attempts key at {
+      <ClosedAttempt ordinal={at + 1} attempt={attempt} has_reasons={true}/>
+    }
+  </section>
+}
