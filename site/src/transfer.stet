@@ -19,7 +19,7 @@ fn file_name(extension: Str) -> Text {
 
 pub fn download_results() {
   Files.download(
-    Files.from_bytes(file_name("csv"), "text/csv", spreadsheet.results_csv(desk.outcomes))
+    Files.from_bytes(file_name("csv"), "text/csv", spreadsheet.results_csv(desk.inspection))
   )
 }
 

@@ -1,6 +1,10 @@
-import test_tabs { BrowserTab, css }
+import csv
+import test_tabs { BrowserTab, css, wait }
 import ./drawing { Pictures }
-import ./steps { attach_picture, choose, go_to, open_example, pick, tally }
+import ./steps {
+  attach_picture, choose, go_to, kept, measure_again, measure_hole, open_example, pick, set_aside,
+  tally,
+}
 
 with test_tabs
 
@@ -83,5 +87,73 @@ test "the spreadsheet has a row for each result" {
   text = tab.downloads()[0].text().replace(`"`, "")
   expect text.lines().size == 22
   expect text.lines()[10]
-    == "3,4,Bolt holes, hole 4 of 6, position,Fail,Ø0.200 mm max,Ø0.240 mm,CMM C-02 (±0.006 mm),0.040 mm over the limit. The hole is outside its size limits, so it earns no bonus. Its offsets are X 0.072, Y 0.096."
+    == "3,4,Bolt holes, hole 4 of 6, position,Fail,Ø0.200 mm max,Ø0.240 mm,CMM C-02 (±0.006 mm),0.040 mm over the limit. The hole is outside its size limits, so it earns no bonus. Its offsets are X 0.072, Y 0.096.,1,Current,"
+}
+
+// Downloads the spreadsheet, and gives its rows, beginning with the heading.
+fn spreadsheet_rows(tab: BrowserTab) -> List<List<Text>> {
+  go_to(tab, "Report")
+  tab.click("Download CSV")
+  file = tab.downloads().last() else panic("it was downloaded")
+  csv.rows(file.text(), ',') catch _ { panic("it's a CSV") }
+}
+
+fn expect_bushed_hole(tab: BrowserTab) {
+  rows = spreadsheet_rows(tab)
+  expect tally(tab) == "17 2 0 2" and tab.count(css(".failure")) == 0
+  expect tab.is_visible("1 place was reworked.") and tab.is_visible("Remark: Bushed and bored")
+  expect kept(tab) == [
+    "Fail",
+    "Size: 6.830 mm against 6.600 to 6.800 mm · Bore gauge B-17 (±0.004 mm)",
+    "Nonconformance no. NC-12 · Disposition: Repair",
+    "Fail",
+    "Position: Ø0.240 mm against Ø0.200 mm max · X 0.072, Y 0.096 · CMM C-02 (±0.006 mm)",
+  ]
+  expect rows.size == 24 and rows[0][7..] == ["Reason", "Attempt", "Status", "Remark"]
+  expect rows[9..13].map(row => row.join("|")) == [
+    "3|4|Bolt holes, hole 4 of 6, size|Fail|6.600 to 6.800 mm|6.830 mm|Bore gauge B-17 (±0.004 mm)|0.030 mm over the upper limit.|1|Reworked|Bushed and bored",
+    "3|4|Bolt holes, hole 4 of 6, position|Fail|Ø0.200 mm max|Ø0.240 mm|CMM C-02 (±0.006 mm)|0.040 mm over the limit. The hole is outside its size limits, so it earns no bonus. Its offsets are X 0.072, Y 0.096.|1|Reworked|Bushed and bored",
+    "3|4|Bolt holes, hole 4 of 6, size|Pass|6.600 to 6.800 mm|6.750 mm|Bore gauge B-17 (±0.004 mm)|0.050 mm inside the upper limit.|2|Current|",
+    "3|4|Bolt holes, hole 4 of 6, position|Pass|Ø0.350 mm max|Ø0.100 mm|CMM C-02 (±0.006 mm)|0.250 mm inside the limit. The hole's size adds a bonus of 0.150 mm to the drawing's Ø0.200. Its offsets are X 0.030, Y 0.040.|2|Current|",
+  ]
+}
+
+test "a reworked hole's attempts are in the report and the spreadsheet, after a reload and in a file" {
+  set_time_limit(120s)
+  tab = open_example()
+  go_to(tab, "Report")
+  tab.type("Failure 1: Nonconformance no.", "NC-12")
+  tab.type("Failure 1: Disposition", "Repair")
+  tab.click(css(".failure:first-of-type header button"))
+  measure_again(tab, "Hole 4", "Reworked", remark: "Bushed and bored")
+  measure_hole(tab, 4, "6.75", "0.03", "0.04")
+  expect_bushed_hole(tab)
+  wait(1s)
+  tab.reload()
+  expect_bushed_hole(tab)
+  choose(tab, "Save to a file")
+  saved = tab.downloads().last() else panic("it was downloaded")
+  choose(tab, "Reset the example…")
+  tab.click("Reset")
+  expect tally(tab) == "15 2 2 2"
+  open_file(tab, saved.body)
+  expect_bushed_hole(tab)
+}
+
+test "a current row has the verdict that's counted, and a row that's set aside keeps its own" {
+  set_time_limit(120s)
+  tab = open_example()
+  pick(tab, "Bolt holes")
+  measure_again(tab, "Hole 4", "Rechecked", remark: "Looked odd")
+  measure_hole(tab, 4, "6.75", "0.03", "0.04")
+  expect spreadsheet_rows(tab)[11][3..].join("|")
+    == "Fail|6.600 to 6.800 mm|6.750 mm|Bore gauge B-17 (±0.004 mm)|Attempt 1 failed, with 6.830 mm against 6.600 to 6.800 mm, and a recheck doesn't cure that. This attempt on its own: Pass. 0.050 mm inside the upper limit.|2|Current|"
+  go_to(tab, "Measure")
+  set_aside(tab, "Hole 4", 1, "Gauge wasn't zeroed")
+  expect spreadsheet_rows(tab)[9..13].map(row => "{row[3]}|{row[8..].join("|")}") == [
+    "Fail|1|Rechecked, set aside|Looked odd · Set aside: Gauge wasn't zeroed",
+    "Fail|1|Rechecked, set aside|Looked odd · Set aside: Gauge wasn't zeroed",
+    "Pass|2|Current|",
+    "Pass|2|Current|",
+  ]
 }
