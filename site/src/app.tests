@@ -1,5 +1,5 @@
 import test_tabs { css, open_tab }
-import ./steps { go_to, pick }
+import ./steps { go_to, measure_again, pick }
 
 with test_tabs
 
@@ -30,6 +30,17 @@ test "every screen fits a phone" {
   for screen in Screen.all {
     go_to(tab, screen.label)
     expect not tab.overflows_horizontally(css("html"))
+  }
+}
+
+test "closed attempts fit a phone, however long their remarks" {
+  tab = open_tab("/")
+  tab.resize(360, 740)
+  pick(tab, "Bolt holes")
+  measure_again(tab, "Hole 4", "Rechecked", remark: "x".repeat(200))
+  for screen in ["Measure", "Report"] {
+    go_to(tab, screen)
+    expect tab.count(css(".attempt")) == 1 and not tab.overflows_horizontally(css("html"))
   }
 }
 

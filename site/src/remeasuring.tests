@@ -168,13 +168,13 @@ test "a follow-up that's written for a standing failure is kept when rework ends
   go_to(tab, "Report")
   tab.type("Failure 1: Nonconformance no.", "NC-9")
   tab.type("Failure 1: Cause and action", "Stop had slipped")
-  tab.click("No. 1")
+  tab.click(css(".failure header button", text: "No. 1"))
   measure_again(tab, "Place 1", "Reworked")
   expect kept(tab) == [
     "Fail",
     "120.500 mm against 119.800 to 120.200 mm · Caliper K-31 (±0.030 mm)",
     "Not measured",
-    "– against 119.800 to 120.200 mm · Caliper K-31 (±0.030 mm)",
+    "(none) against 119.800 to 120.200 mm · Caliper K-31 (±0.030 mm)",
     "Nonconformance no. NC-9 · Disposition: Not decided · Cause and action: Stop had slipped",
   ]
   tab.type("Place 1: Reading", "120.5")

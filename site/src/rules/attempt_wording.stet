@@ -63,6 +63,7 @@ fn offsets_in(attempt: Attempt) -> Text {
 }
 
 fn offset(unit: Unit, typed: Str) -> Text {
+  if typed.is_blank() { return "(none)" }
   if read_amount(typed) is some(value) { unit.digits(value) } else { as_typed(typed) }
 }
 
@@ -73,12 +74,15 @@ fn as_typed(typed: Str) -> Text {
 // One result on one line, as in "Size: 6.830 mm against 6.600 to 6.800 mm · Bore gauge…".
 pub fn line(attempt: Attempt, kept: Kept) -> Text {
   Figures { allowed, found, offsets, checked_with, .. } = figures(attempt, kept)
+
+  // Within a line, a dash could be taken for a minus sign.
+  value: Text = if found == "–" { "(none)" } else { found }
   var pieces: List<Text> = [
     match kept.aspect {
-      :dimension => "{found} against {allowed}"
-      :size => "Size: {found} against {allowed}"
-      :position => "Position: {found} against {allowed}"
-      :note => "Answer: {found}"
+      :dimension => "{value} against {allowed}"
+      :size => "Size: {value} against {allowed}"
+      :position => "Position: {value} against {allowed}"
+      :note => "Answer: {value}"
     },
   ]
   if not offsets.is_empty() { pieces.push(offsets) }

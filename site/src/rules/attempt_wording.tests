@@ -25,7 +25,7 @@ test "a reading that had no verdict is kept too, with its limits and any gauge" 
   bracket.enter(3, 5, :offset_x("0.01"))
   bracket.enter(3, 5, :offset_y("0,02"))
   expect recheck(edit bracket, 3, 5)[1]
-    == "Position: – against Ø0.200 mm max, before any bonus · X 0.010, Y “0,02” · CMM C-02 (±0.006 mm)"
+    == "Position: (none) against Ø0.200 mm max, before any bonus · X 0.010, Y “0,02” · CMM C-02 (±0.006 mm)"
   bracket.remove_gauge("B-17")
   expect recheck(edit bracket, 4, 0)[0] == "Size: 22.024 mm against 22.000 to 22.050 mm"
 }
@@ -39,7 +39,7 @@ test "an attempt that was closed while only an earlier failure stood has what th
     == ["−1.10 µm against 1.60 µm max · Profilometer R-08 (±0.08 µm)"]
   bracket.enter(8, 0, :answer(:does_not_conform))
   expect recheck(edit bracket, 8, 0) == ["Answer: Doesn't conform · Visual, 10× loupe"]
-  expect recheck(edit bracket, 8, 0) == ["Answer: – · Visual, 10× loupe"]
+  expect recheck(edit bracket, 8, 0) == ["Answer: (none) · Visual, 10× loupe"]
   bracket.enter(8, 0, :answer(:conforms))
   bracket.enter(8, 0, :method(""))
   expect recheck(edit bracket, 8, 0) == ["Answer: Conforms"]
