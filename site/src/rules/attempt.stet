@@ -1,6 +1,6 @@
 // The attempts at a place that were closed so that it could be measured again.
 import time
-import ./finding { Aspect, Finding, checks }
+import ./finding { Aspect, Finding, aspects_of, checks, has_own_figures, own_verdict, verdict_due }
 import ./gauge { Gauge, Gauges, gauge_in }
 import ./requirement { Answer, Demand, Feature, Followup }
 
@@ -73,10 +73,39 @@ pub spec fn is_latest(standing: Standing, attempts: [Attempt], aspect: Aspect) -
 }
 
 pub fn can_measure_again(demand: Demand, feature: Feature, gauges: Gauges) -> Bool {
+  claim result == aspects_of(demand).any(it => verdict_due(demand, it, feature, gauges) != :open)
+
   checks(demand, feature, gauges).any(check => check.verdict() != :open)
 }
 
+// Whether this holds all that the feature's current attempt shows.
+spec fn is_record_of(attempt: Attempt, demand: Demand, feature: Feature, gauges: Gauges) -> Bool {
+  attempt.demand == demand
+    and (attempt.size, attempt.offset_x, attempt.offset_y)
+      == (feature.size, feature.offset_x, feature.offset_y)
+    and attempt.answer == feature.answer
+    and attempt.method == feature.method
+    and attempt.size_gauge == shown_gauge(demand, feature.size_gauge, gauges)
+    and attempt.position_gauge == shown_gauge(demand, feature.position_gauge, gauges)
+    and attempt.results.map(it => it.aspect) == aspects_of(demand)
+    and every kept in attempt.results {
+      followup = if kept.aspect == :position { feature.position_followup } else { feature.followup }
+      has_failed = verdict_due(demand, kept.aspect, feature, gauges) == :failed
+      kept.finding.verdict() == own_verdict(demand, kept.aspect, feature, gauges)
+        and has_own_figures(kept.finding, demand, feature, gauges)
+        and kept.followup == if has_failed { followup } else { Followup {} }
+    }
+}
+
+spec fn shown_gauge(demand: Demand, id: Str, gauges: Gauges) -> Gauge? {
+  gauge = try gauges.get(id)
+  if demand.unit() == some(gauge.unit) { gauge } else { none }
+}
+
 fn closed(demand: Demand, feature: Feature, gauges: Gauges, closing: Closing) -> Attempt {
+  claim is_record_of(result, demand, feature, gauges)
+  claim result.closing == closing and result.set_aside is none
+
   Feature { size, offset_x, offset_y, answer, method, .. } = feature
   results = checks(demand, feature, gauges).map(check => Kept {
     aspect: check.aspect,
@@ -109,8 +138,70 @@ pub fn measured_again(
   gauges: Gauges,
   closing: Closing,
 ) -> Feature {
+  claim result.attempts.size == feature.attempts.size + 1
+  claim result.attempts[..feature.attempts.size] == feature.attempts
+  spec added = result.attempts[feature.attempts.size]
+  claim is_record_of(added, demand, feature, gauges)
+  claim added.closing == closing and added.set_aside is none
+
+  spec is_carried = closing.why == :rechecked
+  claim result == Feature {
+    ..feature,
+    size: "",
+    offset_x: "",
+    offset_y: "",
+    answer: none,
+    followup: if is_carried { feature.followup } else { Followup {} },
+    position_followup: if is_carried { feature.position_followup } else { Followup {} },
+    attempts: result.attempts,
+  }
+
   Feature { size_gauge, position_gauge, method, followup, position_followup, .. } = feature
   attempts = feature.attempts + [closed(demand, feature, gauges, closing)]
   next = Feature { size_gauge, position_gauge, method, attempts }
   if closing.why == :reworked { next } else { Feature { ..next, followup, position_followup } }
+}
+
+// A result that fails still fails after a recheck, whatever is then entered, and whatever becomes
+// of the limits and the gauges. That covers a failure that stood already, and so any number of
+// rechecks.
+pub proof fn a_recheck_never_cures_a_failure(
+  demand: Demand,
+  feature: Feature,
+  gauges: Gauges,
+  closing: Closing,
+  aspect: Aspect,
+  later_demand: Demand,
+  later: Feature,
+  later_gauges: Gauges,
+) {
+  require closing.why == :rechecked and aspects_of(demand).has(aspect)
+  require later.attempts == measured_again(demand, feature, gauges, closing).attempts
+  claim if verdict_due(demand, aspect, feature, gauges) == :failed {
+    verdict_due(later_demand, aspect, later, later_gauges) == :failed
+  }
+}
+
+// A new attempt has earned nothing, and after rework it has no verdict at all.
+pub proof fn a_new_attempt_starts_afresh(
+  demand: Demand,
+  feature: Feature,
+  gauges: Gauges,
+  closing: Closing,
+) {
+  spec found = checks(demand, measured_again(demand, feature, gauges, closing), gauges)
+  claim found.all(check => check.finding.verdict() == :open)
+  claim if closing.why == :reworked { found.all(check => check.verdict() == :open) }
+}
+
+// Whatever passes would pass as well if there had been no earlier attempt.
+pub proof fn an_earlier_attempt_never_helps_a_pass(
+  demand: Demand,
+  aspect: Aspect,
+  feature: Feature,
+  gauges: Gauges,
+) {
+  claim if verdict_due(demand, aspect, feature, gauges) == :passed {
+    verdict_due(demand, aspect, Feature { ..feature, attempts: [] }, gauges) == :passed
+  }
 }

@@ -2,7 +2,7 @@
 import json { Json }
 import time
 import ./amount { Unit }
-import ./attempt { Closing, Reason, can_measure_again, measured_again }
+import ./attempt { Attempt, Closing, Reason, can_measure_again, measured_again }
 import ./gauge { Gauges }
 import ./requirement {
   Demand, Entry, Feature, Filled, GaugeUse, Number, Places, Requirement, Spot, is_waiting,
@@ -40,8 +40,29 @@ pub type Inspection {
   claim every at in 1..@requirements.size {
     @requirements[at - 1].number < @requirements[at].number
   }
+  // Only revising or removing a requirement can lose a closed attempt, and app.stet claims that
+  // they wait for a yes.
+  claim every method except [revise, remove] { keeps_attempts(@requirements, old @requirements) }
 
 pub Inspection is Json
+
+spec fn keeps_attempts(now: [Requirement], was: [Requirement]) -> Bool {
+  every before in was {
+    any after in now {
+      after.number == before.number and has_attempts_of(after, before)
+    }
+  }
+}
+
+// Whether each place has its old attempts first, unchanged except for being set aside.
+spec fn has_attempts_of(after: Requirement, before: Requirement) -> Bool {
+  after.features.size == before.features.size and every place, feature in before.features {
+    attempts = after.features[place].attempts
+    attempts.size >= feature.attempts.size and every at, attempt in feature.attempts {
+      attempts[at] == Attempt { ..attempt, set_aside: attempts[at].set_aside }
+    }
+  }
+}
 
 // A requirement as the drawing states it, without any measurements.
 pub data Definition {
@@ -211,6 +232,19 @@ pub fn Inspection.enter(edit self, number: Int, place: Size, entry: Entry) {
 
 // Closes the place's current attempt, if any of its results has a verdict.
 pub fn Inspection.measure_again(edit self, number: Int, place: Size, closing: Closing) {
+  claim differs_only_in_entries(self, old self, number)
+  claim every at, before in old @requirements {
+    before.number != number or every other, feature in before.features {
+      is_closed = other == place and can_measure_again(before.demand, feature, @gauges)
+      @requirements[at].features[other]
+        == if is_closed {
+          measured_again(before.demand, feature, @gauges, closing)
+        } else {
+          feature
+        }
+    }
+  }
+
   at = @index_of(number) else return
   demand = @requirements[at].demand
   feature = @requirements[at].features.get(place) else return
@@ -220,6 +254,23 @@ pub fn Inspection.measure_again(edit self, number: Int, place: Size, closing: Cl
 
 // With no reason, this takes the setting aside back. `attempt` counts from 0.
 pub fn Inspection.set_aside(edit self, number: Int, place: Size, attempt: Size, reason: Reason?) {
+  claim differs_only_in_entries(self, old self, number)
+  claim every at, before in old @requirements {
+    before.number != number or every other, feature in before.features {
+      after = @requirements[at].features[other]
+      after == Feature { ..feature, attempts: after.attempts }
+        and after.attempts.size == feature.attempts.size
+        and every index, was in feature.attempts {
+          after.attempts[index]
+            == if other == place and index == attempt {
+              Attempt { ..was, set_aside: reason }
+            } else {
+              was
+            }
+        }
+    }
+  }
+
   at = @index_of(number) else return
   feature = @requirements[at].features.get(place) else return
   if attempt >= feature.attempts.size { return }

@@ -1,5 +1,5 @@
 // Gathers an inspection's results, separates them by verdict, and draws the conclusion.
-import ./attempt { Attempt, Standing }
+import ./attempt { Attempt, Standing, stands }
 import ./finding {
   Aspect, Finding, aspects_of, checks, has_own_figures, has_own_standing, is_clear_pass,
   verdict_due,
@@ -59,6 +59,7 @@ spec fn labels_due(requirement: Requirement) -> [Label] {
 pub fn outcomes_at(requirement: Requirement, place: Size, gauges: Gauges) -> List<Outcome> {
   claim result.map(label) == labels_at(requirement, place)
   claim every outcome in result { is_result_of(outcome, requirement, gauges) }
+  claim all_pass(result) == is_clear_pass(requirement.demand, requirement.features[place], gauges)
 
   feature = requirement.features[place]
   checks(requirement.demand, feature, gauges).map(check => Outcome {
@@ -96,6 +97,9 @@ pub fn outcomes_of(requirement: Requirement, gauges: Gauges) -> List<Outcome> {
 
   var outcomes = List<Outcome>()
   for place in 0..requirement.features.size {
+    invariant all_pass(outcomes)
+      == requirement.features[..place].all(it => is_clear_pass(requirement.demand, it, gauges))
+
     outcomes.append(outcomes_at(requirement, place, gauges))
   }
 
@@ -146,14 +150,40 @@ pub data History {
   attempts: List<Attempt>,
 }
 
+spec fn history_at(requirement: Requirement, place: Int) -> [History] {
+  Requirement { number, title, demand, features, .. } = requirement
+  feature = features.get(place) else return []
+  if feature.attempts.size == 0 { return [] }
+  [
+    History {
+      number,
+      title,
+      is_hole: demand is :hole(_),
+      place,
+      places: features.size,
+      attempts: feature.attempts,
+    },
+  ]
+}
+
+spec fn histories_due(requirement: Requirement) -> [History] {
+  range_list(0, requirement.features.size).flat_map(place => history_at(requirement, place))
+}
+
 pub fn histories(inspection: Inspection) -> List<History> {
+  claim result == inspection.requirements.flat_map(histories_due)
+
   inspection.requirements.flat_map(it => histories_of(it))
 }
 
 fn histories_of(requirement: Requirement) -> List<History> {
+  claim result == histories_due(requirement)
+
   Requirement { number, title, demand, features, .. } = requirement
   var found = List<History>()
   for place, feature in features {
+    invariant found == range_list(0, place).flat_map(it => history_at(requirement, it))
+
     if feature.attempts.is_empty() { continue }
     found.push(History {
       number,
@@ -175,6 +205,21 @@ pub proof fn a_part_conforms_just_when_every_feature_clearly_passes(inspection: 
   spec is_every_one_met = inspection.requirements.all(it => is_met(it, inspection.gauges))
   claim (overall(all_outcomes(inspection)) == :passed)
     == (is_every_one_met and not inspection.requirements.is_empty())
+}
+
+pub proof fn a_part_never_conforms_while_a_failure_stands(
+  inspection: Inspection,
+  requirement: Requirement,
+  place: Size,
+  aspect: Aspect,
+) {
+  require inspection.requirements.has(requirement) and place < requirement.features.size
+  require aspects_of(requirement.demand).has(aspect)
+  claim if stands(requirement.features[place].attempts, aspect) {
+    overall(all_outcomes(inspection)) == :failed
+  }
+
+  every_feature_is_listed_under_its_verdict(inspection, requirement, place, aspect)
 }
 
 // No feature is left out of the report, or listed under another verdict than its own.

@@ -17,7 +17,10 @@ pub fn results_csv(inspection: Inspection) -> Text {
   for requirement in inspection.requirements {
     for place, feature in requirement.features {
       outcomes = outcomes_at(requirement, place, inspection.gauges)
-      for at, attempt in feature.attempts { write_closed(edit writer, outcomes[0], at + 1, attempt) }
+      for at, attempt in feature.attempts {
+        write_closed(edit writer, outcomes[0], at + 1, attempt)
+      }
+
       for outcome in outcomes { write_current(edit writer, outcome) }
     }
   }
