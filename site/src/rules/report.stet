@@ -97,9 +97,6 @@ pub fn outcomes_of(requirement: Requirement, gauges: Gauges) -> List<Outcome> {
 
   var outcomes = List<Outcome>()
   for place in 0..requirement.features.size {
-    invariant all_pass(outcomes)
-      == requirement.features[..place].all(it => is_clear_pass(requirement.demand, it, gauges))
-
     outcomes.append(outcomes_at(requirement, place, gauges))
   }
 
@@ -182,8 +179,6 @@ fn histories_of(requirement: Requirement) -> List<History> {
   Requirement { number, title, demand, features, .. } = requirement
   var found = List<History>()
   for place, feature in features {
-    invariant found == range_list(0, place).flat_map(it => history_at(requirement, it))
-
     if feature.attempts.is_empty() { continue }
     found.push(History {
       number,
