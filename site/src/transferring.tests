@@ -157,3 +157,12 @@ test "a current row has the verdict that's counted, and a row that's set aside k
     "Pass|2|Current|",
   ]
 }
+
+const before_attempts: [u8] = embed "rules/golden/before_attempts.json"
+
+test "a file from before there were attempts opens at attempt 1, with the same verdicts" {
+  tab = open_example()
+  open_file(tab, concat([`{"inspection":`, before_attempts, "}"]))
+  expect not tab.is_visible("An example to try") and tally(tab) == "15 2 2 2"
+  expect spreadsheet_rows(tab)[1..].map(row => row[8..].join("|")) == List.filled(21, "1|Current|")
+}
