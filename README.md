@@ -9,6 +9,10 @@ A form for showing that the first part made from a drawing matches it. It runs i
 
 Work is saved in this browser as you type. *Inspections → Save to a file* makes a copy to keep or send. If the browser can't read the drawing's picture, the file is saved without it, and you're warned.
 
+## A question for the owner
+
+**Should a position that failed only for want of a bonus recover when the size failure behind that is set aside?** It does while its attempt is the current one. Once that attempt is closed as *Rechecked* it doesn't, since a closed attempt keeps the verdict that it showed, and it has to be set aside too. The alternative is to close it with the bonus that its own diameter would have earned, so that it keeps a pass which was never on the screen.
+
 ## The rules
 
 - **Limits are compared in exact decimals,** of up to six places. A reading with more places, or with a comma, is refused and never rounded.
@@ -39,10 +43,10 @@ The other rules are:
 - **A new attempt has no readings or answer.** Its gauges and "Checked with" stay. A failure's nonconformance number, disposition and cause carry over after a recheck, and start blank after rework.
 - **A closed attempt keeps what it showed:** its readings, gauges and limits, the verdicts that its own readings earned then, and each failure's follow-up, along with why it was closed, the remark and that day's date on this device. That includes a reading that had no verdict yet, and the follow-up of a failure that stood from an earlier attempt.
 - **Closed attempts count as entries when places are dropped.** A requirement that has any can't change between dimension, hole and note, even if the same change would drop their places.
-- **A failure in a closed attempt stands** until that attempt or a later one is closed as *Reworked*, or its own attempt is set aside. Until then that result is a failure everywhere, and its reason gives the number and finding of the latest such attempt. Otherwise only the current attempt decides.
-- **A hole's size and position stand separately, but a hole whose size failure stands earns no bonus.** With Ⓜ, its position still waits for its diameter. If it then fails for position and that attempt is closed, the failure is that attempt's own, so setting aside the earlier one doesn't undo it.
+- **A failure in a closed attempt stands** until that attempt or a later one is closed as *Reworked*, or its own attempt is set aside. Until then that result is a failure everywhere, and its reason gives the number and finding of the latest such attempt. That's so even if the limits have since been widened. Otherwise only the current attempt decides.
+- **A hole's size and position stand separately, but a hole whose size failure stands earns no bonus.** With Ⓜ, its position still waits for its diameter.
 - **A closed attempt can be set aside, with a reason that isn't blank.** It's still shown, but its failures no longer stand. Rework that closed it still counts. Taking that back drops the reason.
-- **The counts have one for each result, however many attempts it took.** The conclusion says how many places were reworked. In the CSV, each place's closed attempts come before its current one, and a current row has the verdict that's counted, beside the current attempt's own figures.
+- **The counts have one for each result, however many attempts it took.** The conclusion says how many places were reworked. In the CSV, each place's closed attempts come before its current one, and a current row has the verdict that's counted, beside the current attempt's own figures. "Results entered", above a requirement's places, counts only the current attempts.
 
 Datum shift, least material condition and pins aren't covered.
 
@@ -51,13 +55,14 @@ Datum shift, least material condition and pins aren't covered.
 These are proved for every input, in site/src/rules/:
 
 - **Sizes** (limits.stet). A measurement passes, fails or is too close exactly as above. One that passes is within its limits however the gauge errs within its uncertainty, and one that fails is outside them if the gauge errs by any less than that.
-- **Positions** (position.stet). The bonus is as above, and is zero outside the size limits or without Ⓜ. A position is judged with no rounding. One that passes is in its zone however both gauges err within their uncertainties, where the position gauge's error is in the position and not in each offset. A hole that's read within its size limits fails for position only if it's outside its zone whenever both gauges err by less than their uncertainties. That isn't promised for a hole that's read just outside them.
-- **Each result** (finding.stet). It has the one of the four verdicts that the rules give to that feature's own readings and gauges, and holds those same figures. A size that isn't a clear pass never helps a position to pass, and a new place has no verdict. A refused negative reading has none either. Where the only limit is a maximum above zero, nothing larger passes, whatever its sign.
-- **The report** (report.stet). There's one result for each place, or two for a hole, in the drawing's order. Each has its own number, place and follow-up, and is in the group for its verdict. The overall verdict is a pass just when there are requirements and every feature clearly passes, and a failure just when some result fails.
-- **Changes** (inspection.stet and requirement.stet). No two requirements share a number, and adding or revising one is refused only for that. A new one has as many blank places as were asked for, and a revised one keeps what was entered at each place that remains. An entry goes in its own field of its own feature. A chosen gauge goes to its place, and to that requirement's other places that have no reading, and either no gauge in its unit or the one that the same list has just given them. Passing over one gauge on the way to another is the same as going straight there. None of these changes anything else, and nor does placing a balloon, or removing a requirement or a gauge.
+- **Positions** (position.stet). The bonus is as above, and is zero outside the size limits or without Ⓜ. A position is judged with no rounding. One that passes is in its zone however both gauges err within their uncertainties, where the position gauge's error is in the position and not in each offset. A hole that's read within its size limits fails for position only if it's outside its zone whenever both gauges err by less than their uncertainties. That isn't promised for a hole that's read just outside them, or whose size failure stands.
+- **Each result** (finding.stet). It has the one of the four verdicts that the rules give to that feature's own readings and gauges, and holds those same figures, except that it's a failure while one stands. A hole whose size failure stands has no bonus. A size that isn't a clear pass never helps a position to pass, and a new place has no verdict. A refused negative reading has none either. Where the only limit is a maximum above zero, nothing larger passes, whatever its sign.
+- **Attempts** (attempt.stet). A failure stands exactly as above, and the latest such attempt is the one that's named. A result that fails still fails after a recheck, whatever is then entered and however the limits and gauges change. Whatever passes would pass with no earlier attempt too. A closed attempt gets the readings, gauges, limits, verdicts and follow-ups that the rules give it, and a new one has no readings, and the gauges and follow-ups that carry over.
+- **The report** (report.stet). There's one result for each place, or two for a hole, in the drawing's order. Each has its own number, place and follow-up, and is in the group for its verdict. The overall verdict is a pass just when there are requirements and every feature clearly passes, and a failure just when some result fails, as it does whenever a failure stands. The list of earlier attempts has every closed attempt, in the drawing's order.
+- **Changes** (inspection.stet and requirement.stet). No two requirements share a number, and adding or revising one is refused only for that, or for changing the kind of one that has closed attempts, which is always refused. A new one has as many blank places as were asked for, and a revised one keeps what was entered at each place that remains, with its closed attempts. An entry goes in its own field of its own feature. A chosen gauge goes to its place, and to that requirement's other places that have no reading, and either no gauge in its unit or the one that the same list has just given them. Passing over one gauge on the way to another is the same as going straight there. Measuring again closes an attempt just when the place has a verdict, and setting aside gives or takes away one attempt's reason. None of these changes anything else, and nor does placing a balloon, or removing a requirement or a gauge. No change but revising or removing a requirement can lose a closed attempt or alter what it found.
 - **Forms** (drafts.stet). If a requirement's form is accepted, it gives the number, places, unit, limits, zone and Ⓜ that were read from it, and its places agree with a count in the callout or the description. A radius is never taken as a diameter, or a callout with a degree sign in another unit. A gauge's form is accepted just when it has a name and an uncertainty above zero, and gives that uncertainty and its unit.
 
-It's also proved, in app.stet, that the functions which delete an inspection, remove a requirement or a gauge, drop places that have entries, or replace a picture are called only after a confirmation was accepted. That it was about the same one, and that no other tab has changed it since, is only tested. So is that nothing else removes a gauge or a picture.
+It's also proved, in app.stet, that the functions which delete an inspection, remove a requirement or a gauge, drop places that have entries or closed attempts, or replace a picture are called only after a confirmation was accepted. That it was about the same one, and that no other tab has changed it since, is only tested. So is that nothing else removes a gauge or a picture.
 
 It's proved in transfer.stet and drawing.stet that *Save to a file* leaves out the picture only with a warning, or when the browser says that there's none, or the page has already found that. What the page has found is only tested, and a browser that allows no storage was only tried by hand.
 
@@ -65,13 +70,15 @@ It's proved in transfer.stet and drawing.stet that *Save to a file* leaves out t
 
 **They stop at the results,** before those are put into words or drawn. The one exception is that a position is never rounded down for showing (wording.stet). They're about calls that return, and don't rule out a panic.
 
-These are only tested too: that a sound requirement's form is accepted, and opens again as it was; the wording, including the conclusion's and the prompt for what's missing; the plots; marking a refused reading; noticing that the focus has left a list of gauges; the rest of saving, files and the CSV; that a form doesn't save over another tab's change; and all that the screens show, or pass to the rules.
+These are only tested too: that a sound requirement's form is accepted, and opens again as it was; the wording, including the conclusion's, a closed attempt's and the prompt for what's missing; the count of reworked places; an attempt's date; the plots; marking a refused reading; noticing that the focus has left a list of gauges; the rest of saving, files and the CSV; that a form doesn't save over another tab's change; and all that the screens show, or pass to the rules.
 
-A saved inspection or a file is checked as it's read, and refused if its numbers break a rule that the proofs rely on, as backward limits, an uncertainty of zero or a repeated requirement number would. The page says how many saved inspections it couldn't read, but can't repair them, and an unreadable copy of the example is replaced once the example is changed.
+A saved inspection or a file is checked as it's read, and refused if its numbers break a rule that the proofs rely on, as backward limits, an uncertainty of zero or a repeated requirement number would, or if an attempt is set aside for a blank reason. A file isn't signed, so attempts that were edited or removed by hand aren't noticed. The page says how many saved inspections it couldn't read, but can't repair them, and an unreadable copy of the example is replaced once the example is changed.
+
+A version of this page from before *Measure again* ignores closed attempts, so it can call a part conforming while a failure stands, and it drops them if it saves. Reload any tab that's still open on one, and don't go back to one.
 
 If the browser keeps inspections but fails every time that it looks for a picture, the page can't tell whether there is one, so *Save to a file* warns anyway.
 
-Stet's pages are experimental, and this one has been tried only in Chromium. If two tabs change one inspection at the same instant, the later save wins. Otherwise a form won't save over another tab's change to the same requirement or gauge, and a yes doesn't count if the inspection changed while the question was up.
+Stet's pages are experimental, and this one has been tried only in Chromium. If two tabs change one inspection at the same instant, the later save wins. Otherwise a form won't save over another tab's change to the same requirement, gauge or attempt, and a yes doesn't count if the inspection changed while the question was up.
 
 ## Working on it
 
@@ -85,6 +92,7 @@ In site/src/, rules/ has no vars or views, views/ has the screens, and the files
 The page uses Stet's look, icons, data_table, zoomable, uploads, dialog, toasts, tabs and menus. It leaves out these parts:
 
 - data_table's grid, since a place is a section with its own plots, and filling a block of cells would copy one reading to many features.
+- data_table for closed attempts, since each is a short record with its own heading, remark and reason, and is drawn the same in a place's section and in the report.
 - sortable, since the drawing's numbers set the order.
 - combobox, since a plain select holds the few gauges in a unit.
 - panes, since the page scrolls as one sheet.
