@@ -51,7 +51,7 @@ test "a refused reading isn't measured in the CSV or on paper" {
   go_to(tab, "Report")
   tab.click("Download CSV")
   expect tab.downloads()[0].text().replace(`"`, "").lines()[20]
-    == "7,1,Mounting face roughness,Not measured,–,–,–,{reason}"
+    == "7,1,Mounting face roughness,Not measured,–,–,–,{reason},1,Current,"
   tab.set_printing(true)
   expect tab.texts(css(".group-open .subject"))[2..] == ["Mounting face roughness"]
   expect tab.texts(css(".group-open small"))[2..] == [reason]
