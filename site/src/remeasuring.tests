@@ -93,6 +93,16 @@ test "a reworked note has no answer, and keeps how it's checked" {
   expect verdicts(tab) == ["Pass"]
 }
 
+test "an Enter too many doesn't answer a note's new attempt" {
+  tab = open_example()
+  pick(tab, burrs)
+  tab.click("Place 1: Measure again")
+  tab.click("Reworked")
+  tab.press_in("Remark", "enter")
+  tab.press("enter")
+  expect verdicts(tab) == ["Not measured"] and tab.is_focused(css(".current"))
+}
+
 test "an earlier pass counts for nothing, and its place isn't dropped without a yes" {
   tab = open_example()
   pick(tab, "Corner radii")

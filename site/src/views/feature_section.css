@@ -1,6 +1,6 @@
 .feature { overflow: clip; scroll-margin: 1rem; }
 h3 { padding: 0.45rem 1rem; border-bottom: 1px solid var(--border); background: var(--muted); font-size: 0.875rem; }
-h4 { padding: 0.45rem 1rem; border-bottom: 1px solid var(--border); font-size: 0.8125rem; }
+h4 { outline: none; padding: 0.45rem 1rem; border-bottom: 1px solid var(--border); font-size: 0.8125rem; }
 footer { display: flex; justify-content: end; padding: 0.35rem 1rem; border-top: 1px solid var(--border); }
 
 .check { display: grid; grid-template-columns: 19rem minmax(0, 1fr) 12.5rem; align-items: center; gap: 0.75rem 1.5rem; padding: 0.8rem 1rem; box-shadow: inset 3px 0 var(--tone); }

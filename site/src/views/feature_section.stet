@@ -35,7 +35,7 @@ pub view FeatureSection(
       </ClosedAttempt>
     }
     if not feature.attempts.is_empty() {
-      <h4 class="current">"Attempt {feature.current_attempt()} (current)"</h4>
+      <h4 class="current" tabindex="-1">"Attempt {feature.current_attempt()} (current)"</h4>
     }
     for check in checks(demand, feature, desk.inspection.gauges) key check.aspect {
       <div class="check" data-verdict={check.verdict()}>

@@ -43,7 +43,10 @@ pub view MeasureAgainForm(
     closing = Closing { why: chosen, remark: @remark.trim(), date }
     desk.change(it => it.measure_again(number, place, closing))
     on.close()
-    navigation.focus_reading("#place-{place} .fields :is(input, button)", 0)
+
+    // A note's first control is "Conforms", which an Enter too many would press.
+    start = if demand is :note { ".current" } else { ".fields input" }
+    navigation.focus_reading("#place-{place} {start}", 0)
   }
 
   <dialog.AlertDialog aria-label="Measure again" on.close={on.close()}>
