@@ -9,10 +9,6 @@ A form for showing that the first part made from a drawing matches it. It runs i
 
 Work is saved in this browser as you type. *Inspections → Save to a file* makes a copy to keep or send. If the browser can't read the drawing's picture, the file is saved without it, and you're warned.
 
-## A question for the owner
-
-**Should a position that failed only for want of a bonus recover when the size failure behind that is set aside?** It does while its attempt is the current one. Once that attempt is closed as *Rechecked* it doesn't, since a closed attempt keeps the verdict that it showed, and it has to be set aside too. The alternative is to close it with the bonus that its own diameter would have earned, so that it keeps a pass which was never on the screen.
-
 ## The rules
 
 - **Limits are compared in exact decimals,** of up to six places. A reading with more places, or with a comma, is refused and never rounded.
@@ -46,6 +42,7 @@ The other rules are:
 - **A failure in a closed attempt stands** until that attempt or a later one is closed as *Reworked*, or its own attempt is set aside. Until then that result is a failure everywhere, and its reason gives the number and finding of the latest such attempt. That's so even if the limits have since been widened. Otherwise only the current attempt decides.
 - **A hole's size and position stand separately, but a hole whose size failure stands earns no bonus.** With Ⓜ, its position still waits for its diameter.
 - **A closed attempt can be set aside, with a reason that isn't blank.** It's still shown, but its failures no longer stand. Rework that closed it still counts. Taking that back drops the reason.
+- **A position that fails only for want of a bonus recovers when the size failure behind that is set aside, but only while its attempt is the current one.** Once that attempt is closed as *Rechecked*, it keeps the failure that it showed, and has to be set aside too.
 - **The counts have one for each result, however many attempts it took.** The conclusion says how many places were reworked. In the CSV, each place's closed attempts come before its current one, and a current row has the verdict that's counted, beside the current attempt's own figures. "Results entered", above a requirement's places, counts only the current attempts.
 
 Datum shift, least material condition and pins aren't covered.
