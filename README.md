@@ -4,7 +4,7 @@ A form for showing that the first part made from a drawing matches it. It runs i
 
 1. **Requirements.** Press *New inspection*, and add each dimension, hole and note. Type a tolerance as the drawing has it: `25 +-0.1`, `6X 6.6 +0.2/-0`, `9.9 to 10.1` or `R3 max`. If you add a picture of the drawing, you can put a numbered balloon on each one, by a click or with two sliders.
 2. **Gauges.** List the gauges, each with its uncertainty.
-3. **Measure.** Each place has its own section. A hole takes its diameter, and how far its center is from its true position in X and Y. Enter moves to the next reading, and what you type there replaces it. After rework, or for a second look, press *Measure again*, which keeps what was found before.
+3. **Measure.** Each place has its own section. A hole takes its diameter, and how far its center is from its true position in X and Y. Enter moves to the next reading, and what you type there replaces it. After rework, or for a second look, press *Measure again*, which keeps what was found before. If a requirement's readings all have to go, press *Clear*.
 4. **Report.** Each failure has a section, with room for what's to be done about it, and earlier attempts follow the passes. Print it, or download the results as CSV.
 
 Work is saved in this browser as you type. *Inspections → Save to a file* makes a copy to keep or send. If the browser can't read the drawing's picture, the file is saved without it, and you're warned.
@@ -44,6 +44,21 @@ The other rules are:
 - **A closed attempt can be set aside, with a reason that isn't blank.** It's still shown, but its failures no longer stand. Rework that closed it still counts. Taking that back drops the reason.
 - **A position that fails only for want of a bonus recovers when the size failure behind that is set aside, but only while its attempt is the current one.** Once that attempt is closed as *Rechecked*, it keeps the failure that it showed, and has to be set aside too.
 - **The counts have one for each result, however many attempts it took.** The conclusion says how many places were reworked. In the CSV, each place's closed attempts come before its current one, and a current row has the verdict that's counted, beside the current attempt's own figures. "Results entered", above a requirement's places, counts only the current attempts.
+
+### Clearing a requirement
+
+These must always hold:
+
+- **Nothing is cleared without a yes.**
+- **Clearing one requirement changes nothing in any other,** or in the part's details or the list of gauges.
+
+The other rules are:
+
+- ***Clear* is offered while some place's current attempt has something to clear:** a reading or an offset, even a refused one, an answer, or a nonconformance number, disposition or cause. Those count even when they're out of sight, as after a corrected reading or a change of kind. A gauge, "Checked with", a closed attempt or a reading of only spaces doesn't count.
+- **It asks first,** naming the requirement and how many of its places have something to clear. It can't be undone.
+- **After a yes, each place's current attempt is blank,** except for its own gauges and "Checked with". The requirement keeps its number, limits, places and balloon.
+- **Closed attempts aren't cleared,** since the rules for measuring again must always hold. So a failure that stood still stands, with a blank follow-up, and every other result is not measured. If there are closed attempts, the question says that they stay. One that was measured wrongly can be set aside.
+- **The focus goes to the first reading.** For a note it goes to the first group of answers, where Enter does nothing.
 
 Datum shift, least material condition and pins aren't covered.
 
