@@ -66,6 +66,17 @@ test "a closed attempt is an entry, though the place is blank" {
   expect bracket.requirements[4].entered_beyond(1) == 1
 }
 
+test "clearing keeps a closed attempt, which isn't itself something to clear" {
+  var bracket = example.bracket()
+  bracket.enter(3, 3, :followup(repair))
+  bracket.measure_again(3, 3, as_of_today(each(Why.all)))
+  bracket.set_aside(3, 3, 0, Reason.of(each("", "Not zeroed")))
+  attempts = hole(bracket, 4).attempts
+  bracket.clear(3)
+  expect hole(bracket, 4) == Feature { size_gauge: "B-17", position_gauge: "C-02", attempts }
+  expect attempts.size == 1 and bracket.requirements[2].places_to_clear() == 0
+}
+
 test "a requirement's kind can change only until it has a closed attempt" {
   (from, to) = (each(1, 3, 8), each(2, 4, 8))
   var bracket = example.bracket()
@@ -90,7 +101,7 @@ test "any closed attempt is saved exactly" (attempt: Attempt) {
 // What a bolt hole is read as. A `shifted` one is in its zone only with a bonus.
 type Reading = good | shifted | misplaced | oversize | nearly_oversize | offsets_only
 type Earlier = Int where 0 <= it <= 3
-type Step = read_as(Reading) | close(Why) | set_aside(Earlier) | take_back(Earlier)
+type Step = read_as(Reading) | close(Why) | set_aside(Earlier) | take_back(Earlier) | clear
 
 table typed_for(reading: Reading) -> (Str, Str) {
   :good            => ("6.75", "0.05")
@@ -160,6 +171,10 @@ test "any run of attempts at a hole is judged as a plain model judges it" (
         is_aside = step is :set_aside(_)
         bracket.set_aside(3, 5, at, if is_aside { Reason.of("Not zeroed") } else { none })
         if at < history.size { history[at].is_aside = is_aside }
+      }
+      :clear => {
+        bracket.clear(3)
+        current = none
       }
     }
 

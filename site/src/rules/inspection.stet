@@ -230,6 +230,19 @@ pub fn Inspection.enter(edit self, number: Int, place: Size, entry: Entry) {
   if place < @requirements[at].features.size { @requirements[at].features[place].enter(entry) }
 }
 
+// Starts the current attempt over at each of the requirement's places.
+pub fn Inspection.clear(edit self, number: Int) {
+  claim differs_only_in_entries(self, old self, number)
+  claim every at, before in old @requirements {
+    before.number != number or every place, feature in before.features {
+      @requirements[at].features[place] == feature.cleared()
+    }
+  }
+
+  at = @index_of(number) else return
+  @requirements[at].features = @requirements[at].features.map(it => it.cleared())
+}
+
 // Closes the place's current attempt, if any of its results has a verdict.
 pub fn Inspection.measure_again(edit self, number: Int, place: Size, closing: Closing) {
   claim differs_only_in_entries(self, old self, number)

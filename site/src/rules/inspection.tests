@@ -1,5 +1,6 @@
 import ./example
 import ./gauge { Gauge }
+import ./requirement { Followup }
 
 fn note(number: Number, places: Places = 1) -> Definition {
   Definition { number, title: "Deburr", demand: :note, places }
@@ -83,4 +84,43 @@ test "a file is refused if it has a number that no form would accept" {
   )
   saved = json.encode(example.bracket())
   expect json.try_decode<Inspection>(saved.replace(sound, broken)) is none
+}
+
+test "clearing leaves a place its gauges and method, and touches nothing else" (
+  entries: List<Entry>,
+) {
+  var bracket = example.bracket()
+  for entry in entries { bracket.enter(3, 1, entry) }
+  bracket.enter(3, 1, :method("Pins"))
+  bracket.choose_gauge(3, 1, :size, "K-31")
+  var expected = copy bracket
+  bracket.clear(3)
+  blank = Feature { size_gauge: "B-17", position_gauge: "C-02" }
+  own = Feature { ..blank, size_gauge: "K-31", method: "Pins" }
+  expected.requirements[2].features = [blank, own, blank, blank, blank, blank]
+  expect bracket == expected and bracket.requirements[2].places_to_clear() == 0
+}
+
+test "clearing a requirement that has gone changes nothing" {
+  var bracket = example.bracket()
+  bracket.clear(9)
+  expect bracket == example.bracket()
+}
+
+test "any one entry is something to clear, except a method or a blank reading" {
+  (entry, places) = each(
+    (Entry.size("3,1"), 1),
+    (Entry.offset_x("0"), 1),
+    (Entry.offset_y("-"), 1),
+    (Entry.answer(:unsure), 1),
+    (Entry.followup(Followup { record_number: "NC-12" }), 1),
+    (Entry.followup(Followup { disposition: :scrap }), 1),
+    (Entry.position_followup(Followup { remarks: "Worn drill" }), 1),
+    (Entry.method("Visual"), 0),
+    (Entry.size(" "), 0),
+  )
+  var inspection = Inspection()
+  inspection.add(note(1, places: 3))
+  inspection.enter(1, 2, entry)
+  expect inspection.requirements[0].places_to_clear() == places
 }

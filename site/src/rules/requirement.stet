@@ -121,12 +121,43 @@ spec fn is_untouched(feature: Feature) -> Bool {
 }
 
 fn Feature.has_entries(self) -> Bool {
+  @has_something_to_clear() or @method != "" or not @attempts.is_empty()
+}
+
+fn Feature.has_something_to_clear(self) -> Bool {
   not "{@size}{@offset_x}{@offset_y}".is_blank()
     or @answer is not none
-    or @method != ""
     or @followup != Followup {}
     or @position_followup != Followup {}
-    or not @attempts.is_empty()
+}
+
+pub fn Requirement.places_to_clear(self) -> Int {
+  claim result == @features.count(it => not is_cleared(it))
+
+  @features.count(it => it.has_something_to_clear())
+}
+
+// Whether it's as a new place would be, apart from what clearing keeps.
+spec fn is_cleared(feature: Feature) -> Bool {
+  is_untouched(Feature { ..feature, method: "", attempts: [] })
+}
+
+// Closed attempts stay, or clearing would be a way to end a failure that stands.
+pub fn Feature.cleared(self) -> Feature {
+  claim result == Feature {
+    ..self,
+    size: "",
+    offset_x: "",
+    offset_y: "",
+    answer: none,
+    followup: Followup {},
+    position_followup: Followup {},
+  }
+
+  claim is_cleared(result)
+
+  Feature { size_gauge, position_gauge, method, attempts, .. } = self
+  Feature { size_gauge, position_gauge, method, attempts }
 }
 
 // Gives each place its own feature. Those that were there keep their entries, and new ones are
