@@ -23,6 +23,7 @@ with Pictures = StoredPictures {}
 claim before desk.delete(_) { desk.confirm_loss returned true }
 claim before Inspection.remove(_, _) { desk.confirm_loss returned true }
 claim before Inspection.remove_gauge(_, _) { desk.confirm_loss returned true }
+claim before Inspection.clear(_, _) { desk.confirm_loss returned true }
 
 claim before Inspection.revise(_, _, definition) {
   requirement_form.may_drop_places(places: definition.places) returned true

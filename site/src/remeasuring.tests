@@ -1,14 +1,12 @@
 // Measuring a place again, and what its closed attempts then count for.
-import test_tabs { BrowserTab, css, open_blank_tab }
-import ./steps { go_to, kept, measure_again, measure_hole, open_example, pick, tally, verdicts }
+import test_tabs { css, open_blank_tab }
+import ./steps {
+  go_to, kept, measure_again, measure_hole, open_example, pick, readings, tally, verdicts,
+}
 
 with test_tabs
 
 const burrs = "Remove all burrs and sharp edges"
-
-fn readings(tab: BrowserTab, hole: Int) -> List<Text> {
-  ["Diameter", "X offset", "Y offset"].map(label => tab.value("Hole {hole}: {label}"))
-}
 
 test "the question names the place, warns, and has no answer until one is chosen" {
   tab = open_example()

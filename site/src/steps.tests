@@ -1,5 +1,6 @@
 // Steps that the page tests share.
 import codec
+import csv
 import test_tabs { BrowserTab, css, open_tab, role }
 
 pub fn open_example() -> BrowserTab { open_tab("/") }
@@ -17,6 +18,10 @@ pub fn measure_hole(tab: BrowserTab, hole: Int, size: Str, x: Str, y: Str) {
   tab.type("Hole {hole}: Diameter", size)
   tab.type("Hole {hole}: X offset", x)
   tab.type("Hole {hole}: Y offset", y)
+}
+
+pub fn readings(tab: BrowserTab, hole: Int) -> List<Text> {
+  ["Diameter", "X offset", "Y offset"].map(label => tab.value("Hole {hole}: {label}"))
 }
 
 pub fn measure_again(tab: BrowserTab, place: Str, why: Str, remark: Str = "") {
@@ -45,6 +50,19 @@ pub fn add_requirement(tab: BrowserTab, title: Str, callout: Str) {
 pub fn choose(tab: BrowserTab, menu_item: Str) {
   tab.click("Inspections")
   tab.click(menu_item)
+}
+
+pub fn open_file(tab: BrowserTab, bytes: [u8]) {
+  tab.add_file("saved.json", "application/json", bytes)
+  tab.type(css(".masthead input[type=file]"), "saved.json")
+}
+
+// Downloads the spreadsheet, and gives its rows, beginning with the heading.
+pub fn spreadsheet_rows(tab: BrowserTab) -> List<List<Text>> {
+  go_to(tab, "Report")
+  tab.click("Download CSV")
+  file = tab.downloads().last() else panic("it was downloaded")
+  csv.rows(file.text(), ',') catch _ { panic("it's a CSV") }
 }
 
 // A white picture that's two pixels by one.

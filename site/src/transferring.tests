@@ -1,19 +1,13 @@
-import csv
 import test_tabs { BrowserTab, css, wait }
 import ./drawing { Pictures }
 import ./steps {
-  attach_picture, choose, go_to, kept, measure_again, measure_hole, open_example, pick, set_aside,
-  tally,
+  attach_picture, choose, go_to, kept, measure_again, measure_hole, open_example, open_file, pick,
+  set_aside, spreadsheet_rows, tally,
 }
 
 with test_tabs
 
 const no_picture = "The picture couldn't be read, so the file has none."
-
-fn open_file(tab: BrowserTab, bytes: [u8]) {
-  tab.add_file("saved.json", "application/json", bytes)
-  tab.type(css(".masthead input[type=file]"), "saved.json")
-}
 
 test "a saved file opens as a new inspection, with its picture, and overwrites nothing" {
   tab = open_example()
@@ -88,14 +82,6 @@ test "the spreadsheet has a row for each result" {
   expect text.lines().size == 22
   expect text.lines()[10]
     == "3,4,Bolt holes, hole 4 of 6, position,Fail,Ø0.200 mm max,Ø0.240 mm,CMM C-02 (±0.006 mm),0.040 mm over the limit. The hole is outside its size limits, so it earns no bonus. Its offsets are X 0.072, Y 0.096.,1,Current,"
-}
-
-// Downloads the spreadsheet, and gives its rows, beginning with the heading.
-fn spreadsheet_rows(tab: BrowserTab) -> List<List<Text>> {
-  go_to(tab, "Report")
-  tab.click("Download CSV")
-  file = tab.downloads().last() else panic("it was downloaded")
-  csv.rows(file.text(), ',') catch _ { panic("it's a CSV") }
 }
 
 fn expect_bushed_hole(tab: BrowserTab) {

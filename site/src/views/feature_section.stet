@@ -171,7 +171,7 @@ fn focus_next_reading() {
 }
 
 view NoteFields(name: Str, feature: Feature, on.enter: Entry) {
-  <div class="segmented whole" role="group" aria-label="{name}: Answer">
+  <div class="segmented whole" role="group" aria-label="{name}: Answer" tabindex="-1">
     for answer in Answer.all {
       is_chosen = feature.answer == some(answer)
       <button

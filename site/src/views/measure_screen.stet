@@ -38,6 +38,7 @@ view Sheet(requirement: Requirement) {
         if not requirement.location.is_empty() { <p>"On the drawing: {requirement.location}"</p> }
       </hgroup>
       <p class="progress muted">"{@entered} of {@outcomes.size.with_noun("result")} entered"</p>
+      <ClearButton requirement={requirement}/>
       <EditButton requirement={requirement}/>
     </header>
     for place, feature in requirement.features key place {
@@ -52,6 +53,25 @@ view Sheet(requirement: Requirement) {
     }
     <NextButton after={requirement.number}/>
   </article>
+}
+
+view ClearButton(requirement: Requirement) {
+  live places = requirement.places_to_clear()
+
+  fn clear() {
+    number = requirement.number
+    question = "Clear requirement {number}, {requirement.title}?"
+    detail = "{@places.with_noun("place has", "places have")} something to clear. This can't be undone."
+    if not await desk.confirm_loss(question, detail, "Clear them", decline: "Keep") { return }
+    desk.change(it => it.clear(number))
+
+    // For a note this is the group of answers, since an Enter too many would press "Conforms".
+    navigation.focus_reading("#place-0 .fields :is([role=group], input)", 0)
+  }
+
+  if @places > 0 {
+    <button on.click={await clear()}><Icon name={icons.eraser}/>"Clear"</button>
+  }
 }
 
 view EditButton(requirement: Requirement) {
