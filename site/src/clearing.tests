@@ -1,8 +1,8 @@
 // Clearing a requirement's readings in one go.
 import test_tabs { BrowserTab, css, wait }
 import ./steps {
-  add_requirement, choose, go_to, measure_hole, open_example, open_file, pick, readings,
-  spreadsheet_rows, tally,
+  add_requirement, choose, go_to, kept, measure_again, measure_hole, open_example, open_file, pick,
+  readings, set_aside, spreadsheet_rows, tally,
 }
 
 with test_tabs
@@ -166,4 +166,27 @@ test "a yes clears nothing once another tab has cleared or removed the requireme
   one.click("Clear them")
   expect saved is not none and other.stored_file("inspections/example") == saved
   expect one.count(css("dialog")) == 0 and tally(one) == tally(other)
+}
+
+test "closed attempts aren't cleared, the question says so, and their failures still stand" {
+  tab = open_example()
+  go_to(tab, "Report")
+  plan_repair(tab, 1)
+  tab.click(css(".failure:first-of-type header button"))
+  measure_again(tab, "Hole 1", "Reworked")
+  measure_again(tab, "Hole 4", "Rechecked")
+  closed = kept(tab)
+  tab.click("Clear")
+  expect question(tab)[1]
+    == "4 places have something to clear. This can't be undone. Closed attempts stay, and so does any failure that stands from one."
+  tab.click("Clear them")
+  expect closed.size == 9 and kept(tab) == closed and tab.is_focused("Hole 1: Diameter")
+  expect tally(tab) == "8 1 2 10" and not tab.is_visible("Clear")
+  measure_hole(tab, 4, "6.75", "0.03", "0.04")
+  expect tally(tab) == "8 1 2 10"
+  go_to(tab, "Report")
+  expect followup(tab, 1) == ["", "undecided", ""]
+  go_to(tab, "Measure")
+  set_aside(tab, "Hole 4", 1, "Wrong datum")
+  expect tally(tab) == "10 1 0 10"
 }
