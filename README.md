@@ -72,9 +72,10 @@ These are proved for every input, in site/src/rules/:
 - **Attempts** (attempt.stet). A failure stands exactly as above, and the latest such attempt is the one that's named. A result that fails still fails after a recheck, whatever is then entered and however the limits and gauges change. Whatever passes would pass with no earlier attempt too. A closed attempt gets the readings, gauges, limits, verdicts and follow-ups that the rules give it, and a new one has no readings, and the gauges and follow-ups that carry over.
 - **The report** (report.stet). There's one result for each place, or two for a hole, in the drawing's order. Each has its own number, place and follow-up, and is in the group for its verdict. The overall verdict is a pass just when there are requirements and every feature clearly passes, and a failure just when some result fails, as it does whenever a failure stands. The list of earlier attempts has every closed attempt, in the drawing's order.
 - **Changes** (inspection.stet and requirement.stet). No two requirements share a number, and adding or revising one is refused only for that, or for changing the kind of one that has closed attempts, which is always refused. A new one has as many blank places as were asked for, and a revised one keeps what was entered at each place that remains, with its closed attempts. An entry goes in its own field of its own feature. A chosen gauge goes to its place, and to that requirement's other places that have no reading, and either no gauge in its unit or the one that the same list has just given them. Passing over one gauge on the way to another is the same as going straight there. Measuring again closes an attempt just when the place has a verdict, and setting aside gives or takes away one attempt's reason. None of these changes anything else, and nor does placing a balloon, or removing a requirement or a gauge. No change but revising or removing a requirement can lose a closed attempt or alter what it found.
+- **Clearing** (inspection.stet, requirement.stet and attempt.stet). It blanks the readings, answer and follow-ups at each of one requirement's places, and changes nothing else there, in any other requirement, in the part's details or in the gauges. Each result of a cleared place is not measured, unless its failure stands, and then it still fails. The places with something to clear are counted as above, and a cleared place isn't one.
 - **Forms** (drafts.stet). If a requirement's form is accepted, it gives the number, places, unit, limits, zone and Ⓜ that were read from it, and its places agree with a count in the callout or the description. A radius is never taken as a diameter, or a callout with a degree sign in another unit. A gauge's form is accepted just when it has a name and an uncertainty above zero, and gives that uncertainty and its unit.
 
-It's also proved, in app.stet, that the functions which delete an inspection, remove a requirement or a gauge, drop places that have entries or closed attempts, or replace a picture are called only after a confirmation was accepted. That it was about the same one, and that no other tab has changed it since, is only tested. So is that nothing else removes a gauge or a picture.
+It's also proved, in app.stet, that the functions which delete an inspection, remove a requirement or a gauge, clear a requirement, drop places that have entries or closed attempts, or replace a picture are called only after a confirmation was accepted. That it was about the same one, and that no other tab has changed it since, is only tested. So is that nothing else removes a gauge or a picture, or clears a requirement.
 
 It's proved in transfer.stet and drawing.stet that *Save to a file* leaves out the picture only with a warning, or when the browser says that there's none, or the page has already found that. What the page has found is only tested, and a browser that allows no storage was only tried by hand.
 
@@ -82,7 +83,7 @@ It's proved in transfer.stet and drawing.stet that *Save to a file* leaves out t
 
 **They stop at the results,** before those are put into words or drawn. The one exception is that a position is never rounded down for showing (wording.stet). They're about calls that return, and don't rule out a panic.
 
-These are only tested too: that a sound requirement's form is accepted, and opens again as it was; the wording, including the conclusion's, a closed attempt's and the prompt for what's missing; the count of reworked places; an attempt's date; the plots; marking a refused reading; noticing that the focus has left a list of gauges; the rest of saving, files and the CSV; that a form doesn't save over another tab's change; and all that the screens show, or pass to the rules.
+These are only tested too: that a sound requirement's form is accepted, and opens again as it was; the wording, including the conclusion's, a closed attempt's and the prompt for what's missing; the count of reworked places; an attempt's date; the plots; marking a refused reading; noticing that the focus has left a list of gauges; when *Clear* is offered, and where the focus goes after it; the rest of saving, files and the CSV; that a form doesn't save over another tab's change; and all that the screens show, or pass to the rules.
 
 A saved inspection or a file is checked as it's read, and refused if its numbers break a rule that the proofs rely on, as backward limits, an uncertainty of zero or a repeated requirement number would, or if an attempt is set aside for a blank reason. A file isn't signed, so attempts that were edited or removed by hand aren't noticed. The page says how many saved inspections it couldn't read, but can't repair them, and an unreadable copy of the example is replaced once the example is changed.
 

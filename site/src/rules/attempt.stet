@@ -205,3 +205,14 @@ pub proof fn an_earlier_attempt_never_helps_a_pass(
     verdict_due(demand, aspect, Feature { ..feature, attempts: [] }, gauges) == :passed
   }
 }
+
+// No reading goes on counting once its place is cleared, and no failure that stands is ended.
+pub proof fn clearing_leaves_just_the_failures_that_stand(
+  demand: Demand,
+  feature: Feature,
+  gauges: Gauges,
+) {
+  claim every check in checks(demand, feature.cleared(), gauges) {
+    check.verdict() == if stands(feature.attempts, check.aspect) { :failed } else { :open }
+  }
+}
