@@ -61,7 +61,8 @@ view ClearButton(requirement: Requirement) {
   fn clear() {
     number = requirement.number
     question = "Clear requirement {number}, {requirement.title}?"
-    var detail = "{@places.with_noun("place has", "places have")} something to clear. This can't be undone."
+    var detail =
+      "{@places.with_noun("place has", "places have")} something to clear. This can't be undone."
     if requirement.features.any(it => not it.attempts.is_empty()) {
       detail += " Closed attempts stay, and so does any failure that stands from one."
     }
