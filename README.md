@@ -64,34 +64,97 @@ Datum shift, least material condition and pins aren't covered.
 
 ## What's proved, and what's tested
 
-These are proved for every input, in site/src/rules/:
+### Proved
 
-- **Sizes** (limits.stet). A measurement passes, fails or is too close exactly as above. One that passes is within its limits however the gauge errs within its uncertainty, and one that fails is outside them if the gauge errs by any less than that.
-- **Positions** (position.stet). The bonus is as above, and is zero outside the size limits or without Ⓜ. A position is judged with no rounding. One that passes is in its zone however both gauges err within their uncertainties, where the position gauge's error is in the position and not in each offset. A hole that's read within its size limits fails for position only if it's outside its zone whenever both gauges err by less than their uncertainties. That isn't promised for a hole that's read just outside them, or whose size failure stands.
-- **Each result** (finding.stet). It has the one of the four verdicts that the rules give to that feature's own readings and gauges, and holds those same figures, except that it's a failure while one stands. A hole whose size failure stands has no bonus. A size that isn't a clear pass never helps a position to pass, and a new place has no verdict. A refused negative reading has none either. Where the only limit is a maximum above zero, nothing larger passes, whatever its sign.
-- **Attempts** (attempt.stet). A failure stands exactly as above, and the latest such attempt is the one that's named. A result that fails still fails after a recheck, whatever is then entered and however the limits and gauges change. Whatever passes would pass with no earlier attempt too. A closed attempt gets the readings, gauges, limits, verdicts and follow-ups that the rules give it, and a new one has no readings, and the gauges and follow-ups that carry over.
-- **The report** (report.stet). There's one result for each place, or two for a hole, in the drawing's order. Each has its own number, place and follow-up, and is in the group for its verdict. The overall verdict is a pass just when there are requirements and every feature clearly passes, and a failure just when some result fails, as it does whenever a failure stands. The list of earlier attempts has every closed attempt, in the drawing's order.
-- **Changes** (inspection.stet and requirement.stet). No two requirements share a number, and adding or revising one is refused only for that, or for changing the kind of one that has closed attempts, which is always refused. A new one has as many blank places as were asked for, and a revised one keeps what was entered at each place that remains, with its closed attempts. An entry goes in its own field of its own feature. A chosen gauge goes to its place, and to that requirement's other places that have no reading, and either no gauge in its unit or the one that the same list has just given them. Passing over one gauge on the way to another is the same as going straight there. Measuring again closes an attempt just when the place has a verdict, and setting aside gives or takes away one attempt's reason. None of these changes anything else, and nor does placing a balloon, or removing a requirement or a gauge. No change but revising or removing a requirement can lose a closed attempt or alter what it found.
-- **Clearing** (inspection.stet, requirement.stet and attempt.stet). It blanks the readings, answer and follow-ups at each of one requirement's places, and changes nothing else there, in any other requirement, in the part's details or in the gauges. Each result of a cleared place is not measured, unless its failure stands, and then it still fails. The places with something to clear are counted as above, and a cleared place isn't one.
-- **Forms** (drafts.stet). If a requirement's form is accepted, it gives the number, places, unit, limits, zone and Ⓜ that were read from it, and its places agree with a count in the callout or the description. A radius is never taken as a diameter, or a callout with a degree sign in another unit. A gauge's form is accepted just when it has a name and an uncertainty above zero, and gives that uncertainty and its unit.
+These hold for every input. The files are in site/src/rules/ unless it says otherwise.
 
-It's also proved, in app.stet, that the functions which delete an inspection, remove a requirement or a gauge, clear a requirement, drop places that have entries or closed attempts, or replace a picture are called only after a confirmation was accepted. That it was about the same one, and that no other tab has changed it since, is only tested. So is that nothing else removes a gauge or a picture, or clears a requirement.
+**Sizes** (limits.stet)
 
-It's proved in transfer.stet and drawing.stet that *Save to a file* leaves out the picture only with a warning, or when the browser says that there's none, or the page has already found that. What the page has found is only tested, and a browser that allows no storage was only tried by hand.
+- A measurement passes, fails or is too close to call exactly as above.
+- One that passes is within its limits, however the gauge errs within its uncertainty. One that fails is outside them, if the gauge errs by less than its uncertainty.
 
-**The proofs start from the numbers that were read from the text.** Reading them, in `read_amount`, `read_tolerance` and `cut_count`, is only tested. typing.tests compares those with a plain reader that has its own code, on every text of up to four likely keys, on every one-key slip in each form of callout, and on random runs of slips. The two have to refuse the same texts, and read the same numbers from the rest.
+**Positions** (position.stet)
 
-**They stop at the results,** before those are put into words or drawn. The one exception is that a position is never rounded down for showing (wording.stet). They're about calls that return, and don't rule out a panic.
+- The bonus is as above. There's none outside the size limits, or without Ⓜ.
+- A position is judged with no rounding, and is never rounded down for showing (wording.stet).
+- A hole that passes is in its zone, however both gauges err within their uncertainties. The position gauge's uncertainty has to be that of the position, and not of each offset.
+- A hole whose readings fail for position is outside its zone, if both gauges err by less than their uncertainties. That isn't promised if its size was read outside its limits, or its size failure stands.
 
-These are only tested too: that a sound requirement's form is accepted, and opens again as it was; the wording, including the conclusion's, a closed attempt's and the prompt for what's missing; the count of reworked places; an attempt's date; the plots; marking a refused reading; noticing that the focus has left a list of gauges; when *Clear* is offered, and where the focus goes after it; the rest of saving, files and the CSV; that a form doesn't save over another tab's change; and all that the screens show, or pass to the rules.
+**Each result** (finding.stet)
 
-A saved inspection or a file is checked as it's read, and refused if its numbers break a rule that the proofs rely on, as backward limits, an uncertainty of zero or a repeated requirement number would, or if an attempt is set aside for a blank reason. A file isn't signed, so attempts that were edited or removed by hand aren't noticed. The page says how many saved inspections it couldn't read, but can't repair them, and an unreadable copy of the example is replaced once the example is changed.
+- It has its own place's readings and gauges, and the verdict that the rules give to them. While a failure stands, it's a failure.
+- A size that isn't a clear pass never helps a position to pass, and a hole whose size failure stands has no bonus.
+- A new place has no verdict, and nor has a negative reading that's refused. Where the only limit is a maximum above zero, nothing larger passes, whatever its sign.
 
-A version of this page from before *Measure again* ignores closed attempts, so it can call a part conforming while a failure stands, and it drops them if it saves. Reload any tab that's still open on one, and don't go back to one.
+**Attempts** (attempt.stet)
 
-If the browser keeps inspections but fails every time that it looks for a picture, the page can't tell whether there is one, so *Save to a file* warns anyway.
+- A failure stands exactly as above, and its result names the latest attempt whose failure stands.
+- A recheck never cures a failure, whatever is then entered and however the limits and gauges change. That covers only what had failed when the attempt was closed. A bad reading that had no gauge yet doesn't stand, and nor does one that passed under limits which were later tightened.
+- An earlier attempt never helps a result to pass.
+- A closed attempt keeps its readings, gauges, limits, verdicts and follow-ups. A new one has no readings, and has the gauges and follow-ups that carry over.
 
-Stet's pages are experimental, and this one has been tried only in Chromium. If two tabs change one inspection at the same instant, the later save wins. Otherwise a form won't save over another tab's change to the same requirement, gauge or attempt, and a yes doesn't count if the inspection changed while the question was up.
+**The report** (report.stet)
+
+- There's one result for each place, or two for a hole, in the drawing's order. Each has its own number, place and follow-up, and is in the group for its verdict.
+- The part conforms just when it has requirements and every result is a clear pass. It fails just when some result fails, as one does whenever a failure stands.
+- The list of earlier attempts has every closed attempt, in the drawing's order.
+
+**Changes** (inspection.stet and requirement.stet)
+
+- No two requirements share a number, and one that has closed attempts can't change its kind. Nothing else stops a requirement from being added or revised, once its form is accepted.
+- A new requirement has as many blank places as were asked for. A revised one keeps the entries and closed attempts of each place that remains.
+- An entry goes in its own field, at its own place.
+- A chosen gauge goes to its place, and is filled in for the others as above. Passing over one gauge on the way to another is the same as going straight there.
+- Measuring again closes an attempt just when the place has a verdict. Setting aside, or taking that back, changes only that attempt's reason.
+- None of these changes anything else, and nor does placing a balloon, or removing a requirement or a gauge.
+- Of the changes to an inspection, only revising or removing a requirement can lose a closed attempt. None alters what it found.
+
+**Clearing** (inspection.stet, requirement.stet and attempt.stet)
+
+- It blanks the current readings, answer and follow-ups at each of one requirement's places, and changes nothing else in the inspection.
+- Each of those results is then not measured, unless its failure stands, and then it still fails.
+- The places that have something to clear are counted as above, and a cleared place isn't one of them.
+
+**Forms** (drafts.stet)
+
+- A requirement's form that's accepted gives the number, places, unit, limits, zone and Ⓜ that were read from it.
+- Its places agree with a count at the start of the callout or the description, written as above. A description such as `Holes, 6X`, `(6X) holes` or `6 X 6.6 holes` isn't read as having a count, so set Places by hand.
+- A callout that starts with R is never taken as a diameter, and one with a degree sign is always in degrees.
+- A gauge's form is accepted just when it has a name and an uncertainty above zero, and gives that uncertainty and its unit.
+
+**Asking first** (site/src/app.stet)
+
+- The code that does any of these runs only after a yes: deleting an inspection, removing a requirement or a gauge, clearing a requirement, dropping places that have entries or closed attempts, and replacing a picture that you added.
+- It's only tested that the yes was about the same thing, and that no other code removes a gauge or a picture, or clears a requirement.
+
+**Saving to a file** (site/src/transfer.stet and drawing.stet)
+
+- The picture is left out only with a warning, or when the browser or the page says that there's none. That the page is right about this is only tested.
+
+The proofs are about calls that return, and don't rule out a panic.
+
+### Only tested
+
+**Reading numbers from text.** The proofs start from the numbers that `read_amount`, `read_tolerance` and `cut_count` have read. typing.tests compares those with a plain reader that has its own code, on every text of up to four likely keys, on every one-key slip in each form of callout, and on random runs of slips. The two have to refuse the same texts, and read the same numbers from the rest.
+
+**All that the screens show, or pass to the rules.** The proofs stop at the results, before those are put into words or drawn. So these are only tested:
+
+- The wording, the plots, the CSV, the count of reworked places and an attempt's date.
+- Marking a refused reading, when *Clear* is offered, where the focus goes, and noticing that it has left a list of gauges.
+- That a sound requirement's form is accepted, and opens again as it was.
+
+**The rest of saving and files.** A saved inspection or a file is checked as it's read. It's refused if it breaks a rule that the proofs rely on, as with backward limits, an uncertainty of zero, a repeated requirement number or a blank reason for setting aside.
+
+**Two tabs.** A form won't save over another tab's change to the same requirement, gauge or attempt, and a yes doesn't count if the inspection changed while the question was up. A change to the picture alone isn't noticed, which is a bug (REVIEWS.md).
+
+### Known gaps
+
+- A file isn't signed, so attempts that were edited or removed by hand aren't noticed.
+- A version of this page from before *Measure again* ignores closed attempts, so it can call a part conforming while a failure stands, and it drops them if it saves. Reload any tab that's still open on one, and don't go back to one.
+- If two tabs change one inspection at the same instant, the later save wins.
+- The page says how many saved inspections it couldn't read, but can't repair them. An unreadable copy of the example is replaced once the example is changed.
+- If the browser keeps inspections but fails every time that it looks for a picture, the page can't tell whether there is one, so *Save to a file* warns anyway.
+- Stet's pages are experimental, and this one has been tried only in Chromium. A browser that allows no storage was only tried by hand.
 
 ## Working on it
 
