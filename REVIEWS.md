@@ -42,3 +42,49 @@ Each of these was seen, and the rules allow it or don't say. The ones that could
 12. **Two tabs that save at the same instant lose one change,** with no notice, even at different holes.
 13. **A damaged picture replaces a good one.** After the usual yes, a `.png` that isn't a picture is taken with no warning, and the drawing is blank.
 14. **On paper, a heading can be parted from its rows,** which don't show their verdict. The example on A4 ends page 1 with "Not measured (2)". A tall drawing, 850 by 1,400 on Letter, is cut across two pages.
+
+## 2027-01-08, at e897976
+
+This looked where the review above didn't. Two bugs were found, and both need storage that fails. None was found while storage works.
+
+### What was tried
+
+All of it was in the built page, in Chromium.
+
+- **Storage.** Full, freed again, blocked, and cleared while the page was open. A saved copy that was cut short, and a browser that was killed just after a key. In one tab, a failed save was always announced, and was made good by the next change. The unreadable copy was counted and left alone.
+- **Files.** Several opened at once with a bad one among them, and 50 copies of one. A picture that was overwritten or deleted on disk after it was chosen. Control characters, emoji and slashes in the part's name, through a reload and a file.
+- **Changing an earlier entry.** A requirement's kind, a note's wording, a gauge's unit, a date typed key by key, Undo and Redo, and Back to a page that had been unloaded.
+- **The report.** Long notes and figures at the width of paper, and 10,000 results. Every row was drawn. At that size it opens in 5 seconds, and a key in a follow-up takes 0.6.
+- **Where it runs.** Plain HTTP, a file on disk, and a very short window.
+
+Not tried: other browsers, and touch screens.
+
+### Bugs
+
+**1. After one failed save, a tab later erases what another tab has saved, even a failure that stands.**
+
+- **Input.** Make an inspection with one requirement, `25 ±0.1`, read as 25 with a gauge of ±0.005. Open it in two tabs.
+  1. Fill the storage. This used DevTools' `Storage.overrideQuotaForOrigin`, and a wait of 30 seconds for it to apply.
+  2. In the first tab, type a serial number. It rightly says that the browser isn't saving. Free the storage.
+  3. In the second, change the reading to 25.5, and close the attempt as *Rechecked*. After a reload it still says "The part doesn't conform", so that was saved.
+  4. A minute and a half later, type one letter of the inspector's name in the first tab.
+- **The right answer.** The closed attempt and its failure stay, or the inspector is asked first. README.md says that a closed attempt is lost only after a yes, and excuses only two changes "at the same instant".
+- **What it did.** The first tab never showed the failure. After step 4 its warning goes, the closed attempt is gone from both tabs and from storage, and the report says "The part conforms". Neither tab gives a notice, and the second never had a warning.
+
+**2. Where storage is blocked, opening a file asks about a picture that isn't there, and *Keep* drops the file's own picture.** This one is small.
+
+- **Input.** Give the example a picture of your own, and save it to a file. In a browser that blocks site data, open that file, answer *Keep*, and choose *Save to a file*, as the page's warning says to.
+- **The right answer.** No question, since a file opens as a new inspection. The saved file has the picture, or there's a warning that it hasn't.
+- **What it did.** It asks "Replace the drawing? The picture that's there now will be lost." After *Keep*, the report shows the example's bracket as the drawing, and the new file has no picture. Nothing warns of either. An inspection that didn't start from the example is asked the same, and loses its picture too. *Replace* doesn't keep the picture either, but does warn.
+
+### For the owner to decide
+
+Each of these was seen, and the rules allow it or don't say. The ones that could pass a bad part come first.
+
+1. **A reworded note keeps its answer.** Change the note on burrs to "Penetrant inspect, no cracks". It passes at once, on the "Conforms" that was given for burrs.
+2. **Two edits take failures out of the report with no question,** though removing a gauge or dropping a place asks. Give the sensor bore an X offset of 0.5 and change its kind to *Dimension*, and its position failure is gone. Change the bore gauge's unit to inches, and both of bolt hole 4's failures become "Not measured".
+3. **A note that's answered "Doesn't conform" isn't a failure until "Checked with" is filled in.** The report and the CSV call it "Not measured", and neither shows the answer.
+4. **A mistyped date becomes another date, with no warning.** On the example, typing 12/30/26 gives 2027-12-30, and 02/31 gives 2027-02-03 in the report. In a new inspection, 01/08/27 is dropped.
+5. **Undo and then Redo after *Clear* enters a reading that nobody took.** Type 6.7 as bolt hole 6's diameter, clear the holes, and press Ctrl+Z twice and Ctrl+Y once. The field has 66.7, which fails. Chromium garbles a plain field in much the same way.
+6. **The CSV has no follow-ups, and doesn't name the part.** Only its file name has the part's name and serial number, and nothing has the part number or revision.
+7. **The page doesn't run from a file on disk.** It says "Put it on a web server", though SPEC.md asks for no server. Any static host will do, even over plain HTTP.
