@@ -60,6 +60,18 @@ The other rules are:
 - **Closed attempts aren't cleared,** since the rules for measuring again must always hold. So a failure that stood still stands, with a blank follow-up, and every other result is not measured. If there are closed attempts, the question says that they stay. One that was measured wrongly can be set aside.
 - **The focus goes to the first reading.** For a note it goes to the first group of answers, where Enter does nothing.
 
+### When a save fails
+
+This must always hold:
+
+- **A failed save never makes one tab erase another's saved work.**
+
+The other rules are:
+
+- **The tab warns, and holds its changes.** Its next change, to any inspection, saves them too. Until then, the browser asks before the tab is closed.
+- **If another tab saves that inspection first, what it saved stays,** and this tab shows it. So does another tab's deletion, or its reset of the example.
+- **This tab's version is then kept as a separate inspection,** marked "Recovered copy 1", and so on, in the menu and the heading. It doesn't have a picture that you added. A notice says so until it's dismissed. There's no copy if the two versions are the same, or if this tab's change was to delete the inspection.
+
 Datum shift, least material condition and pins aren't covered.
 
 ## What's proved, and what's tested
@@ -144,6 +156,8 @@ The proofs are about calls that return, and don't rule out a panic.
 - That a sound requirement's form is accepted, and opens again as it was.
 
 **The rest of saving and files.** A saved inspection or a file is checked as it's read. It's refused if it breaks a rule that the proofs rely on, as with backward limits, an uncertainty of zero, a repeated requirement number or a blank reason for setting aside.
+
+**Failed saves.** recovering.tests compares random runs of typing in two tabs, with storage full or not, with a plain model.
 
 **Two tabs.** A form won't save over another tab's change to the same requirement, gauge or attempt, and a yes doesn't count if the inspection changed while the question was up. A change to the picture alone isn't noticed, which is a bug (REVIEWS.md).
 

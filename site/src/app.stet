@@ -7,6 +7,7 @@ import ./desk
 import ./drawing { Pictures, StoredPictures }
 import ./navigation { Screen }
 import ./rules/inspection { Inspection }
+import ./shelf
 import ./views/gauges_screen { GaugesScreen }
 import ./views/masthead { Masthead }
 import ./views/measure_screen { MeasureScreen }
@@ -35,6 +36,7 @@ claim before drawing.store(key, file) {
 }
 
 view Page() {
+  <shelf.Keeper/>
   <Masthead/>
   <main>
     <StorageWarnings/>

@@ -1,45 +1,46 @@
-// The inspections that this browser keeps, and the one that's open. Views read that here, and
-// change it only through `change`, which saves at once.
+// The inspections on the shelf, and the one that's open. Views read that here, and change it only
+// through `change`, which saves at once.
 import page
-import storage
 import widgets/dialog
 import widgets/toasts
 import ./rules/example
 import ./rules/inspection { Inspection, Part }
 import ./rules/report
+import ./shelf
 
 pub const example_id = "example"
-
-live store = storage.records<Inspection>("inspections", shows_notice: false)
 
 // Each tab has its own open inspection, and a new tab starts with the one that was opened last.
 var chosen_id: Text = Storage.get(:session, "open") else Storage.get(:local, "open") else example_id
 
-pub live is_loading = @store.is_loading
-pub live is_unsaved = @store.is_unavailable or @store.has_failed
-pub live unreadable_count = @store.unreadable.size
-pub live open_id: Text = if @store.all.has(@chosen_id) { @chosen_id } else { example_id }
+pub live is_loading = shelf.is_loading
+pub live is_unsaved = shelf.is_unavailable or shelf.has_failed
+pub live unreadable_count = shelf.unreadable_count
+pub live open_id: Text = if shelf.all.has(@chosen_id) { @chosen_id } else { example_id }
 pub live is_example = @open_id == example_id
 
 // The example isn't saved until it's changed.
-pub live inspection: Inspection = @store.all.get(@open_id) else example.bracket()
+pub live inspection: Inspection = shelf.all.get(@open_id) else example.bracket()
 pub live outcomes = report.all_outcomes(@inspection)
 
-pub live saved_parts: List<(Text, Part)> =
-  @store.all.map((id, it) => (copy id, copy it.part)).filter(((id, _)) => id != example_id)
+pub data Listed { key id: Text, part: Part, copy_number: Int? }
+
+pub live listed = shelf.all
+  .map((id, it) => Listed { id, part: it.part, copy_number: it.copy_number })
+  .filter(it => it.id != example_id)
 
 // Until this is true, nothing here has come from an earlier visit.
 pub var has_read_storage = false
 
 task notice_storage {
-  await until not @store.is_loading and not @store.is_unavailable
+  await until not shelf.is_loading and not shelf.is_unavailable
   @has_read_storage = true
 }
 
 pub fn change<E>(make_change: fn(edit Inspection) fails E) fails E {
   var changed = @inspection
   make_change(edit changed)
-  @store.set(@open_id, changed)
+  shelf.put(@open_id, changed)
 }
 
 // Asks before a change that loses work. If another tab changes or deletes the inspection meanwhile,
@@ -70,9 +71,9 @@ pub fn open(id: Str) {
 
 pub fn add(take added: Inspection) {
   id = "{page.uuid()}"
-  @store.set(id, added)
+  shelf.put(id, added)
   open(id)
 }
 
 // Deleting the example puts it back as it began.
-pub fn delete(id: Str) { @store.remove(id) }
+pub fn delete(id: Str) { shelf.put(id, none) }

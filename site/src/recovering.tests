@@ -1,4 +1,5 @@
 // What becomes of changes that failed to save, with and without another tab.
+import clock { FakeRandom }
 import json
 import test_tabs { BrowserTab, css, wait }
 import ./rules/inspection { Inspection, Part }
@@ -73,6 +74,68 @@ test "in one tab alone, the next change makes good a failed save" {
   expect tab.value("Place 1: Reading") == "120.19" and tally(tab) == "14 3 2 2"
 }
 
+// While storage is full, a deletion works, but the browser can't tell the other tabs of it.
+test "a tab looks before it tries again, and holds its copy until there's room for it" {
+  set_time_limit(120s)
+  (one, other) = (open_example(), open_example())
+  type_serial(one, "0002")
+  fail_to_save_a_length(one)
+  one.set_storage_full(true)
+  choose(other, "Reset the example…")
+  other.click("Reset")
+  type_serial(one, "3")
+  expect tally(one) == "15 2 2 2" and is_warned(one)
+  one.set_storage_full(false)
+  one.click("New inspection")
+  expect not is_warned(one) and one.stored_file("inspections/example") is none
+  open_copy(other, 1)
+  expect tally(other) == "14 3 2 2" and menu(other).size == 3
+}
+
+test "what another tab has deleted stays deleted, and each copy has its own number" {
+  set_time_limit(120s)
+  (one, other) = (open_example(), open_example())
+  for number in 1..=2 {
+    choose(one, "Example bracket")
+    type_serial(one, "{number}")
+    fail_to_save_a_length(one)
+    choose(other, "Reset the example…")
+    other.click("Reset")
+    expect tally(one) == "15 2 2 2" and one.has_text(css("body"), "Another tab has deleted")
+    open_copy(one, number)
+    expect tally(one) == "14 3 2 2" and heading_line(one).ends_with("S/N {number}")
+  }
+
+  expect other.stored_file("inspections/example") is none and menu(other).size == 3
+}
+
+test "a deletion that failed doesn't go through once another tab has saved the inspection" {
+  set_time_limit(120s)
+  (one, other) = (open_example(), open_example())
+  type_serial(one, "0002")
+  one.set_storage_full(true)
+  one.click("New inspection")
+  choose(one, "Example bracket")
+  choose(one, "Reset the example…")
+  one.click("Reset")
+  expect is_warned(one) and one.value("Serial number") == "0001"
+  one.set_storage_full(false)
+  type_serial(other, "3")
+  one.type("Revision", "D")
+  expect one.has_text(css("body"), "failed to delete") and not is_warned(one)
+  expect heading_line(other) == "FB-4471 · Rev D · S/N 3"
+  expect menu(other) == ["Untitled part", "Example bracket"]
+}
+
+test "a tab isn't left without a question while it holds changes that failed to save" {
+  tab = open_example()
+  fail_to_save_a_length(tab)
+  is_made_good = each(false, true)
+  if is_made_good { type_serial(tab, "0002") }
+  tab.reload()
+  expect tab.browser_messages().has("Leave site?") == not is_made_good
+}
+
 type Side = left | right
 type Subject = example | strut
 
@@ -110,6 +173,7 @@ fn Model.save(edit self, side: Side) {
 }
 
 fn open_subject(tab: BrowserTab, subject: Subject) {
+  if (tab.texts(css("h1")) == ["Strut"]) == (subject == :strut) { return }
   if subject == :example { return choose(tab, "Example bracket") }
   tab.click("Inspections")
   tab.click(css("[role=menuitemradio]:not(:has(.badge))", showing: "Strut"))
@@ -117,13 +181,24 @@ fn open_subject(tab: BrowserTab, subject: Subject) {
 
 fn heading_line(tab: BrowserTab) -> Text { tab.texts(css(".summary hgroup p"))[0] }
 
-test "whichever saves fail, nothing that either tab typed is erased" (edits: Edits) {
+// The inspections have no requirements, so that they're quick to draw.
+fn open_two_tabs() -> [BrowserTab; 2] {
+  first = open_example()
+  for (id, name) in [("example", "Bracket"), ("strut", "Strut")] {
+    var blank = Inspection()
+    blank.part = Part { name, number: "FB-4471", revision: "C", serial: "0001" }
+    first.store_file("inspections/{id}", json.encode(blank).bytes)
+  }
+
+  [first, open_example()]
+}
+
+// With the random numbers of a generated run, two tabs can get the same UUID, as in no browser.
+test "whichever saves fail, nothing that either tab typed is erased" (edits: Edits)
+    with Random = FakeRandom() {
   set_time_limit(120s)
-  tabs = [open_example(), open_example()]
-  var strut = Inspection(), model = Model {}
-  strut.part = Part { name: "Strut", number: "FB-4471", revision: "C", serial: "0001" }
-  tabs[0].store_file("inspections/strut", json.encode(strut).bytes)
-  tabs[1].reload()
+  tabs = open_two_tabs()
+  var model = Model {}
   last_edits = Side.all.map(side => Edit { side, subject: :strut, is_full: false })
   for at, step in edits + last_edits {
     Edit { side, subject, is_full } = step
@@ -141,7 +216,8 @@ test "whichever saves fail, nothing that either tab typed is erased" (edits: Edi
     }
   }
 
-  later = open_example()
+  later = tabs[0]
+  later.reload()
   for subject in Subject.all {
     open_subject(later, subject)
     expect heading_line(later) == model.saved[Int(subject)].line()

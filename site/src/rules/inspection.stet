@@ -34,6 +34,8 @@ pub type Inspection {
   pub part: Part = Part {},
   pub gauges: Gauges = Gauges(),
   pub has_example_drawing: Bool = false,
+  // A version that was kept apart after a failed save has a number, to tell it from the original.
+  pub copy_number: Int? = none,
   pub readonly requirements: List<Requirement>,
 }
   // Requirements are in order, and no two share a number.
@@ -101,6 +103,7 @@ spec fn differs_only_in_requirements(now: Inspection, was: Inspection) -> Bool {
   now.part == was.part
     and identical(now.gauges, was.gauges)
     and now.has_example_drawing == was.has_example_drawing
+    and now.copy_number == was.copy_number
 }
 
 // Whether nothing has changed, except perhaps what's entered for this requirement.

@@ -6,6 +6,7 @@ import ../desk
 import ../drawing
 import ../navigation
 import ../rules/inspection { Inspection }
+import ../shelf
 import ../transfer
 
 pub view Masthead() {
@@ -13,9 +14,12 @@ pub view Masthead() {
     <span class="wordmark"><Icon name={icons.crosshair}/>"First Part Inspection Report"</span>
     <menus.Menu class="on-dark">
       view label() { "Inspections" <Icon name={icons.chevron_down}/> }
-      for (id, part) in desk.saved_parts key id {
-        <menus.RadioItem checked={id == desk.open_id} on.click={desk.open(id)}>
-          "{part.title()} " <small class="muted">{part.identity()}</small>
+      for it in desk.listed {
+        <menus.RadioItem checked={it.id == desk.open_id} on.click={desk.open(it.id)}>
+          "{it.part.title()} " <small class="muted">{it.part.identity()}</small>
+          if it.copy_number is some(number) {
+            " " <span class="badge warning">{shelf.copy_label(number)}</span>
+          }
         </menus.RadioItem>
       }
       <menus.RadioItem checked={desk.is_example} on.click={desk.open(desk.example_id)}>

@@ -2,6 +2,7 @@
 import ../desk
 import ../rules/report { with_verdict }
 import ../rules/verdict { Verdict }
+import ../shelf
 import ./marks { VerdictIcon }
 
 pub view Summary() {
@@ -11,6 +12,9 @@ pub view Summary() {
       <p>{desk.inspection.part.identity()}</p>
     </hgroup>
     if desk.is_example { <span class="badge primary">"An example to try"</span> }
+    if desk.inspection.copy_number is some(number) {
+      <span class="badge warning">{shelf.copy_label(number)}</span>
+    }
     <dl class="tally">
       for verdict in Verdict.all {
         count = with_verdict(desk.outcomes, verdict).size
