@@ -1,5 +1,5 @@
 // Measuring a place again, and what its closed attempts then count for.
-import test_tabs { css, open_blank_tab }
+import test_tabs { BrowserTab, css, open_blank_tab, role }
 import ./steps {
   go_to, kept, measure_again, measure_hole, open_example, pick, readings, tally, verdicts,
 }
@@ -255,4 +255,41 @@ test "two tabs can each measure their own place again" {
   one.click("Reworked")
   one.click("Close this attempt")
   expect tally(one) == "13 2 0 6" and tally(other) == "13 2 0 6"
+}
+
+fn advice(tab: BrowserTab) -> List<Text> { tab.texts(css("dialog .alert")) }
+
+test "a recheck is refused until an offset has its gauge, and then its failure stands" {
+  tab = open_example()
+  pick(tab, "Sensor bore")
+  tab.type("Hole 1: Position gauge", "Choose a gauge…")
+  tab.type("Hole 1: X offset", "0.5")
+  expect tally(tab) == "14 2 2 3"
+  measure_again(tab, "Hole 1", "Rechecked")
+  expect kept(tab).is_empty()
+    and advice(tab) == [
+      "The position has an entry, but no verdict of its own. It has to be completed or emptied before a recheck.",
+    ]
+  tab.click("Cancel")
+  tab.type("Hole 1: Position gauge", "CMM C-02 (±0.006 mm)")
+  expect tally(tab) == "14 2 3 2"
+  measure_again(tab, "Hole 1", "Rechecked")
+  measure_hole(tab, 1, "22.024", "0.012", "-0.016")
+  expect tab.is_visible("Attempt 2 (current)") and tally(tab) == "14 2 3 2"
+}
+
+test "half a position hinders a recheck but not rework, and a blank one hinders neither" {
+  tab = open_example()
+  pick(tab, "Bolt holes")
+  measure_hole(tab, 6, "6.7", "0.5", "")
+  expect tally(tab) == "16 2 2 1"
+  measure_again(tab, "Hole 6", "Rechecked")
+  expect kept(tab).is_empty() and advice(tab)[0].starts_with("The position has an entry")
+  tab.click(role(:radio, "Reworked"))
+  expect advice(tab).is_empty()
+  tab.click("Close this attempt")
+  expect kept(tab)[3].contains("X 0.500, Y (none)")
+  tab.type("Hole 6: Diameter", "6.7")
+  measure_again(tab, "Hole 6", "Rechecked")
+  expect tab.is_visible("Attempt 3 (current)") and tally(tab) == "15 2 2 2"
 }
