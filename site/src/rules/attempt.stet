@@ -31,6 +31,17 @@ pub data Attempt {
   set_aside: Reason? = none,
 }
 
+// Whether a recheck closed an entry that had no verdict, which can then never stand as a failure.
+pub spec fn hides_an_entry(attempt: Attempt) -> Bool {
+  attempt.closing.why == :rechecked and any kept in attempt.results {
+    kept.finding.verdict() == :open and match kept.aspect {
+      :dimension | :size => not attempt.size.is_blank()
+      :position => not attempt.offset_x.is_blank() or not attempt.offset_y.is_blank()
+      :note => attempt.answer is not none
+    }
+  }
+}
+
 // The latest closed attempt whose failure stands. Attempts are numbered from 1.
 pub data Standing { attempt: Size, finding: Finding }
 

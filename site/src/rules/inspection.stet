@@ -2,7 +2,7 @@
 import json { Json }
 import time
 import ./amount { Unit }
-import ./attempt { Attempt, Closing, Reason, can_measure_again, measured_again }
+import ./attempt { Attempt, Closing, Reason, can_measure_again, hides_an_entry, measured_again }
 import ./gauge { Gauges }
 import ./requirement {
   Demand, Entry, Feature, Filled, GaugeUse, Number, Places, Requirement, Spot, is_waiting,
@@ -45,6 +45,9 @@ pub type Inspection {
   // Only revising or removing a requirement can lose a closed attempt, and app.stet claims that
   // they wait for a yes.
   claim every method except [revise, remove] { keeps_attempts(@requirements, old @requirements) }
+  // No recheck closes an entry that has no verdict, though an older inspection may have one.
+  // Revising may move attempts to another number, and its own claims say that it adds none.
+  claim every method except [revise, insert] { hides_nothing_new(@requirements, old @requirements) }
 
 pub Inspection is Json
 
@@ -62,6 +65,20 @@ spec fn has_attempts_of(after: Requirement, before: Requirement) -> Bool {
     attempts = after.features[place].attempts
     attempts.size >= feature.attempts.size and every at, attempt in feature.attempts {
       attempts[at] == Attempt { ..attempt, set_aside: attempts[at].set_aside }
+    }
+  }
+}
+
+spec fn hides_nothing_new(now: [Requirement], was: [Requirement]) -> Bool {
+  every after in now {
+    every place, feature in after.features {
+      every at, attempt in feature.attempts {
+        not hides_an_entry(attempt) or any before in was {
+          before.number == after.number
+            and before.features.get(place) is some(earlier)
+            and at < earlier.attempts.size
+        }
+      }
     }
   }
 }
