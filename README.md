@@ -32,12 +32,14 @@ These must always hold:
 - **The part never conforms while a failure stands,** however often it's rechecked.
 - **What a closed attempt found never changes,** and is lost only with its place, requirement or inspection, after a yes.
 - **No reading from an earlier attempt ever helps a result to pass.**
+- **No recheck closes an entry that has no verdict.**
 
 The other rules are:
 
 - **A place where any result has a verdict can be measured again,** as *Reworked* or *Rechecked*, with an optional remark. That closes its current attempt for good, and opens the next. Each place numbers its attempts from 1. Typing over the current attempt just corrects it.
+- ***Rechecked* is refused while any of the place's results has a reading, an offset or an answer, even a refused one, but no verdict of its own.** The refusal names the result, which has to be completed or emptied. One with nothing entered doesn't hinder it, and nothing hinders *Reworked*.
 - **A new attempt has no readings or answer.** Its gauges and "Checked with" stay. A failure's nonconformance number, disposition and cause carry over after a recheck, and start blank after rework.
-- **A closed attempt keeps what it showed:** its readings, gauges and limits, the verdicts that its own readings earned then, and each failure's follow-up, along with why it was closed, the remark and that day's date on this device. That includes a reading that had no verdict yet, and the follow-up of a failure that stood from an earlier attempt.
+- **A closed attempt keeps what it showed:** its readings, gauges and limits, the verdicts that its own readings earned then, and each failure's follow-up, along with why it was closed, the remark and that day's date on this device. That includes a reworked reading that had no verdict yet, and the follow-up of a failure that stood from an earlier attempt.
 - **Closed attempts count as entries when places are dropped.** A requirement that has any can't change between dimension, hole and note, even if the same change would drop their places.
 - **A failure in a closed attempt stands** until that attempt or a later one is closed as *Reworked*, or its own attempt is set aside. Until then that result is a failure everywhere, and its reason gives the number and finding of the latest such attempt. That's so even if the limits have since been widened. Otherwise only the current attempt decides.
 - **A hole's size and position stand separately, but a hole whose size failure stands earns no bonus.** With Ⓜ, its position still waits for its diameter.
@@ -101,7 +103,7 @@ These hold for every input. The files are in site/src/rules/ unless it says othe
 **Attempts** (attempt.stet)
 
 - A failure stands exactly as above, and its result names the latest attempt whose failure stands.
-- A recheck never cures a failure, whatever is then entered and however the limits and gauges change. That covers only what had failed when the attempt was closed. A bad reading that had no gauge yet doesn't stand, and nor does one that passed under limits which were later tightened.
+- A recheck never cures a failure, whatever is then entered and however the limits and gauges change. That covers only what had failed when the attempt was closed. A reading that passed under limits which were later tightened doesn't stand.
 - An earlier attempt never helps a result to pass.
 - A closed attempt keeps its readings, gauges, limits, verdicts and follow-ups. A new one has no readings, and has the gauges and follow-ups that carry over.
 
@@ -117,7 +119,8 @@ These hold for every input. The files are in site/src/rules/ unless it says othe
 - A new requirement has as many blank places as were asked for. A revised one keeps the entries and closed attempts of each place that remains.
 - An entry goes in its own field, at its own place.
 - A chosen gauge goes to its place, and is filled in for the others as above. Passing over one gauge on the way to another is the same as going straight there.
-- Measuring again closes an attempt just when the place has a verdict. Setting aside, or taking that back, changes only that attempt's reason.
+- Measuring again closes an attempt just when the place has a verdict and, for a recheck, each result that has an entry has a verdict of its own. No other change closes one.
+- Setting aside, or taking that back, changes only that attempt's reason.
 - None of these changes anything else, and nor does placing a balloon, or removing a requirement or a gauge.
 - Of the changes to an inspection, only revising or removing a requirement can lose a closed attempt. None alters what it found.
 

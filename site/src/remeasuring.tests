@@ -293,3 +293,13 @@ test "half a position hinders a recheck but not rework, and a blank one hinders 
   measure_again(tab, "Hole 6", "Rechecked")
   expect tab.is_visible("Attempt 3 (current)") and tally(tab) == "15 2 2 2"
 }
+
+test "a refusal names both of a hole's results, if neither has a verdict of its own" {
+  tab = open_example()
+  pick(tab, "Bolt holes")
+  measure_again(tab, "Hole 4", "Rechecked")
+  measure_hole(tab, 4, "6,9", "0.5", "0")
+  measure_again(tab, "Hole 4", "Rechecked")
+  expect tab.count(css(".attempt")) == 1
+  expect advice(tab)[0].starts_with("The size and the position have entries, but no verdicts")
+}

@@ -89,6 +89,22 @@ pub fn can_measure_again(demand: Demand, feature: Feature, gauges: Gauges) -> Bo
   checks(demand, feature, gauges).any(check => check.verdict() != :open)
 }
 
+// Whether the current attempt has an entry for this result, and yet no verdict of its own.
+pub spec fn is_unjudged(demand: Demand, aspect: Aspect, feature: Feature, gauges: Gauges) -> Bool {
+  feature.has_entry_for(aspect) and own_verdict(demand, aspect, feature, gauges) == :open
+}
+
+// The results that have to be completed or emptied before the attempt is closed for this reason.
+pub fn hindrances(demand: Demand, feature: Feature, gauges: Gauges, why: Why) -> List<Aspect> {
+  claim result == aspects_of(demand)
+    .filter(it => why == :rechecked and is_unjudged(demand, it, feature, gauges))
+
+  if why == :reworked { return [] }
+  checks(demand, feature, gauges)
+    .filter(check => check.finding.verdict() == :open and feature.has_entry_for(check.aspect))
+    .map(check => check.aspect)
+}
+
 // Whether this holds all that the feature's current attempt shows.
 spec fn is_record_of(attempt: Attempt, demand: Demand, feature: Feature, gauges: Gauges) -> Bool {
   attempt.demand == demand

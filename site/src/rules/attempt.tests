@@ -53,6 +53,30 @@ test "a place with no verdict has no attempt to close" {
   expect bracket == before
 }
 
+test "any entry with no verdict hinders a recheck, even beside a failure that stands" {
+  (number, entry, expected) = each(
+    (7, Entry.size("-1.1"), [Aspect.dimension][..]),
+    (7, Entry.size("1,1"), [Aspect.dimension][..]),
+    (7, Entry.size(" "), List<Aspect>()[..]),
+    (7, Entry.offset_x("0.5"), List<Aspect>()[..]),
+    (4, Entry.size("x"), [Aspect.size][..]),
+    (4, Entry.offset_y("0"), [Aspect.position][..]),
+    (8, Entry.answer(:unsure), [Aspect.note][..]),
+  )
+  var bracket = example.bracket()
+  bracket.enter(number, 0, if number == 8 { :answer(:does_not_conform) } else { :size("99") })
+  bracket.measure_again(number, 0, as_of_today(:rechecked))
+  bracket.enter(number, 0, :method(""))
+  bracket.enter(number, 0, entry)
+  Requirement { demand, features, .. } = copy bracket.requirements[number - 1]
+  why = each(Why.all)
+  found = hindrances(demand, features[0], bracket.gauges, why)
+  if why == :rechecked { expect found == expected } else { expect found.is_empty() }
+  bracket.measure_again(number, 0, as_of_today(why))
+  expect bracket.requirements[number - 1].features[0].attempts.size
+    == if found.is_empty() { 2 } else { 1 }
+}
+
 test "a follow-up that a corrected reading has left behind isn't put down to a pass" {
   var bracket = example.bracket()
   bracket.enter(3, 0, :followup(repair))
@@ -162,7 +186,8 @@ test "any run of attempts at a hole is judged as a plain model judges it" (
       }
       :close(why) => {
         bracket.measure_again(3, 5, as_of_today(why))
-        if counted(history, current) != [:open, :open] {
+        is_refused = why == :rechecked and current == some(:offsets_only)
+        if counted(history, current) != [:open, :open] and not is_refused {
           history.push(Past { verdicts: earned(current, blamed(history, 0) is none), why })
           current = none
         }

@@ -2,7 +2,7 @@
 import json { Json }
 import time
 import ./amount { Unit }
-import ./attempt { Attempt, Closing, Reason, can_measure_again, hides_an_entry, measured_again }
+import ./attempt { Attempt, Closing, Reason, can_measure_again, hides_an_entry, hindrances, measured_again }
 import ./gauge { Gauges }
 import ./requirement {
   Demand, Entry, Feature, Filled, GaugeUse, Number, Places, Requirement, Spot, is_waiting,
@@ -263,12 +263,14 @@ pub fn Inspection.clear(edit self, number: Int) {
   @requirements[at].features = @requirements[at].features.map(it => it.cleared())
 }
 
-// Closes the place's current attempt, if any of its results has a verdict.
+// Closes the place's current attempt, if any of its results has a verdict and none hinders that.
 pub fn Inspection.measure_again(edit self, number: Int, place: Size, closing: Closing) {
   claim differs_only_in_entries(self, old self, number)
   claim every at, before in old @requirements {
     before.number != number or every other, feature in before.features {
-      is_closed = other == place and can_measure_again(before.demand, feature, @gauges)
+      is_closed = other == place
+        and can_measure_again(before.demand, feature, @gauges)
+        and hindrances(before.demand, feature, @gauges, closing.why).is_empty()
       @requirements[at].features[other]
         == if is_closed {
           measured_again(before.demand, feature, @gauges, closing)
@@ -282,6 +284,7 @@ pub fn Inspection.measure_again(edit self, number: Int, place: Size, closing: Cl
   demand = @requirements[at].demand
   feature = @requirements[at].features.get(place) else return
   if not can_measure_again(demand, feature, @gauges) { return }
+  if not hindrances(demand, feature, @gauges, closing.why).is_empty() { return }
   @requirements[at].features[place] = measured_again(demand, feature, @gauges, closing)
 }
 

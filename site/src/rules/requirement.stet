@@ -224,6 +224,14 @@ pub fn Feature.has_reading(self, use: GaugeUse) -> Bool {
   }
 }
 
+pub fn Feature.has_entry_for(self, aspect: Aspect) -> Bool {
+  match aspect {
+    :dimension | :size => @has_reading(:size)
+    :position => @has_reading(:position)
+    :note => @answer is not none
+  }
+}
+
 spec fn has_no_offset(feature: Feature) -> Bool {
   feature.offset_x.is_blank() and feature.offset_y.is_blank()
 }

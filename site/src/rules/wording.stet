@@ -1,7 +1,7 @@
 // Puts a result into words, so that a reader can check its arithmetic.
 import ./amount { Exact, places_in }
 import ./attempt { Standing }
-import ./finding { Finding, Gap, PositionFinding, SizeFinding }
+import ./finding { Aspect, Finding, Gap, PositionFinding, SizeFinding }
 import ./limits { Limits }
 import ./position { is_within }
 import ./report { Outcome, with_verdict }
@@ -65,6 +65,15 @@ pub fn comparison(finding: Finding) -> Text {
 // What the current attempt would come to, if no failure stood.
 pub fn on_its_own(finding: Finding) -> Text {
   "This attempt on its own: {finding.verdict().label}."
+}
+
+pub fn recheck_refusal(unjudged: [Aspect]) -> Text {
+  names = unjudged.map(it => it.name).join(" and the ")
+  if unjudged.size == 1 {
+    "The {names} has an entry, but no verdict of its own. It has to be completed or emptied before a recheck."
+  } else {
+    "The {names} have entries, but no verdicts of their own. They have to be completed or emptied before a recheck."
+  }
 }
 
 table prompt(gap: Gap) -> Str {

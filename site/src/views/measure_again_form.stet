@@ -4,8 +4,9 @@ import time
 import widgets/dialog
 import ../desk
 import ../navigation
-import ../rules/attempt { Closing, Why }
+import ../rules/attempt { Closing, Why, hindrances }
 import ../rules/requirement { Demand, Feature }
+import ../rules/wording
 
 table meaning(why: Why) -> Str {
   :reworked  => "The part was changed."
@@ -35,6 +36,12 @@ pub view MeasureAgainForm(
 
     chosen = @why else {
       @advice = "Say whether the part was reworked, or is only being rechecked."
+      return
+    }
+
+    unjudged = hindrances(demand, feature, desk.inspection.gauges, chosen)
+    if not unjudged.is_empty() {
+      @advice = wording.recheck_refusal(unjudged)
       return
     }
 
