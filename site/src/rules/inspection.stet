@@ -1,8 +1,11 @@
 // One part's inspection, and the ways in which it can change.
 import json { Json }
 import time
+import unicode
 import ./amount { Unit }
-import ./attempt { Attempt, Closing, Reason, can_measure_again, hides_an_entry, hindrances, measured_again }
+import ./attempt {
+  Attempt, Closing, Reason, can_measure_again, hides_an_entry, hindrances, measured_again,
+}
 import ./gauge { Gauges }
 import ./requirement {
   Demand, Entry, Feature, Filled, GaugeUse, Number, Places, Requirement, Spot, is_waiting,
@@ -48,6 +51,10 @@ pub type Inspection {
   // No recheck closes an entry that has no verdict, though an older inspection may have one.
   // Revising may move attempts to another number, and its own claims say that it adds none.
   claim every method except [revise, insert] { hides_nothing_new(@requirements, old @requirements) }
+  // A "Conforms" comes only by being entered, and is never carried over to other wording.
+  claim every method except [enter, insert] {
+    conforms_only_as_answered(@requirements, old @requirements)
+  }
 
 pub Inspection is Json
 
@@ -78,6 +85,18 @@ spec fn hides_nothing_new(now: [Requirement], was: [Requirement]) -> Bool {
             and before.features.get(place) is some(earlier)
             and at < earlier.attempts.size
         }
+      }
+    }
+  }
+}
+
+spec fn conforms_only_as_answered(now: [Requirement], was: [Requirement]) -> Bool {
+  every after in now {
+    every place, feature in after.features {
+      feature.answer != some(:conforms) or any before in was {
+        unicode.trim(before.title) == unicode.trim(after.title)
+          and before.features.get(place) is some(earlier)
+          and earlier.answer == some(:conforms)
       }
     }
   }
