@@ -25,6 +25,17 @@ Work is saved in this browser as you type. *Inspections → Save to a file* make
 - **A position fails** when it's over its tolerance by at least its gauge's uncertainty, even with the most bonus that the size gauge's error could have hidden. Between a pass and that, it's too close to call. A size that's read outside its limits, however narrowly, has no bonus here either.
 - **The part conforms only if every result is a clear pass.** A note's "Can't tell" is too close to call, and no disposition turns a failure into a pass.
 
+### Changing a requirement or a gauge
+
+This must always hold:
+
+- **No edit makes a result pass on an answer to other wording.**
+
+The other rules are:
+
+- **Changing a description takes back each current "Conforms",** even one that's out of sight after a change of kind. Other answers, "Checked with" and closed attempts stay. Spaces at either end are no change.
+- **If there are any, it asks first, saying at how many places.** Declining saves nothing. Places that the same change drops are asked about first, and aren't counted again.
+
 ### Measuring again
 
 These must always hold:
@@ -116,7 +127,8 @@ These hold for every input. The files are in site/src/rules/ unless it says othe
 **Changes** (inspection.stet and requirement.stet)
 
 - No two requirements share a number, and one that has closed attempts can't change its kind. Nothing else stops a requirement from being added or revised, once its form is accepted.
-- A new requirement has as many blank places as were asked for. A revised one keeps the entries and closed attempts of each place that remains.
+- A new requirement has as many blank places as were asked for. A revised one keeps the entries and closed attempts of each place that remains, except that a new description takes back each current "Conforms".
+- A "Conforms" comes only by being entered. No other change makes one, or carries one over to other wording.
 - An entry goes in its own field, at its own place.
 - A chosen gauge goes to its place, and is filled in for the others as above. Passing over one gauge on the way to another is the same as going straight there.
 - Measuring again closes an attempt just when the place has a verdict and, for a recheck, each result that has an entry has a verdict of its own. No other change closes one.
@@ -139,7 +151,7 @@ These hold for every input. The files are in site/src/rules/ unless it says othe
 
 **Asking first** (site/src/app.stet)
 
-- The code that does any of these runs only after a yes: deleting an inspection, removing a requirement or a gauge, clearing a requirement, dropping places that have entries or closed attempts, and replacing a picture that you added.
+- The code that does any of these runs only after a yes: deleting an inspection, removing a requirement or a gauge, clearing a requirement, dropping places that have entries or closed attempts, taking back a "Conforms" by a new description, and replacing a picture that you added.
 - It's only tested that the yes was about the same thing, and that no other code removes a gauge or a picture, or clears a requirement.
 
 **Saving to a file** (site/src/transfer.stet and drawing.stet)

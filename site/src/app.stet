@@ -28,6 +28,7 @@ claim before Inspection.clear(_, _) { desk.confirm_loss returned true }
 
 claim before Inspection.revise(_, _, definition) {
   requirement_form.may_drop_places(places: definition.places) returned true
+    and requirement_form.may_take_back(_, definition) returned true
 }
 
 // A picture is stored only where there's none, or after a yes.

@@ -78,3 +78,28 @@ test "spaces at either end are no change, and a closed attempt's Conforms isn't 
   expect tab.count(css("dialog")) == 0
   expect kept(tab) == ["Pass", "Answer: Conforms · Visual, 10× loupe"]
 }
+
+test "a place that's dropped is asked about apart, and a no to either question saves nothing" {
+  set_time_limit(120s)
+  tab = open_deburr(["Conforms", "Conforms", "Conforms"])
+  change_field(tab, "Description", "2X Polish")
+  expect question(tab) == ["Discard what's entered for 1 place?"]
+  tab.click("Discard")
+  expect question(tab) == ["Take back “Conforms” at 2 places?"]
+  tab.click("Keep")
+  expect tally(tab) == "18 2 2 2"
+  for button in ["Save", "Discard", "Take back"] { tab.click(button) }
+  expect tally(tab) == "15 2 2 4"
+}
+
+test "a yes takes nothing back once another tab has answered meanwhile" {
+  set_time_limit(120s)
+  (one, other) = (open_deburr(["Conforms", "Can't tell"]), open_example())
+  change_field(one, "Description", "3X Polish")
+  pick(other, "3X Deburr")
+  other.click("Place 2: Conforms")
+  one.click("Take back")
+  expect tally(one) == "17 2 2 3"
+  one.click("Save")
+  expect question(one) == ["Take back “Conforms” at 2 places?"]
+}

@@ -187,7 +187,7 @@ pub fn Inspection.add(edit self, definition: Definition) {
 }
 
 // Changes what a requirement asks for. Its readings stay, and are judged by the new limits.
-// Its closed attempts keep the old ones.
+// Its closed attempts keep the old ones. A new description takes back each current "Conforms".
 pub fn Inspection.revise(edit self, old_number: Int, definition: Definition) {
   spec is_taken = all_but(old self, old_number).any(it => it.number == definition.number)
   spec is_fixed =
@@ -196,7 +196,7 @@ pub fn Inspection.revise(edit self, old_number: Int, definition: Definition) {
   claim if fails { identical(self, old self) }
   claim if succeeds {
     match (old self).requirement(old_number) {
-      some(was) => has_defined(self, definition, was.features, was.spot)
+      some(was) => has_defined(self, definition, was.features_under(definition.title), was.spot)
       none => has_defined(self, definition, [], none)
     }
   }
@@ -213,7 +213,7 @@ pub fn Inspection.revise(edit self, old_number: Int, definition: Definition) {
   if not @requirements[at].may_become(demand) { fail KindIsFixed {} }
   proof only_one_has_its_number(self, at)
   before = @requirements.remove(at)
-  features = with_places(before.features, places)
+  features = with_places(before.features_under(title), places)
   @insert(Requirement { number, title, location, demand, features, spot: before.spot })
 }
 

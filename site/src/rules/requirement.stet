@@ -1,5 +1,6 @@
 // A numbered requirement from the drawing, and what was entered for each feature that it covers.
 import json { Json }
+import unicode
 import ./amount { Amount, Unit }
 import ./attempt { Attempt }
 import ./finding { Aspect, aspects_of }
@@ -110,6 +111,35 @@ pub fn Requirement.entered_beyond(self, places: Places) -> Int {
   claim (result == 0) == every at, feature in @features { at < places or is_untouched(feature) }
 
   @features[min(places, @features.size)..].count(it => it.has_entries())
+}
+
+pub fn Requirement.is_reworded_as(self, title: Str) -> Bool {
+  unicode.trim(title) != unicode.trim(@title)
+}
+
+// The features as they'd be under this description. A "Conforms" was about the old one.
+pub fn Requirement.features_under(self, title: Str) -> List<Feature> {
+  claim result.size == @features.size
+  claim every at, feature in @features {
+    is_taken_back = @is_reworded_as(title) and feature.answer == some(:conforms)
+    result[at] == Feature { ..feature, answer: if is_taken_back { none } else { feature.answer } }
+  }
+
+  if not @is_reworded_as(title) { return @features }
+  @features.map(it => if it.answer == some(:conforms) {
+    Feature { ..it, answer: none }
+  } else {
+    it
+  })
+}
+
+// How many of the places that remain would have a "Conforms" taken back by this description.
+pub fn Requirement.answers_lost(self, title: Str, places: Places) -> Int {
+  claim (result == 0)
+    == every at, feature in @features { at >= places or @features_under(title)[at] == feature }
+
+  if not @is_reworded_as(title) { return 0 }
+  @features[..min(places, @features.size)].count(it => it.answer == some(:conforms))
 }
 
 // Whether it's as a new place would be. Gauges don't count, since the page fills those in.

@@ -5,7 +5,7 @@ import ../desk
 import ../navigation
 import ../rules/amount { Unit }
 import ../rules/drafts { Kind, RequirementDraft }
-import ../rules/inspection { KindIsFixed, NumberTaken }
+import ../rules/inspection { Definition, KindIsFixed, NumberTaken }
 import ../rules/requirement { Places, Requirement }
 import ../rules/tolerance { Tolerance }
 
@@ -36,6 +36,7 @@ pub view RequirementForm(existing: Requirement? = none, on.close) {
     }
 
     if existing is some(before) and not await may_drop_places(before, definition.places) { return }
+    if existing is some(before) and not await may_take_back(before, definition) { return }
     desk.change(it => if existing is some(before) {
       it.revise(before.number, definition)
     } else {
@@ -101,6 +102,22 @@ pub fn may_drop_places(before: Requirement, places: Places) -> Bool {
     "Discard what's entered for {lost.with_noun("place")}?",
     "Places are dropped from the end.",
     "Discard",
+    decline: "Keep",
+  )
+}
+
+// This is public only for the claim in app.stet.
+pub fn may_take_back(before: Requirement, definition: Definition) -> Bool {
+  claim if result {
+    before.answers_lost(definition.title, definition.places) == 0 or desk.confirm_loss returned true
+  }
+
+  lost = before.answers_lost(definition.title, definition.places)
+  if lost == 0 { return true }
+  await desk.confirm_loss(
+    "Take back “Conforms” at {lost.with_noun("place")}?",
+    "That answer was given for the old description. Other answers, “Checked with” and closed attempts stay.",
+    "Take back",
     decline: "Keep",
   )
 }
