@@ -4,7 +4,7 @@ import test_tabs { BrowserTab, css }
 import ./rules/example
 import ./rules/inspection { Definition, Inspection }
 import ./rules/requirement { GaugeUse }
-import ./steps { add_requirement, go_to, open_example, pick, verdicts }
+import ./steps { add_requirement, go_to, measure_hole, open_example, pick, tally, verdicts }
 
 with test_tabs
 
@@ -135,14 +135,43 @@ test "once a requirement's unit is changed, a gauge in the new unit is filled in
 
 test "once a position gauge's unit is changed, the next is filled in at the unmeasured holes" {
   tab = open_example()
-  go_to(tab, "Gauges")
-  tab.click("Edit CMM C-02")
-  tab.type("Measures in", "in")
-  tab.click("Save")
-  go_to(tab, "Measure")
+  change_cmm_unit(tab, "in")
   pick(tab, "Bolt holes")
   choose_by_keys(tab, "Hole 1: Position gauge", ["down", "down"])
   expect shown(tab, 6, noun: "Hole", list: "Position gauge") == ["K-31", "", "", "", "", "K-31"]
+}
+
+test "a reading that's typed where no gauge shows gets none back with the unit" {
+  tab = open_rib("3X 3 ±0.5")
+  tab.type("Place 1: Gauge", caliper)
+  tab.type("Place 1: Reading", "3")
+  expect tally(tab) == "16 2 2 4"
+  change_unit(tab, "degrees")
+  tab.type("Place 2: Reading", "3")
+  change_unit(tab, "mm")
+  expect shown(tab, 3) == ["K-31", "", "K-31"] and tab.value("Place 2: Reading") == "3"
+  expect tally(tab) == "16 2 2 4"
+  tab.type("Place 2: Gauge", caliper)
+  expect tally(tab) == "17 2 2 3"
+}
+
+fn change_cmm_unit(tab: BrowserTab, unit: Str) {
+  go_to(tab, "Gauges")
+  tab.click("Edit CMM C-02")
+  tab.type("Measures in", unit)
+  tab.click("Save")
+  go_to(tab, "Measure")
+}
+
+test "offsets that are typed while their gauge is in another unit don't get it back" {
+  tab = open_example()
+  pick(tab, "Bolt holes")
+  change_cmm_unit(tab, "in")
+  measure_hole(tab, 6, "6.7", "0", "0")
+  change_cmm_unit(tab, "mm")
+  expect verdicts(tab)[10..] == ["Pass", "Not measured"] and tally(tab) == "16 2 2 1"
+  expect shown(tab, 6, noun: "Hole", list: "Position gauge")
+    == ["C-02", "C-02", "C-02", "C-02", "C-02", ""]
 }
 
 // What a list of the example's mm gauges offers, from the top.
