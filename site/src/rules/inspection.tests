@@ -1,6 +1,6 @@
 import ./example
 import ./gauge { Gauge }
-import ./requirement { Followup }
+import ./requirement { Followup, Hole }
 
 fn note(number: Number, places: Places = 1) -> Definition {
   Definition { number, title: "Deburr", demand: :note, places }
@@ -123,4 +123,67 @@ test "any one entry is something to clear, except a method or a blank reading" {
   inspection.add(note(1, places: 3))
   inspection.enter(1, 2, entry)
   expect inspection.requirements[0].places_to_clear() == places
+}
+
+type Side = first | second
+type Field = size | offset_x | offset_y
+
+// A step for two holes and two gauges, whose units may be millimeters or inches.
+type Step =
+  | type_in(place: Side, field: Field)
+  | choose(place: Side, use: GaugeUse, gauge: Side)
+  | holes_in_inches(Bool)
+  | gauge_in_inches(Side, Bool)
+
+fn length_unit(is_inch: Bool) -> Unit {
+  if is_inch { :inch } else { :millimeter }
+}
+
+fn two_holes(unit: Unit) -> Definition {
+  :hole(hole) = example.bracket().requirements[3].demand else panic("it's the sensor bore")
+  Definition { ..note(1, places: 2), demand: :hole(Hole { ..hole, unit }) }
+}
+
+fn Inspection.shown_gauge(self, place: Side, use: GaugeUse) -> Text {
+  id = @requirements[0].features[Int(place)].gauge(use)
+  if @gauges.get(id)?.unit == @requirements[0].demand.unit() { id } else { "" }
+}
+
+test "a reading only ever has the gauge that showed as it was typed, or was then chosen there" (
+  steps: List<Step>,
+) {
+  var inspection = Inspection(), rightful = Map<(Side, GaugeUse), Text>()
+  for id in Side.all {
+    inspection.gauges[id.name] = Gauge { name: id.name, unit: :millimeter, uncertainty: 0.004 }
+  }
+
+  inspection.add(two_holes(:millimeter))
+  for use in GaugeUse.all { inspection.choose_gauge(1, 0, use, "first") }
+  for step in steps {
+    match step {
+      :type_in(place, field) => {
+        (use, entry) = match field {
+          :size => (GaugeUse.size, Entry.size("22.02"))
+          :offset_x => (GaugeUse.position, Entry.offset_x("0"))
+          :offset_y => (GaugeUse.position, Entry.offset_y("0"))
+        }
+
+        rightful[(place, use)] = inspection.shown_gauge(place, use)
+        inspection.enter(1, Int(place), entry)
+      }
+      :choose(place, use, gauge) => {
+        inspection.choose_gauge(1, Int(place), use, gauge.name)
+        if rightful.has((place, use)) { rightful[(place, use)] = gauge.name }
+      }
+      :holes_in_inches(is_inch) => inspection.revise(1, two_holes(length_unit(is_inch)))
+      :gauge_in_inches(id, is_inch) => if edit inspection.gauges.get(id.name) is some(gauge) {
+        gauge.unit = length_unit(is_inch)
+      }
+    }
+
+    for (place, use), id in rightful {
+      is_in_unit = inspection.gauges.get(id)?.unit == inspection.requirements[0].demand.unit()
+      expect inspection.shown_gauge(place, use) == if is_in_unit { id } else { "" }
+    }
+  }
 }
