@@ -29,12 +29,13 @@ Work is saved in this browser as you type. *Inspections → Save to a file* make
 
 This must always hold:
 
-- **No edit makes a result pass on an answer to other wording.**
+- **No edit makes a result pass on an answer to other wording, or on a gauge that never showed beside its reading.**
 
 The other rules are:
 
 - **Changing a description takes back each current "Conforms",** even one that's out of sight after a change of kind. Other answers, "Checked with" and closed attempts stay. Spaces at either end are no change.
 - **If there are any, it asks first, saying at how many places.** Declining saves nothing. Places that the same change drops are asked about first, and aren't counted again.
+- **A reading or an offset that's typed where no gauge shows has none until one is chosen at that place.** A gauge doesn't show while its unit isn't the requirement's. Readings that weren't typed in meanwhile get their gauge back with the unit. A hole's size and position each go by their own gauge.
 
 ### Measuring again
 
@@ -109,6 +110,7 @@ These hold for every input. The files are in site/src/rules/ unless it says othe
 
 - It has its own place's readings and gauges, and the verdict that the rules give to them. While a failure stands, it's a failure.
 - A size that isn't a clear pass never helps a position to pass, and a hole whose size failure stands has no bonus.
+- What's typed where no gauge shows gets no verdict from any change to the limits, the units or the list of gauges. That leaves out a hand-made file in which a gauge's id is empty.
 - A new place has no verdict, and nor has a negative reading that's refused. Where the only limit is a maximum above zero, nothing larger passes, whatever its sign.
 
 **Attempts** (attempt.stet)
@@ -129,7 +131,7 @@ These hold for every input. The files are in site/src/rules/ unless it says othe
 - No two requirements share a number, and one that has closed attempts can't change its kind. Nothing else stops a requirement from being added or revised, once its form is accepted.
 - A new requirement has as many blank places as were asked for. A revised one keeps the entries and closed attempts of each place that remains, except that a new description takes back each current "Conforms".
 - A "Conforms" comes only by being entered. No other change makes one, or carries one over to other wording.
-- An entry goes in its own field, at its own place.
+- An entry goes in its own field, at its own place. A reading or an offset keeps that result's gauge just when it's showing.
 - A chosen gauge goes to its place, and is filled in for the others as above. Passing over one gauge on the way to another is the same as going straight there.
 - Measuring again closes an attempt just when the place has a verdict and, for a recheck, each result that has an entry has a verdict of its own. No other change closes one.
 - Setting aside, or taking that back, changes only that attempt's reason.

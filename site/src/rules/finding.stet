@@ -4,7 +4,7 @@ import ./attempt { Standing, is_latest, standing_failure, stands }
 import ./gauge { Gauge, Gauges, gauge_in }
 import ./limits { Limits, Measurement, allows, is_near_a_limit }
 import ./position { Bonus, Offset, is_beyond, is_within, least_bonus, most_bonus, no_bonus }
-import ./requirement { Answer, Demand, Dimension, Feature, Hole }
+import ./requirement { Answer, Demand, Dimension, Entry, Feature, Hole, with_entry }
 import ./verdict { Verdict }
 
 // What's needed before there can be a verdict.
@@ -304,6 +304,31 @@ pub proof fn a_sign_never_hides_a_bad_magnitude(
   spec verdict = checks(:dimension(dimension), feature, gauges)[0].finding.verdict()
   claim if verdict == :passed and dimension.tolerance.limits is :at_most(high) and high > 0 {
     read_amount(feature.size) is some(value) and -high < value < high
+  }
+}
+
+// What's typed where no gauge shows has no verdict, whatever becomes of the limits, the units and
+// the gauges. The page gives no gauge an empty id.
+pub proof fn a_reading_never_gets_a_gauge_that_was_out_of_sight(
+  feature: Feature,
+  entry: Entry,
+  unit: Unit?,
+  gauges: Gauges,
+  later_demand: Demand,
+  later_gauges: Gauges,
+) {
+  require not later_gauges.has("")
+
+  spec typed = with_entry(feature, entry, unit, gauges)
+  claim every check in checks(later_demand, typed, later_gauges) {
+    had_no_gauge = match (check.aspect, entry) {
+      (:dimension | :size, :size(_)) => gauge_in(unit, feature.size_gauge, gauges) is none
+      (:position, :offset_x(_) | :offset_y(_)) =>
+        gauge_in(unit, feature.position_gauge, gauges) is none
+      else => false
+    }
+
+    not had_no_gauge or check.finding.verdict() == :open
   }
 }
 

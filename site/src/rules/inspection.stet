@@ -252,7 +252,8 @@ pub fn Inspection.enter(edit self, number: Int, place: Size, entry: Entry) {
   claim differs_only_in_entries(self, old self, number)
   claim every at, before in old @requirements {
     if before.number == number and before.features.get(place) is some(feature) {
-      @requirements[at].features.get(place) == with_entry(feature, entry)
+      @requirements[at].features.get(place)
+        == with_entry(feature, entry, before.demand.unit(), @gauges)
     }
   }
 
@@ -266,7 +267,9 @@ pub fn Inspection.enter(edit self, number: Int, place: Size, entry: Entry) {
   }
 
   at = @index_of(number) else return
-  if place < @requirements[at].features.size { @requirements[at].features[place].enter(entry) }
+  if place >= @requirements[at].features.size { return }
+  unit = @requirements[at].demand.unit()
+  @requirements[at].features[place].enter(entry, unit, @gauges)
 }
 
 // Starts the current attempt over at each of the requirement's places.

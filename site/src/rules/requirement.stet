@@ -211,11 +211,18 @@ pub type Entry =
   | followup(Followup)
   | position_followup(Followup)
 
-pub spec fn with_entry(feature: Feature, entry: Entry) -> Feature {
+// The id of the gauge that a place's list shows, which is "" if it shows none.
+spec fn shown_id(id: Str, unit: Unit?, gauges: Gauges) -> Text {
+  if gauges.get(id) is some(gauge) and unit == some(gauge.unit) { id } else { "" }
+}
+
+pub spec fn with_entry(feature: Feature, entry: Entry, unit: Unit?, gauges: Gauges) -> Feature {
+  size_gauge = shown_id(feature.size_gauge, unit, gauges)
+  position_gauge = shown_id(feature.position_gauge, unit, gauges)
   match entry {
-    :size(size) => Feature { ..feature, size }
-    :offset_x(offset_x) => Feature { ..feature, offset_x }
-    :offset_y(offset_y) => Feature { ..feature, offset_y }
+    :size(size) => Feature { ..feature, size, size_gauge }
+    :offset_x(offset_x) => Feature { ..feature, offset_x, position_gauge }
+    :offset_y(offset_y) => Feature { ..feature, offset_y, position_gauge }
     :answer(answer) => Feature { ..feature, answer }
     :method(method) => Feature { ..feature, method }
     :followup(followup) => Feature { ..feature, followup }
@@ -223,8 +230,14 @@ pub spec fn with_entry(feature: Feature, entry: Entry) -> Feature {
   }
 }
 
-pub fn Feature.enter(edit self, entry: Entry) {
-  claim self == with_entry(old self, entry)
+// A reading drops a gauge that's out of sight, which would otherwise come back with its unit.
+pub fn Feature.enter(edit self, entry: Entry, unit: Unit?, gauges: Gauges) {
+  claim self == with_entry(old self, entry, unit, gauges)
+
+  if entry is :size(_) and gauge_in(unit, @size_gauge, gauges) is none { @size_gauge = "" }
+  if entry is :offset_x(_) | :offset_y(_) and gauge_in(unit, @position_gauge, gauges) is none {
+    @position_gauge = ""
+  }
 
   match entry {
     :size(typed) => @size = typed
