@@ -190,3 +190,26 @@ test "closed attempts aren't cleared, the question says so, and their failures s
   set_aside(tab, "Hole 4", 1, "Wrong datum")
   expect tally(tab) == "10 1 0 10"
 }
+
+test "a failure that stands keeps its follow-up, which isn't something to clear" {
+  set_time_limit(120s)
+  tab = open_example()
+  pick(tab, "Bolt holes")
+  tab.type("Hole 2: Diameter", "6.85")
+  measure_again(tab, "Hole 2", "Rechecked")
+  measure_hole(tab, 2, "6.75", "0.072", "0.096")
+  expect tally(tab) == "13 2 4 2"
+  go_to(tab, "Report")
+  plan_repair(tab, 1)
+  tab.type("Failure 2: Nonconformance no.", "NC-13")
+  go_to(tab, "Measure")
+  clear(tab)
+  expect tally(tab) == "8 1 1 11" and not tab.is_visible("Clear")
+  go_to(tab, "Report")
+  expect followup(tab, 1) == ["NC-12", "repair", "Worn drill"]
+  go_to(tab, "Measure")
+  measure_hole(tab, 2, "6.75", "0.072", "0.096")
+  expect tally(tab) == "8 1 2 10"
+  go_to(tab, "Report")
+  expect followup(tab, 1)[0] == "NC-12" and followup(tab, 2) == ["", "undecided", ""]
+}
