@@ -4,8 +4,9 @@ import time
 import unicode
 import ./amount { Unit }
 import ./attempt {
-  Attempt, Closing, Reason, can_measure_again, hides_an_entry, hindrances, measured_again,
+  Attempt, Closing, Reason, can_measure_again, hides_an_entry, hindrances, measured_again, stands,
 }
+import ./finding { Aspect }
 import ./gauge { Gauges }
 import ./requirement {
   Demand, Entry, Feature, Filled, GaugeUse, Number, Places, Requirement, Spot, is_waiting,
@@ -55,6 +56,8 @@ pub type Inspection {
   claim every method except [enter, insert] {
     conforms_only_as_answered(@requirements, old @requirements)
   }
+  // While a failure stands, its follow-up changes only by being entered.
+  claim every method except [enter] { keeps_followups(@requirements, old @requirements) }
 
 pub Inspection is Json
 
@@ -98,6 +101,24 @@ spec fn conforms_only_as_answered(now: [Requirement], was: [Requirement]) -> Boo
           and before.features.get(place) is some(earlier)
           and earlier.answer == some(:conforms)
       }
+    }
+  }
+}
+
+spec fn keeps_followups(now: [Requirement], was: [Requirement]) -> Bool {
+  every after in now {
+    every before in was {
+      before.number != after.number or every place, earlier in before.features {
+        if after.features.get(place) is some(feature) { keeps_followup(feature, earlier) }
+      }
+    }
+  }
+}
+
+spec fn keeps_followup(now: Feature, was: Feature) -> Bool {
+  every aspect: Aspect {
+    if stands(was.attempts, aspect) and stands(now.attempts, aspect) {
+      now.followup_for(aspect) == was.followup_for(aspect)
     }
   }
 }
