@@ -68,10 +68,10 @@ These must always hold:
 
 The other rules are:
 
-- ***Clear* is offered while some place's current attempt has something to clear:** a reading or an offset, even a refused one, an answer, or a nonconformance number, disposition or cause. Those count even when they're out of sight, as after a corrected reading or a change of kind. A gauge, "Checked with", a closed attempt or a reading of only spaces doesn't count.
+- ***Clear* is offered while some place's current attempt has something to clear:** a reading or an offset, even a refused one, an answer, or a nonconformance number, disposition or cause. Those count even when they're out of sight, as after a corrected reading or a change of kind. A gauge, "Checked with", a closed attempt or a reading of only spaces doesn't count, and nor does a failure's follow-up while that failure stands.
 - **It asks first,** naming the requirement and how many of its places have something to clear. It can't be undone.
-- **After a yes, each place's current attempt is blank,** except for its own gauges and "Checked with". The requirement keeps its number, limits, places and balloon.
-- **Closed attempts aren't cleared,** since the rules for measuring again must always hold. So a failure that stood still stands, with a blank follow-up, and every other result is not measured. If there are closed attempts, the question says that they stay. One that was measured wrongly can be set aside.
+- **After a yes, each place's current attempt is blank,** except for its own gauges, "Checked with" and the follow-up of a failure that stands. The requirement keeps its number, limits, places and balloon.
+- **Closed attempts aren't cleared,** since the rules for measuring again must always hold. So a failure that stood still stands, with its number, disposition and cause, and every other result is not measured. If there are closed attempts, the question says that they stay. One that was measured wrongly can be set aside.
 - **The focus goes to the first reading.** For a note it goes to the first group of answers, where Enter does nothing.
 
 ### When a save fails
@@ -137,10 +137,11 @@ These hold for every input. The files are in site/src/rules/ unless it says othe
 - Setting aside, or taking that back, changes only that attempt's reason.
 - None of these changes anything else, and nor does placing a balloon, or removing a requirement or a gauge.
 - Of the changes to an inspection, only revising or removing a requirement can lose a closed attempt. None alters what it found.
+- While a failure stands, its follow-up changes only by being entered.
 
 **Clearing** (inspection.stet, requirement.stet and attempt.stet)
 
-- It blanks the current readings, answer and follow-ups at each of one requirement's places, and changes nothing else in the inspection.
+- It blanks the current readings, answer and follow-ups at each of one requirement's places, except the follow-up of a failure that stands. It changes nothing else in the inspection.
 - Each of those results is then not measured, unless its failure stands, and then it still fails.
 - The places that have something to clear are counted as above, and a cleared place isn't one of them.
 

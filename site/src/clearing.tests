@@ -178,14 +178,14 @@ test "closed attempts aren't cleared, the question says so, and their failures s
   closed = kept(tab)
   tab.click("Clear")
   expect question(tab)[1]
-    == "4 places have something to clear. This can't be undone. Closed attempts stay, and so does any failure that stands from one."
+    == "3 places have something to clear. This can't be undone. Closed attempts stay, and so does any failure that stands from one."
   tab.click("Clear them")
   expect closed.size == 9 and kept(tab) == closed and tab.is_focused("Hole 1: Diameter")
   expect tally(tab) == "8 1 2 10" and not tab.is_visible("Clear")
   measure_hole(tab, 4, "6.75", "0.03", "0.04")
   expect tally(tab) == "8 1 2 10"
   go_to(tab, "Report")
-  expect followup(tab, 1) == ["", "undecided", ""]
+  expect followup(tab, 1) == ["NC-12", "repair", "Worn drill"]
   go_to(tab, "Measure")
   set_aside(tab, "Hole 4", 1, "Wrong datum")
   expect tally(tab) == "10 1 0 10"

@@ -93,12 +93,35 @@ test "a closed attempt is an entry, though the place is blank" {
 test "clearing keeps a closed attempt, which isn't itself something to clear" {
   var bracket = example.bracket()
   bracket.enter(3, 3, :followup(repair))
-  bracket.measure_again(3, 3, as_of_today(each(Why.all)))
-  bracket.set_aside(3, 3, 0, Reason.of(each("", "Not zeroed")))
+  bracket.enter(3, 3, :position_followup(repair))
+  (why, reason) = (each(Why.all), Reason.of(each("", "Not zeroed")))
+  bracket.measure_again(3, 3, as_of_today(why))
+  bracket.set_aside(3, 3, 0, reason)
+  followup = if why == :rechecked and reason is none { repair } else { Followup {} }
   attempts = hole(bracket, 4).attempts
   bracket.clear(3)
-  expect hole(bracket, 4) == Feature { size_gauge: "B-17", position_gauge: "C-02", attempts }
+  expect hole(bracket, 4) == Feature {
+    size_gauge: "B-17",
+    position_gauge: "C-02",
+    followup,
+    position_followup: followup,
+    attempts,
+  }
+
   expect attempts.size == 1 and bracket.requirements[2].places_to_clear() == 0
+}
+
+test "a dimension's or a note's follow-up is something to clear only once its failure doesn't stand" {
+  (number, bad) = each((1, Entry.size("121")), (8, Entry.answer(:does_not_conform)))
+  var bracket = example.bracket()
+  bracket.enter(number, 0, bad)
+  bracket.enter(number, 0, :followup(repair))
+  bracket.measure_again(number, 0, as_of_today(:rechecked))
+  bracket.clear(number)
+  expect bracket.requirements[number - 1].features[0].followup == repair
+  expect bracket.requirements[number - 1].places_to_clear() == 0
+  bracket.set_aside(number, 0, 0, Reason.of("Wrong part"))
+  expect bracket.requirements[number - 1].places_to_clear() == 1
 }
 
 test "a requirement's kind can change only until it has a closed attempt" {

@@ -303,6 +303,7 @@ pub fn Inspection.clear(edit self, number: Int) {
   }
 
   at = @index_of(number) else return
+  prove every feature in @requirements[at].features { keeps_followup(feature.cleared(), feature) }
   @requirements[at].features = @requirements[at].features.map(it => it.cleared())
 }
 

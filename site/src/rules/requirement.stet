@@ -2,7 +2,7 @@
 import json { Json }
 import unicode
 import ./amount { Amount, Unit }
-import ./attempt { Attempt }
+import ./attempt { Attempt, standing_failure, stands }
 import ./finding { Aspect, aspects_of }
 import ./gauge { Gauges, gauge_in }
 import ./limits { Span }
@@ -157,8 +157,18 @@ fn Feature.has_entries(self) -> Bool {
 fn Feature.has_something_to_clear(self) -> Bool {
   not "{@size}{@offset_x}{@offset_y}".is_blank()
     or @answer is not none
-    or @followup != Followup {}
-    or @position_followup != Followup {}
+    or (@followup, @position_followup) != @standing_followups()
+}
+
+// The two follow-ups, each of which is blank unless its failure stands.
+fn Feature.standing_followups(self) -> (Followup, Followup) {
+  does_stand =
+    [Aspect.dimension, :size, :note].any(it => standing_failure(@attempts, it) is not none)
+  does_position_stand = standing_failure(@attempts, :position) is not none
+  (
+    if does_stand { @followup } else { Followup {} },
+    if does_position_stand { @position_followup } else { Followup {} },
+  )
 }
 
 pub fn Requirement.places_to_clear(self) -> Int {
@@ -169,10 +179,25 @@ pub fn Requirement.places_to_clear(self) -> Int {
 
 // Whether it's as a new place would be, apart from what clearing keeps.
 spec fn is_cleared(feature: Feature) -> Bool {
-  is_untouched(Feature { ..feature, method: "", attempts: [] })
+  is_untouched(Feature {
+    ..feature,
+    method: "",
+    attempts: [],
+    followup: if stands_besides_position(feature) { Followup {} } else { feature.followup },
+    position_followup: if stands(feature.attempts, :position) {
+      Followup {}
+    } else {
+      feature.position_followup
+    },
+  })
 }
 
-// Closed attempts stay, or clearing would be a way to end a failure that stands.
+spec fn stands_besides_position(feature: Feature) -> Bool {
+  any aspect: Aspect { aspect != :position and stands(feature.attempts, aspect) }
+}
+
+// Closed attempts stay, or clearing would be a way to end a failure that stands. So does that
+// failure's follow-up.
 pub fn Feature.cleared(self) -> Feature {
   claim result == Feature {
     ..self,
@@ -180,14 +205,15 @@ pub fn Feature.cleared(self) -> Feature {
     offset_x: "",
     offset_y: "",
     answer: none,
-    followup: Followup {},
-    position_followup: Followup {},
+    followup: if stands_besides_position(self) { @followup } else { Followup {} },
+    position_followup: if stands(@attempts, :position) { @position_followup } else { Followup {} },
   }
 
   claim is_cleared(result)
 
   Feature { size_gauge, position_gauge, method, attempts, .. } = self
-  Feature { size_gauge, position_gauge, method, attempts }
+  (followup, position_followup) = @standing_followups()
+  Feature { size_gauge, position_gauge, method, followup, position_followup, attempts }
 }
 
 // Gives each place its own feature. Those that were there keep their entries, and new ones are
