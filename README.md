@@ -116,7 +116,7 @@ These hold for every input. The files are in site/src/rules/ unless it says othe
 **Attempts** (attempt.stet)
 
 - A failure stands exactly as above, and its result names the latest attempt whose failure stands.
-- A recheck never cures a failure, whatever is then entered and however the limits and gauges change. That covers only what had failed when the attempt was closed. A reading that passed under limits which were later tightened doesn't stand.
+- A recheck never cures a failure, whatever is then entered and however the limits and gauges change. That covers only what had failed when the attempt was closed. A reading that passed under limits which were later tightened doesn't stand, and nor does one with no verdict that an earlier version of this page let a recheck close.
 - An earlier attempt never helps a result to pass.
 - A closed attempt keeps its readings, gauges, limits, verdicts and follow-ups. A new one has no readings, and has the gauges and follow-ups that carry over.
 
@@ -148,7 +148,7 @@ These hold for every input. The files are in site/src/rules/ unless it says othe
 **Forms** (drafts.stet)
 
 - A requirement's form that's accepted gives the number, places, unit, limits, zone and Ⓜ that were read from it.
-- Its places agree with a count at the start of the callout or the description, written as above. A description such as `Holes, 6X`, `(6X) holes` or `6 X 6.6 holes` isn't read as having a count, so set Places by hand.
+- Its places agree with a count at the start of the callout or the description, written as above. Other ways of writing a count aren't covered (see Known limits).
 - A callout that starts with R is never taken as a diameter, and one with a degree sign is always in degrees.
 - A gauge's form is accepted just when it has a name and an uncertainty above zero, and gives that uncertainty and its unit.
 
@@ -170,22 +170,54 @@ The proofs are about calls that return, and don't rule out a panic.
 **All that the screens show, or pass to the rules.** The proofs stop at the results, before those are put into words or drawn. So these are only tested:
 
 - The wording, the plots, the CSV, the count of reworked places and an attempt's date.
-- Marking a refused reading, when *Clear* is offered, where the focus goes, and noticing that it has left a list of gauges.
+- Marking a refused reading, the advice when a recheck is refused, the number in the question about a new description, when *Clear* is offered, where the focus goes, and noticing that it has left a list of gauges.
 - That a sound requirement's form is accepted, and opens again as it was.
 
 **The rest of saving and files.** A saved inspection or a file is checked as it's read. It's refused if it breaks a rule that the proofs rely on, as with backward limits, an uncertainty of zero, a repeated requirement number or a blank reason for setting aside.
 
 **Failed saves.** recovering.tests compares random runs of typing in two tabs, with storage full or not, with a plain model.
 
-**Two tabs.** A form won't save over another tab's change to the same requirement, gauge or attempt, and a yes doesn't count if the inspection changed while the question was up. A change to the picture alone isn't noticed, which is a bug (REVIEWS.md).
+**Two tabs.** A form won't save over another tab's change to the same requirement, gauge or attempt, and a yes doesn't count if the inspection changed while the question was up. A change to the picture alone isn't noticed.
 
-### Known gaps
+## Known limits
 
+**These can hide a failure, or pass too easily:**
+
+- A count in a description opens its places only at the start, as in `6X holes`. `Holes, 6X`, `(6X) holes`, `6 X 6.6 holes` and `4 x 1/4-20 holes` leave Places at 1 with no warning, so set it by hand.
+- Tightening a limit doesn't judge a closed attempt again, so a reading that passed then doesn't become a failure.
+- *Reworked* can't be taken back. If it's chosen by mistake, the failures end for good, even if that attempt is set aside.
+- Dropping places ends their standing failures, and the question doesn't say so.
+- Changing a requirement's kind or unit, or a gauge's unit, can take a current failure out of the report with no question. An entry that a change of kind has put out of sight belongs to no result, so it doesn't hinder a recheck.
+- A note that's answered "Doesn't conform" is only not measured until "Checked with" is filled in, and until then the report doesn't show the answer.
+- A gauge has one uncertainty, for both sizes and positions. If it's given for each axis, a position can pass too easily, so list that gauge again for positions, with twice the figure.
 - A file isn't signed, so attempts that were edited or removed by hand aren't noticed.
 - A version of this page from before *Measure again* ignores closed attempts, so it can call a part conforming while a failure stands, and it drops them if it saves. Reload any tab that's still open on one, and don't go back to one.
+
+**Entering:**
+
+- If a hole is read just outside its size limits and then rechecked as good, a position that failed for want of a bonus goes on failing until that attempt is set aside.
+- An Enter too many after *Set aside* takes it back, and drops the reason.
+- A mistyped date, such as 02/31 or one with a two-digit year, can become another date or be dropped, with no warning.
+- Undo and then Redo after *Clear* can put a number that nobody typed in a field.
+
+**Tabs and storage:**
+
 - If two tabs change one inspection at the same instant, the later save wins.
+- A reload can switch a tab to the inspection that another tab opened last. Inspections that were opened from the same file look alike in the heading and the menu.
 - The page says how many saved inspections it couldn't read, but can't repair them. An unreadable copy of the example is replaced once the example is changed.
+
+**Pictures:**
+
+- A yes to replacing the picture, or to deleting the inspection, still counts if another tab has changed only the picture meanwhile. That picture is lost.
+- A damaged picture is taken with no warning, and the drawing is then blank.
+- Where storage is blocked, opening a file that has a picture asks "Replace the drawing?" about one that isn't there. Either answer loses the file's picture, and after *Keep* nothing warns of that, so keep the file that you opened.
 - If the browser keeps inspections but fails every time that it looks for a picture, the page can't tell whether there is one, so *Save to a file* warns anyway.
+
+**Paper, the CSV and hosting:**
+
+- On paper, a heading can be parted from its rows, which don't show their verdict, and a tall drawing can be cut across two pages.
+- The CSV has no follow-ups, and only its file's name says which part it's for.
+- The page doesn't run from a file on disk. Any static host will do.
 - Stet's pages are experimental, and this one has been tried only in Chromium. A browser that allows no storage was only tried by hand.
 
 ## Working on it
