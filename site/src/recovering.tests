@@ -54,7 +54,7 @@ test "after a failed save, another tab's failure stays, and this tab's version i
     pick(tab, "Flange angle")
     expect kept(tab)[0] == "Fail"
     expect menu(tab)
-      == ["Fan case sensor bracket FB-4471 · Rev C · S/N 0001 Recovered copy 1", "Example bracket"]
+      == ["Recovered copy 1 Fan case sensor bracket FB-4471 · Rev C · S/N 0001", "Example bracket"]
   }
 
   open_copy(one, 1)

@@ -16,10 +16,11 @@ pub view Masthead() {
       view label() { "Inspections" <Icon name={icons.chevron_down}/> }
       for it in desk.listed {
         <menus.RadioItem checked={it.id == desk.open_id} on.click={desk.open(it.id)}>
-          "{it.part.title()} " <small class="muted">{it.part.identity()}</small>
+          // This comes first, since a narrow menu cuts off the end.
           if it.copy_number is some(number) {
-            " " <span class="badge warning">{shelf.copy_label(number)}</span>
+            <span class="badge warning">{shelf.copy_label(number)}</span> " "
           }
+          "{it.part.title()} " <small class="muted">{it.part.identity()}</small>
         </menus.RadioItem>
       }
       <menus.RadioItem checked={desk.is_example} on.click={desk.open(desk.example_id)}>
