@@ -22,6 +22,7 @@ with Pictures = StoredPictures {}
 
 // Work is removed only after a yes that confirm_loss has found to be still good.
 claim before desk.delete(_) { desk.confirm_loss returned true }
+claim before shelf.put(_, now) { now is not none or desk.confirm_loss returned true }
 claim before Inspection.remove(_, _) { desk.confirm_loss returned true }
 claim before Inspection.remove_gauge(_, _) { desk.confirm_loss returned true }
 claim before Inspection.clear(_, _) { desk.confirm_loss returned true }
