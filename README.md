@@ -173,6 +173,8 @@ The proofs are about calls that return, and don't rule out a panic.
 - Marking a refused reading, the advice when a recheck is refused, the number in the question about a new description, when *Clear* is offered, where the focus goes, and noticing that it has left a list of gauges.
 - That a sound requirement's form is accepted, and opens again as it was.
 
+**Not being too strict.** The proofs share the code's own tests of whether a result has an entry, and whether a description has changed. So it's only tested that a blank result doesn't hinder a recheck, and that the same wording keeps its "Conforms".
+
 **The rest of saving and files.** A saved inspection or a file is checked as it's read. It's refused if it breaks a rule that the proofs rely on, as with backward limits, an uncertainty of zero, a repeated requirement number or a blank reason for setting aside.
 
 **Failed saves.** recovering.tests compares random runs of typing in two tabs, with storage full or not, with a plain model.
