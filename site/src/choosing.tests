@@ -174,6 +174,28 @@ test "offsets that are typed while their gauge is in another unit don't get it b
     == ["C-02", "C-02", "C-02", "C-02", "C-02", ""]
 }
 
+test "a diameter that's typed while its gauge is in another unit doesn't get it back" {
+  set_time_limit(120s)
+  tab = open_example()
+  go_to(tab, "Gauges")
+  tab.click("Edit Bore gauge B-17")
+  tab.type("Measures in", "in")
+  tab.click("Save")
+  expect tally(tab) == "7 1 0 13"
+  go_to(tab, "Measure")
+  pick(tab, "Bolt holes")
+  measure_hole(tab, 6, "6.7", "0", "0")
+  go_to(tab, "Gauges")
+  tab.click("Edit Bore gauge B-17")
+  tab.type("Measures in", "mm")
+  tab.click("Save")
+  go_to(tab, "Measure")
+  expect tab.value("Hole 6: Gauge") == "" and tab.value("Hole 6: Position gauge") == "C-02"
+  expect tally(tab) == "15 2 2 2"
+  tab.type("Hole 6: Gauge", bore_gauge)
+  expect tally(tab) == "17 2 2 0"
+}
+
 // What a list of the example's mm gauges offers, from the top.
 const options: List<(Text, Text)> = [
   ("", "Choose a gauge…"),

@@ -213,3 +213,25 @@ test "a failure that stands keeps its follow-up, which isn't something to clear"
   go_to(tab, "Report")
   expect followup(tab, 1)[0] == "NC-12" and followup(tab, 2) == ["", "undecided", ""]
 }
+
+test "a position failure that stands keeps its follow-up, and the size's is cleared" {
+  set_time_limit(120s)
+  tab = open_example()
+  pick(tab, "Bolt holes")
+  tab.type("Hole 1: X offset", "0.5")
+  measure_again(tab, "Hole 1", "Rechecked")
+  measure_hole(tab, 1, "6.9", "0", "0")
+  expect tally(tab) == "13 2 4 2"
+  go_to(tab, "Report")
+  tab.type("Failure 1: Nonconformance no.", "NC-20")
+  tab.type("Failure 2: Nonconformance no.", "NC-21")
+  go_to(tab, "Measure")
+  clear(tab)
+  expect tally(tab) == "8 1 1 11" and not tab.is_visible("Clear")
+  tab.type("Hole 1: Diameter", "6.9")
+  expect tally(tab) == "8 1 2 10"
+  go_to(tab, "Report")
+  expect tab.texts(css(".failure h4"))
+    == ["Failure 1: Bolt holes, hole 1 of 6, size", "Failure 2: Bolt holes, hole 1 of 6, position"]
+  expect followup(tab, 1)[0] == "" and followup(tab, 2)[0] == "NC-21"
+}

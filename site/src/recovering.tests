@@ -136,6 +136,46 @@ test "a tab isn't left without a question while it holds changes that failed to 
   expect tab.browser_messages().has("Leave site?") == not is_made_good
 }
 
+test "a yes to Clear doesn't count once the tab has given way to another's save" {
+  set_time_limit(120s)
+  (one, other) = (open_example(), open_example())
+  for tab in [one, other] { pick(tab, "Bolt holes") }
+  one.set_storage_full(true)
+  one.type("Hole 6: Diameter", "6.7")
+  one.set_storage_full(false)
+  one.click("Clear")
+  other.type("Hole 6: Diameter", "6.9")
+  one.click("Clear them")
+  expect tally(one) == "15 2 3 1" and tally(other) == "15 2 3 1"
+  open_copy(one, 1)
+  expect tally(one) == "16 2 2 1"
+}
+
+test "two tabs that each failed to save each keep a copy when a third saves" {
+  set_time_limit(120s)
+  tabs = [open_example(), open_example(), open_example()]
+  tabs[0].set_storage_full(true)
+  for at, (title, reading) in [
+    ("Overall length", "120.19"), ("Base thickness", "6"), ("Flange angle", "95"),
+  ] {
+    if at == 2 { tabs[at].set_storage_full(false) }
+    pick(tabs[at], title)
+    tabs[at].type("Place 1: Reading", reading)
+  }
+
+  for tab in tabs { expect tally(tab) == "14 2 3 2" }
+  later = tabs[0]
+  later.reload()
+  expect menu(later).count(it => it.starts_with("Recovered copy")) == 2
+  var copies = List<Text>()
+  for number in 1..=2 {
+    open_copy(later, number)
+    copies.push(tally(later))
+  }
+
+  expect copies.sorted() == ["14 3 2 2", "16 1 2 2"]
+}
+
 type Side = left | right
 type Subject = example | strut
 

@@ -209,6 +209,24 @@ test "a form still saves after another tab has typed a reading" {
   expect one.value("Place 1: Reading") == "121" and tally(one) == "15 2 2 2"
 }
 
+test "a gauge's form still saves after another tab has changed another gauge" {
+  set_time_limit(120s)
+  (one, other) = (open_example(), open_example())
+  for tab in [one, other] { go_to(tab, "Gauges") }
+  one.click("Edit Caliper K-31")
+  one.type("Uncertainty ±", "0.02")
+  other.click("Edit Protractor P-05")
+  other.type("Uncertainty ±", "0.4")
+  other.click("Save")
+  one.click("Save")
+  expect one.count(css("dialog")) == 0
+  for tab in [one, other] {
+    go_to(tab, "Requirements")
+    standings = tab.texts(css(".requirements .standing"))
+    expect standings[1] == "Pass" and standings[5] == "Too close to call"
+  }
+}
+
 test "a new inspection doesn't have the last one's picture" {
   tab = open_example()
   tab.click("New inspection")

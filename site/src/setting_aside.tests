@@ -69,3 +69,14 @@ test "one tab's reason doesn't replace another's" {
   expect one.has_text(css(".alert"), "Another tab has changed this attempt.")
   expect other.is_visible("Reason for setting aside: Theirs")
 }
+
+test "an attempt is still set aside after another tab has typed in the current one" {
+  (one, other) = (open_example(), open_example())
+  for tab in [one, other] { pick(tab, "Bolt holes") }
+  measure_again(one, "Hole 4", "Rechecked")
+  one.click("Hole 4, attempt 1: Set aside")
+  one.type("Reason", "Gauge wasn't zeroed")
+  measure_hole(other, 4, "6.75", "0.03", "0.04")
+  one.click("Set it aside")
+  expect tally(one) == "17 2 0 2" and tally(other) == "17 2 0 2"
+}

@@ -144,6 +144,35 @@ test "a current row has the verdict that's counted, and a row that's set aside k
   ]
 }
 
+test "a closed row with no verdict has what was asked for and entered, and a current one doesn't" {
+  tab = open_example()
+  pick(tab, "Bolt holes")
+  measure_hole(tab, 6, "6.7", "0.5", "")
+  measure_again(tab, "Hole 6", "Reworked")
+  rows = spreadsheet_rows(tab)[1..]
+  expect rows.size == 23
+  expect rows.filter(row => row[2].ends_with("6 of 6, position")).map(row => row[3..10].join("|"))
+    == [
+      "Not measured|Ø0.200 mm max, before any bonus|–|CMM C-02 (±0.006 mm)|It had no verdict of its own when the attempt was closed. Its offsets are X 0.500, Y (none).|1|Reworked",
+      "Not measured|–|–|–|Waiting for a reading.|2|Current",
+    ]
+}
+
+test "a rechecked note fails in both of its rows, and the report leads back to its Checked with" {
+  tab = open_example()
+  pick(tab, "Remove all burrs and sharp edges")
+  tab.click("Place 1: Doesn't conform")
+  measure_again(tab, "Place 1", "Rechecked")
+  tab.click("Place 1: Conforms")
+  expect tally(tab) == "14 2 3 2"
+  expect spreadsheet_rows(tab).filter(row => row[0] == "8").map(row => row[3..10].join("|")) == [
+    "Fail|As noted|Doesn't conform|Visual, 10× loupe|The part doesn't meet this note.|1|Rechecked",
+    "Fail|As noted|Conforms|Visual, 10× loupe|Attempt 1 failed, with “Doesn't conform”, and a recheck doesn't cure that. This attempt on its own: Pass. The part meets this note.|2|Current",
+  ]
+  tab.click(css(".history button", text: "No. 8"))
+  expect tab.is_focused("Place 1: Checked with")
+}
+
 const before_attempts: [u8] = embed "rules/golden/before_attempts.json"
 
 test "a file from before there were attempts opens at attempt 1, with the same verdicts" {

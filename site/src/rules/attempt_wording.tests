@@ -45,3 +45,9 @@ test "an attempt that was closed while only an earlier failure stood has what th
   bracket.enter(8, 0, :method(""))
   expect close(edit bracket, 8, 0, why: :reworked) == ["Answer: Conforms"]
 }
+
+test "a line has no dash for how a note was checked, even one that was typed" {
+  var bracket = example.bracket()
+  bracket.enter(8, 0, :method("–"))
+  expect close(edit bracket, 8, 0) == ["Answer: Conforms"]
+}
