@@ -2,8 +2,8 @@
 import json
 import test_tabs { BrowserTab, css }
 import ./rules/example
+import ./rules/feature { GaugeUse }
 import ./rules/inspection { Definition, Inspection }
-import ./rules/requirement { GaugeUse }
 import ./steps { add_requirement, go_to, measure_hole, open_example, pick, tally, verdicts }
 
 with test_tabs

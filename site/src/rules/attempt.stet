@@ -1,8 +1,9 @@
 // The attempts at a place that were closed so that it could be measured again.
 import time
+import ./demand { Demand }
+import ./feature { Answer, Feature, Followup }
 import ./finding { Aspect, Finding, aspects_of, checks, has_own_figures, own_verdict, verdict_due }
 import ./gauge { Gauge, Gauges, gauge_in }
-import ./requirement { Answer, Demand, Feature, Followup }
 
 pub table Why | label: Str {
   reworked    | "Reworked"
@@ -230,16 +231,5 @@ pub proof fn an_earlier_attempt_never_helps_a_pass(
 ) {
   claim if verdict_due(demand, aspect, feature, gauges) == :passed {
     verdict_due(demand, aspect, Feature { ..feature, attempts: [] }, gauges) == :passed
-  }
-}
-
-// No reading goes on counting once its place is cleared, and no failure that stands is ended.
-pub proof fn clearing_leaves_just_the_failures_that_stand(
-  demand: Demand,
-  feature: Feature,
-  gauges: Gauges,
-) {
-  claim every check in checks(demand, feature.cleared(), gauges) {
-    check.verdict() == if stands(feature.attempts, check.aspect) { :failed } else { :open }
   }
 }

@@ -1,8 +1,10 @@
 import json
+import ./clearing { places_to_clear }
 import ./example
+import ./feature { Entry }
 import ./inspection { Definition, Inspection, KindIsFixed }
 import ./report { outcomes_at }
-import ./requirement { Entry, Requirement }
+import ./requirement { Requirement }
 import ./verdict { Verdict }
 
 const before_attempts: [u8] = embed "golden/before_attempts.json"
@@ -108,7 +110,7 @@ test "clearing keeps a closed attempt, which isn't itself something to clear" {
     attempts,
   }
 
-  expect attempts.size == 1 and bracket.requirements[2].places_to_clear() == 0
+  expect attempts.size == 1 and places_to_clear(bracket.requirements[2]) == 0
 }
 
 test "a dimension's or a note's follow-up is something to clear only once its failure doesn't stand" {
@@ -119,9 +121,9 @@ test "a dimension's or a note's follow-up is something to clear only once its fa
   bracket.measure_again(number, 0, as_of_today(:rechecked))
   bracket.clear(number)
   expect bracket.requirements[number - 1].features[0].followup == repair
-  expect bracket.requirements[number - 1].places_to_clear() == 0
+  expect places_to_clear(bracket.requirements[number - 1]) == 0
   bracket.set_aside(number, 0, 0, Reason.of("Wrong part"))
-  expect bracket.requirements[number - 1].places_to_clear() == 1
+  expect places_to_clear(bracket.requirements[number - 1]) == 1
 }
 
 test "a requirement's kind can change only until it has a closed attempt" {

@@ -1,7 +1,7 @@
 // Puts a closed attempt into words, from what it keeps and nothing else.
 import ./amount { Unit, read_amount }
 import ./attempt { Attempt, Kept }
-import ./requirement { Followup }
+import ./feature { Followup }
 import ./tolerance { Tolerance }
 import ./wording
 

@@ -1,12 +1,11 @@
 // What's typed in a form, and how it becomes part of an inspection.
 import ./amount { Unit, read_amount }
+import ./demand { Demand, Dimension, Hole }
 import ./gauge { Gauge }
 import ./inspection { Definition }
 import ./limits { Uncertainty }
 import ./position { Diameter, Zone }
-import ./requirement {
-  Demand, Dimension, Hole, Number, Places, Requirement, max_number, max_places,
-}
+import ./requirement { Number, Places, Requirement, max_number, max_places }
 import ./tolerance { Symbol, Tolerance, read_tolerance }
 
 pub data Mistake { advice: Text }

@@ -1,11 +1,12 @@
 // A bracket that's most of the way through its inspection, for a first visit.
 import time
 import ./amount { Unit }
+import ./demand { Demand, Dimension, Hole }
 import ./gauge { Gauge }
 import ./inspection { Definition, Inspection, Part }
 import ./limits { Span }
 import ./position { Zone }
-import ./requirement { Demand, Dimension, Hole, Spot }
+import ./requirement { Spot }
 import ./tolerance { read_tolerance }
 
 const gauges = [

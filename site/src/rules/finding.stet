@@ -1,10 +1,11 @@
 // Turns what was entered for one feature into what was found.
 import ./amount { Exact, Unit, read_amount }
 import ./attempt { Standing, is_latest, standing_failure, stands }
+import ./demand { Demand, Dimension, Hole }
+import ./feature { Answer, Entry, Feature, with_entry }
 import ./gauge { Gauge, Gauges, gauge_in }
 import ./limits { Limits, Measurement, allows, is_near_a_limit }
 import ./position { Bonus, Offset, is_beyond, is_within, least_bonus, most_bonus, no_bonus }
-import ./requirement { Answer, Demand, Dimension, Entry, Feature, Hole, with_entry }
 import ./verdict { Verdict }
 
 // What's needed before there can be a verdict.

@@ -6,11 +6,13 @@ import ./amount { Unit }
 import ./attempt {
   Attempt, Closing, Reason, can_measure_again, hides_an_entry, hindrances, measured_again, stands,
 }
+import ./clearing { cleared }
+import ./demand { Demand }
+import ./feature { Entry, Feature, GaugeUse, with_entry }
 import ./finding { Aspect }
 import ./gauge { Gauges }
 import ./requirement {
-  Demand, Entry, Feature, Filled, GaugeUse, Number, Places, Requirement, Spot, is_waiting,
-  with_entry, with_gauge, with_places,
+  Filled, Number, Places, Requirement, Spot, is_waiting, with_gauge, with_places,
 }
 
 pub data Part {
@@ -298,13 +300,13 @@ pub fn Inspection.clear(edit self, number: Int) {
   claim differs_only_in_entries(self, old self, number)
   claim every at, before in old @requirements {
     before.number != number or every place, feature in before.features {
-      @requirements[at].features[place] == feature.cleared()
+      @requirements[at].features[place] == cleared(feature)
     }
   }
 
   at = @index_of(number) else return
-  prove every feature in @requirements[at].features { keeps_followup(feature.cleared(), feature) }
-  @requirements[at].features = @requirements[at].features.map(it => it.cleared())
+  prove every feature in @requirements[at].features { keeps_followup(cleared(feature), feature) }
+  @requirements[at].features = @requirements[at].features.map(it => cleared(it))
 }
 
 // Closes the place's current attempt, if any of its results has a verdict and none hinders that.

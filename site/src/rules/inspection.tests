@@ -1,6 +1,8 @@
+import ./clearing { places_to_clear }
+import ./demand { Hole }
 import ./example
+import ./feature { Followup }
 import ./gauge { Gauge }
-import ./requirement { Followup, Hole }
 
 fn note(number: Number, places: Places = 1) -> Definition {
   Definition { number, title: "Deburr", demand: :note, places }
@@ -98,7 +100,7 @@ test "clearing leaves a place its gauges and method, and touches nothing else" (
   blank = Feature { size_gauge: "B-17", position_gauge: "C-02" }
   own = Feature { ..blank, size_gauge: "K-31", method: "Pins" }
   expected.requirements[2].features = [blank, own, blank, blank, blank, blank]
-  expect bracket == expected and bracket.requirements[2].places_to_clear() == 0
+  expect bracket == expected and places_to_clear(bracket.requirements[2]) == 0
 }
 
 test "clearing a requirement that has gone changes nothing" {
@@ -122,7 +124,7 @@ test "any one entry is something to clear, except a method or a blank reading" {
   var inspection = Inspection()
   inspection.add(note(1, places: 3))
   inspection.enter(1, 2, entry)
-  expect inspection.requirements[0].places_to_clear() == places
+  expect places_to_clear(inspection.requirements[0]) == places
 }
 
 type Side = first | second

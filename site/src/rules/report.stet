@@ -1,12 +1,13 @@
 // Gathers an inspection's results, separates them by verdict, and draws the conclusion.
 import ./attempt { Attempt, Standing, stands }
+import ./feature { Followup }
 import ./finding {
   Aspect, Finding, aspects_of, checks, has_own_figures, has_own_standing, is_clear_pass,
   verdict_due,
 }
 import ./gauge { Gauges }
 import ./inspection { Inspection }
-import ./requirement { Followup, Number, Requirement }
+import ./requirement { Number, Requirement }
 import ./verdict { Verdict }
 
 // One aspect of one feature. `place` counts from 0, among the requirement's `places`. `finding` is

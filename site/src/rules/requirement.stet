@@ -1,68 +1,17 @@
 // A numbered requirement from the drawing, and what was entered for each feature that it covers.
 import json { Json }
 import unicode
-import ./amount { Amount, Unit }
-import ./attempt { Attempt, standing_failure, stands }
-import ./finding { Aspect, aspects_of }
+import ./clearing { has_something_to_clear }
+import ./demand { Demand }
+import ./feature { Feature, GaugeUse, has_no_offset, is_untouched }
+import ./finding { aspects_of }
 import ./gauge { Gauges, gauge_in }
-import ./limits { Span }
-import ./position { Zone }
-import ./tolerance { Tolerance }
 
 pub const max_number = 9999
 pub const max_places = 500
 
 pub type Number = Int where 1 <= it <= max_number
 pub type Places = Int where 1 <= it <= max_places
-
-pub data Dimension { unit: Unit, tolerance: Tolerance }
-pub data Hole { unit: Unit, sizes: Span, nominal: Amount? = none, zone: Zone }
-
-// What the drawing asks of each feature. A note is checked without measuring.
-pub type Demand = dimension(Dimension) | hole(Hole) | note
-
-pub table Answer   | label: Str {
-  conforms         | "Conforms"
-  unsure           | "Can't tell"
-  does_not_conform | "Doesn't conform"
-}
-
-pub table Disposition | label: Str {
-  undecided           | "Not decided"
-  rework              | "Rework"
-  repair              | "Repair"
-  use_as_is           | "Use as is"
-  scrap               | "Scrap"
-}
-
-// What's to be done about a failure. It never changes a verdict.
-pub data Followup {
-  record_number: Text = "",
-  disposition: Disposition = :undecided,
-  remarks: Text = "",
-}
-
-// Readings are kept as they were typed, so a half-typed one is never judged by an earlier value.
-// A gauge is named by its id, or is "" until one is chosen. `attempts` has the closed ones, oldest
-// first, and all the rest is the current attempt.
-pub data Feature {
-  size: Text = "",
-  size_gauge: Text = "",
-  offset_x: Text = "",
-  offset_y: Text = "",
-  position_gauge: Text = "",
-  answer: Answer? = none,
-  method: Text = "",
-  followup: Followup = Followup {},
-  position_followup: Followup = Followup {},
-  attempts: List<Attempt> = [],
-}
-
-pub fn Feature.current_attempt(self) -> Int { @attempts.size + 1 }
-
-pub fn Feature.followup_for(self, aspect: Aspect) -> Followup {
-  if aspect == :position { @position_followup } else { @followup }
-}
 
 pub const spot_scale = 10_000
 
@@ -80,23 +29,6 @@ pub data Requirement {
 
 Requirement is Json
 
-pub fn Demand.unit(self) -> Unit? {
-  match self {
-    :dimension(dimension) => dimension.unit
-    :hole(hole) => hole.unit
-    :note => none
-  }
-}
-
-// What one of its features is called.
-pub fn Demand.noun(self) -> Text {
-  if self is :hole(_) { "Hole" } else { "Place" }
-}
-
-pub fn Hole.tolerance(self) -> Tolerance {
-  Tolerance { limits: :between(@sizes), nominal: @nominal, symbol: :diameter }
-}
-
 // Closed attempts could no longer be matched with the results of another kind of requirement.
 pub fn Requirement.may_become(self, demand: Demand) -> Bool {
   claim result
@@ -110,7 +42,11 @@ pub fn Requirement.may_become(self, demand: Demand) -> Bool {
 pub fn Requirement.entered_beyond(self, places: Places) -> Int {
   claim (result == 0) == every at, feature in @features { at < places or is_untouched(feature) }
 
-  @features[min(places, @features.size)..].count(it => it.has_entries())
+  @features[min(places, @features.size)..].count(it => has_entries(it))
+}
+
+fn has_entries(feature: Feature) -> Bool {
+  has_something_to_clear(feature) or feature.method != "" or not feature.attempts.is_empty()
 }
 
 pub fn Requirement.is_reworded_as(self, title: Str) -> Bool {
@@ -142,80 +78,6 @@ pub fn Requirement.answers_lost(self, title: Str, places: Places) -> Int {
   @features[..min(places, @features.size)].count(it => it.answer == some(:conforms))
 }
 
-// Whether it's as a new place would be. Gauges don't count, since the page fills those in.
-spec fn is_untouched(feature: Feature) -> Bool {
-  Feature { size, size_gauge, offset_x, offset_y, position_gauge, .. } = feature
-  size.is_blank()
-    and has_no_offset(feature)
-    and feature == Feature { size, size_gauge, offset_x, offset_y, position_gauge }
-}
-
-fn Feature.has_entries(self) -> Bool {
-  @has_something_to_clear() or @method != "" or not @attempts.is_empty()
-}
-
-fn Feature.has_something_to_clear(self) -> Bool {
-  not "{@size}{@offset_x}{@offset_y}".is_blank()
-    or @answer is not none
-    or (@followup, @position_followup) != @standing_followups()
-}
-
-// The two follow-ups, each of which is blank unless its failure stands.
-fn Feature.standing_followups(self) -> (Followup, Followup) {
-  does_stand =
-    [Aspect.dimension, :size, :note].any(it => standing_failure(@attempts, it) is not none)
-  does_position_stand = standing_failure(@attempts, :position) is not none
-  (
-    if does_stand { @followup } else { Followup {} },
-    if does_position_stand { @position_followup } else { Followup {} },
-  )
-}
-
-pub fn Requirement.places_to_clear(self) -> Int {
-  claim result == @features.count(it => not is_cleared(it))
-
-  @features.count(it => it.has_something_to_clear())
-}
-
-// Whether it's as a new place would be, apart from what clearing keeps.
-spec fn is_cleared(feature: Feature) -> Bool {
-  is_untouched(Feature {
-    ..feature,
-    method: "",
-    attempts: [],
-    followup: if stands_besides_position(feature) { Followup {} } else { feature.followup },
-    position_followup: if stands(feature.attempts, :position) {
-      Followup {}
-    } else {
-      feature.position_followup
-    },
-  })
-}
-
-spec fn stands_besides_position(feature: Feature) -> Bool {
-  any aspect: Aspect { aspect != :position and stands(feature.attempts, aspect) }
-}
-
-// Closed attempts stay, or clearing would be a way to end a failure that stands. So does that
-// failure's follow-up.
-pub fn Feature.cleared(self) -> Feature {
-  claim result == Feature {
-    ..self,
-    size: "",
-    offset_x: "",
-    offset_y: "",
-    answer: none,
-    followup: if stands_besides_position(self) { @followup } else { Followup {} },
-    position_followup: if stands(@attempts, :position) { @position_followup } else { Followup {} },
-  }
-
-  claim is_cleared(result)
-
-  Feature { size_gauge, position_gauge, method, attempts, .. } = self
-  (followup, position_followup) = @standing_followups()
-  Feature { size_gauge, position_gauge, method, followup, position_followup, attempts }
-}
-
 // Gives each place its own feature. Those that were there keep their entries, and new ones are
 // blank.
 pub fn with_places(features: [Feature], places: Places) -> List<Feature> {
@@ -227,83 +89,9 @@ pub fn with_places(features: [Feature], places: Places) -> List<Feature> {
   List.filled_by(places, at => features.get(at) else Feature {})
 }
 
-// One thing that an inspector types or picks for a feature.
-pub type Entry =
-  | size(Text)
-  | offset_x(Text)
-  | offset_y(Text)
-  | answer(Answer?)
-  | method(Text)
-  | followup(Followup)
-  | position_followup(Followup)
-
-// The id of the gauge that a place's list shows, which is "" if it shows none.
-spec fn shown_id(id: Str, unit: Unit?, gauges: Gauges) -> Text {
-  if gauges.get(id) is some(gauge) and unit == some(gauge.unit) { id } else { "" }
-}
-
-pub spec fn with_entry(feature: Feature, entry: Entry, unit: Unit?, gauges: Gauges) -> Feature {
-  size_gauge = shown_id(feature.size_gauge, unit, gauges)
-  position_gauge = shown_id(feature.position_gauge, unit, gauges)
-  match entry {
-    :size(size) => Feature { ..feature, size, size_gauge }
-    :offset_x(offset_x) => Feature { ..feature, offset_x, position_gauge }
-    :offset_y(offset_y) => Feature { ..feature, offset_y, position_gauge }
-    :answer(answer) => Feature { ..feature, answer }
-    :method(method) => Feature { ..feature, method }
-    :followup(followup) => Feature { ..feature, followup }
-    :position_followup(position_followup) => Feature { ..feature, position_followup }
-  }
-}
-
-// A reading drops a gauge that's out of sight, which would otherwise come back with its unit.
-pub fn Feature.enter(edit self, entry: Entry, unit: Unit?, gauges: Gauges) {
-  claim self == with_entry(old self, entry, unit, gauges)
-
-  if entry is :size(_) and gauge_in(unit, @size_gauge, gauges) is none { @size_gauge = "" }
-  if entry is :offset_x(_) | :offset_y(_) and gauge_in(unit, @position_gauge, gauges) is none {
-    @position_gauge = ""
-  }
-
-  match entry {
-    :size(typed) => @size = typed
-    :offset_x(typed) => @offset_x = typed
-    :offset_y(typed) => @offset_y = typed
-    :answer(answer) => @answer = answer
-    :method(typed) => @method = typed
-    :followup(followup) => @followup = followup
-    :position_followup(followup) => @position_followup = followup
-  }
-}
-
-pub type GaugeUse = size | position
-
 // The other places that a list has filled in since the focus came to it, and the gauge that they
 // got. They follow the list until the focus leaves, so none keeps a gauge that was passed over.
 pub data Filled { gauge: Text = "", places: List<Int> = [] }
-
-pub fn Feature.gauge(self, use: GaugeUse) -> Str {
-  if use == :size { @size_gauge } else { @position_gauge }
-}
-
-pub fn Feature.has_reading(self, use: GaugeUse) -> Bool {
-  match use {
-    :size => not @size.is_blank()
-    :position => not @offset_x.is_blank() or not @offset_y.is_blank()
-  }
-}
-
-pub fn Feature.has_entry_for(self, aspect: Aspect) -> Bool {
-  match aspect {
-    :dimension | :size => @has_reading(:size)
-    :position => @has_reading(:position)
-    :note => @answer is not none
-  }
-}
-
-spec fn has_no_offset(feature: Feature) -> Bool {
-  feature.offset_x.is_blank() and feature.offset_y.is_blank()
-}
 
 // Whether the place `at` takes a gauge that's chosen for another.
 pub spec fn is_waiting(

@@ -1,9 +1,9 @@
 import ./amount { Unit }
+import ./demand { Hole }
 import ./example
 import ./gauge { Gauge }
 import ./limits { Span }
 import ./position { Offset, Zone }
-import ./requirement { Hole }
 import ./report { outcomes_at }
 
 // The findings for a bolt hole: Ø6.6 to 6.8 by a gauge of ±0.004, and Ø0.2 Ⓜ by one of ±0.006.

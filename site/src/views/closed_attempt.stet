@@ -1,7 +1,7 @@
 // All that a closed attempt keeps. Its children go at the end of its heading.
 import ../rules/attempt { Attempt }
 import ../rules/attempt_wording
-import ../rules/requirement { Followup }
+import ../rules/feature { Followup }
 import ./marks { VerdictBadge }
 
 pub view ClosedAttempt(

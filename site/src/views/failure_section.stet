@@ -1,9 +1,9 @@
 // One failure in the report, with all that an engineer needs to decide what to do about it.
 import ../desk
 import ../navigation
+import ../rules/feature { Disposition, Entry, Followup }
 import ../rules/finding { Finding }
 import ../rules/report { Outcome }
-import ../rules/requirement { Disposition, Entry, Followup }
 import ../rules/wording
 import ./marks { Callout }
 import ./plots { Plot }

@@ -4,8 +4,9 @@ import ../desk
 import ../navigation
 import ../rules/amount { Unit, read_amount }
 import ../rules/attempt { can_measure_again }
+import ../rules/demand { Demand }
+import ../rules/feature { Answer, Entry, Feature }
 import ../rules/finding { Check, checks }
-import ../rules/requirement { Answer, Demand, Entry, Feature }
 import ../rules/wording
 import ./closed_attempt { ClosedAttempt }
 import ./gauge_choice { GaugeChoice }

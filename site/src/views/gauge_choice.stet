@@ -3,8 +3,9 @@ import icons { Icon }
 import ../desk
 import ../rules/amount { Unit }
 import ../rules/drafts { GaugeDraft }
+import ../rules/feature { GaugeUse }
 import ../rules/gauge { gauge_in }
-import ../rules/requirement { Filled, GaugeUse }
+import ../rules/requirement { Filled }
 import ./gauge_form { GaugeForm }
 
 pub view GaugeChoice(

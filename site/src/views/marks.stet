@@ -1,6 +1,6 @@
 // The small marks that every screen uses: verdicts, balloons and a drawing's callouts.
 import icons { Icon }
-import ../rules/requirement { Demand, Hole }
+import ../rules/demand { Demand, Hole }
 import ../rules/verdict { Verdict }
 
 // Each verdict has its own shape, so that none depends on color.

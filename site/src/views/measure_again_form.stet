@@ -5,7 +5,8 @@ import widgets/dialog
 import ../desk
 import ../navigation
 import ../rules/attempt { Closing, Why, hindrances }
-import ../rules/requirement { Demand, Feature }
+import ../rules/demand { Demand }
+import ../rules/feature { Feature }
 import ../rules/wording
 
 table meaning(why: Why) -> Str {

@@ -2,6 +2,7 @@
 import icons { Icon }
 import ../desk
 import ../navigation
+import ../rules/clearing { places_to_clear }
 import ../rules/report { outcomes_of, overall }
 import ../rules/requirement { Requirement }
 import ./feature_section { FeatureSection }
@@ -56,7 +57,7 @@ view Sheet(requirement: Requirement) {
 }
 
 view ClearButton(requirement: Requirement) {
-  live places = requirement.places_to_clear()
+  live places = places_to_clear(requirement)
 
   fn clear() {
     number = requirement.number
