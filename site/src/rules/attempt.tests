@@ -5,6 +5,7 @@ import ./feature { Entry }
 import ./inspection { Definition, Inspection, KindIsFixed }
 import ./report { outcomes_at }
 import ./requirement { Requirement }
+import ./revising { entered_beyond }
 import ./verdict { Verdict }
 
 const before_attempts: [u8] = embed "golden/before_attempts.json"
@@ -89,7 +90,7 @@ test "a follow-up that a corrected reading has left behind isn't put down to a p
 test "a closed attempt is an entry, though the place is blank" {
   var bracket = example.bracket()
   bracket.measure_again(5, 1, as_of_today(:reworked))
-  expect bracket.requirements[4].entered_beyond(1) == 1
+  expect entered_beyond(bracket.requirements[4], 1) == 1
 }
 
 test "clearing keeps a closed attempt, which isn't itself something to clear" {

@@ -9,11 +9,11 @@ import ./attempt {
 import ./clearing { cleared }
 import ./demand { Demand }
 import ./feature { Entry, Feature, GaugeUse, with_entry }
+import ./filling { Filled, give_gauge, is_waiting, with_gauge }
 import ./finding { Aspect }
 import ./gauge { Gauges }
-import ./requirement {
-  Filled, Number, Places, Requirement, Spot, is_waiting, with_gauge, with_places,
-}
+import ./requirement { Number, Places, Requirement, Spot }
+import ./revising { features_under, may_become, with_places }
 
 pub data Part {
   name: Text = "",
@@ -214,12 +214,12 @@ pub fn Inspection.add(edit self, definition: Definition) {
 pub fn Inspection.revise(edit self, old_number: Int, definition: Definition) {
   spec is_taken = all_but(old self, old_number).any(it => it.number == definition.number)
   spec is_fixed =
-    (old self).requirement(old_number) is some(was) and not was.may_become(definition.demand)
+    (old self).requirement(old_number) is some(was) and not may_become(was, definition.demand)
   claim fails == (is_taken or is_fixed)
   claim if fails { identical(self, old self) }
   claim if succeeds {
     match (old self).requirement(old_number) {
-      some(was) => has_defined(self, definition, was.features_under(definition.title), was.spot)
+      some(was) => has_defined(self, definition, features_under(was, definition.title), was.spot)
       none => has_defined(self, definition, [], none)
     }
   }
@@ -233,10 +233,10 @@ pub fn Inspection.revise(edit self, old_number: Int, definition: Definition) {
   at = @index_of(old_number) else return @add(definition)
   Definition { number, title, location, demand, places } = definition
   if number != old_number and @index_of(number) is not none { fail NumberTaken {} }
-  if not @requirements[at].may_become(demand) { fail KindIsFixed {} }
+  if not may_become(@requirements[at], demand) { fail KindIsFixed {} }
   proof only_one_has_its_number(self, at)
   before = @requirements.remove(at)
-  features = with_places(before.features_under(title), places)
+  features = with_places(features_under(before, title), places)
   @insert(Requirement { number, title, location, demand, features, spot: before.spot })
 }
 
@@ -389,7 +389,7 @@ pub fn Inspection.choose_gauge(
   }
 
   at = @index_of(number) else return Filled {}
-  @requirements[at].choose_gauge(place, use, id, earlier, @gauges)
+  give_gauge(edit @requirements[at], place, use, id, earlier, @gauges)
 }
 
 // Removes a gauge. The readings that were taken with it stay, and wait for another.

@@ -4,8 +4,8 @@ import ../desk
 import ../rules/amount { Unit }
 import ../rules/drafts { GaugeDraft }
 import ../rules/feature { GaugeUse }
+import ../rules/filling { Filled }
 import ../rules/gauge { gauge_in }
-import ../rules/requirement { Filled }
 import ./gauge_form { GaugeForm }
 
 pub view GaugeChoice(

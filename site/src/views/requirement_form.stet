@@ -7,6 +7,7 @@ import ../rules/amount { Unit }
 import ../rules/drafts { Kind, RequirementDraft }
 import ../rules/inspection { Definition, KindIsFixed, NumberTaken }
 import ../rules/requirement { Places, Requirement }
+import ../rules/revising { answers_lost, entered_beyond, may_become }
 import ../rules/tolerance { Tolerance }
 
 const kind_is_fixed =
@@ -30,7 +31,7 @@ pub view RequirementForm(existing: Requirement? = none, on.close) {
     }
 
     // This comes first, so that nobody is asked to give up places for a change that's refused.
-    if existing is some(before) and not before.may_become(definition.demand) {
+    if existing is some(before) and not may_become(before, definition.demand) {
       @advice = kind_is_fixed
       return
     }
@@ -93,10 +94,10 @@ fn blank_draft() -> RequirementDraft {
 // This is public only for the claim in app.stet.
 pub fn may_drop_places(before: Requirement, places: Places) -> Bool {
   claim if result {
-    before.entered_beyond(places) == 0 or desk.confirm_loss returned true
+    entered_beyond(before, places) == 0 or desk.confirm_loss returned true
   }
 
-  lost = before.entered_beyond(places)
+  lost = entered_beyond(before, places)
   if lost == 0 { return true }
   await desk.confirm_loss(
     "Discard what's entered for {lost.with_noun("place")}?",
@@ -109,10 +110,11 @@ pub fn may_drop_places(before: Requirement, places: Places) -> Bool {
 // This is public only for the claim in app.stet.
 pub fn may_take_back(before: Requirement, definition: Definition) -> Bool {
   claim if result {
-    before.answers_lost(definition.title, definition.places) == 0 or desk.confirm_loss returned true
+    answers_lost(before, definition.title, definition.places) == 0
+      or desk.confirm_loss returned true
   }
 
-  lost = before.answers_lost(definition.title, definition.places)
+  lost = answers_lost(before, definition.title, definition.places)
   if lost == 0 { return true }
   await desk.confirm_loss(
     "Take back “Conforms” at {lost.with_noun("place")}?",
