@@ -1,8 +1,8 @@
 // Which places get a gauge when it's chosen for one of them.
 import json
 import test_tabs { BrowserTab, css }
+import ./rules/aspect { Side }
 import ./rules/example
-import ./rules/feature { GaugeUse }
 import ./rules/inspection { Definition, Inspection }
 import ./steps { add_requirement, go_to, measure_hole, open_example, pick, tally, verdicts }
 
@@ -208,13 +208,13 @@ type Row = Int where 0 <= it <= 3
 type Move = down | up | point(Row)
 type Moves = List<Move> where 1 <= it.size <= 4
 type HoleIndex = Int where 0 <= it <= 2
-type Step = visit(HoleIndex, GaugeUse, Moves) | measure(HoleIndex, GaugeUse)
+type Step = visit(HoleIndex, Side, Moves) | measure(HoleIndex, Side)
 type Steps = List<Step> where 2 <= it.size <= 6
 
 // One list, as the inspector sees it.
 data Slot { row: Int = 0, has_reading: Bool = false }
 
-table list_for(use: GaugeUse) -> Str {
+table list_for(side: Side) -> Str {
   :size     => "Gauge"
   :position => "Position gauge"
 }
@@ -273,24 +273,24 @@ test "however a list is moved through, only the gauge that it's left on is fille
   var model = [[Slot {}; 3]; 2]
   for step in steps {
     match step {
-      :visit(hole, use, moves) => {
-        edit slots = model[Int(use)]
-        row = visit(tab, "Hole {hole + 1}: {list_for(use)}", slots[hole].row, moves) else continue
+      :visit(hole, side, moves) => {
+        edit slots = model[Int(side)]
+        row = visit(tab, "Hole {hole + 1}: {list_for(side)}", slots[hole].row, moves) else continue
         for edit slot in slots {
           if slot.row == 0 and not slot.has_reading { slot.row = row }
         }
 
         slots[hole].row = row
       }
-      :measure(hole, use) => {
-        tab.type("Hole {hole + 1}: {if use == :size { "Diameter" } else { "Y offset" }}", "5")
-        model[Int(use)][hole].has_reading = true
+      :measure(hole, side) => {
+        tab.type("Hole {hole + 1}: {if side == :size { "Diameter" } else { "Y offset" }}", "5")
+        model[Int(side)][hole].has_reading = true
       }
     }
 
-    for use in GaugeUse.all {
-      expect shown(tab, 3, noun: "Hole", list: list_for(use))
-        == model[Int(use)].map(slot => copy options[slot.row].0)
+    for side in Side.all {
+      expect shown(tab, 3, noun: "Hole", list: list_for(side))
+        == model[Int(side)].map(slot => copy options[slot.row].0)
     }
   }
 }

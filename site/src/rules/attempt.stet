@@ -1,8 +1,9 @@
 // The attempts at a place that were closed so that it could be measured again.
 import time
+import ./aspect { Aspect, Side }
 import ./demand { Demand }
 import ./feature { Answer, Feature, Followup }
-import ./finding { Aspect, Finding, aspects_of, checks, has_own_figures, own_verdict, verdict_due }
+import ./finding { Finding, aspects_of, checks, has_own_figures, own_verdict, verdict_due }
 import ./gauge { Gauge, Gauges, gauge_in }
 
 pub table Why | label: Str {
@@ -30,6 +31,10 @@ pub data Attempt {
   results: List<Kept>,
   closing: Closing,
   set_aside: Reason? = none,
+}
+
+pub fn Attempt.gauge(self, side: Side) -> read Gauge? {
+  if side == :size { @size_gauge } else { @position_gauge }
 }
 
 // Whether a recheck closed an entry that had no verdict, which can then never stand as a failure.
@@ -139,7 +144,7 @@ fn closed(demand: Demand, feature: Feature, gauges: Gauges, closing: Closing) ->
     aspect: check.aspect,
     finding: check.finding,
     followup: if check.verdict() == :failed {
-      feature.followup_for(check.aspect)
+      feature.followup_for(check.aspect.side)
     } else {
       Followup {}
     },

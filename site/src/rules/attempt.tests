@@ -28,8 +28,8 @@ test "an inspection from before there were attempts opens with none, and the sam
 test "a new attempt has the gauges and no readings, and a follow-up only after a recheck" {
   (why, followup) = each((Why.reworked, Followup {}), (Why.rechecked, repair))
   var bracket = example.bracket()
-  bracket.enter(3, 3, :followup(repair))
-  bracket.enter(3, 3, :position_followup(repair))
+  bracket.enter(3, 3, :followup(:size, repair))
+  bracket.enter(3, 3, :followup(:position, repair))
   bracket.measure_again(3, 3, as_of_today(why))
   expect Feature { ..hole(bracket, 4), attempts: [] }
     == Feature { size_gauge: "B-17", position_gauge: "C-02", followup, position_followup: followup }
@@ -82,7 +82,7 @@ test "any entry with no verdict hinders a recheck, even beside a failure that st
 
 test "a follow-up that a corrected reading has left behind isn't put down to a pass" {
   var bracket = example.bracket()
-  bracket.enter(3, 0, :followup(repair))
+  bracket.enter(3, 0, :followup(:size, repair))
   bracket.measure_again(3, 0, as_of_today(:rechecked))
   expect hole(bracket, 1).attempts[0].results[0].followup == Followup {}
 }
@@ -95,8 +95,8 @@ test "a closed attempt is an entry, though the place is blank" {
 
 test "clearing keeps a closed attempt, which isn't itself something to clear" {
   var bracket = example.bracket()
-  bracket.enter(3, 3, :followup(repair))
-  bracket.enter(3, 3, :position_followup(repair))
+  bracket.enter(3, 3, :followup(:size, repair))
+  bracket.enter(3, 3, :followup(:position, repair))
   (why, reason) = (each(Why.all), Reason.of(each("", "Not zeroed")))
   bracket.measure_again(3, 3, as_of_today(why))
   bracket.set_aside(3, 3, 0, reason)
@@ -118,7 +118,7 @@ test "a dimension's or a note's follow-up is something to clear only once its fa
   (number, bad) = each((1, Entry.size("121")), (8, Entry.answer(:does_not_conform)))
   var bracket = example.bracket()
   bracket.enter(number, 0, bad)
-  bracket.enter(number, 0, :followup(repair))
+  bracket.enter(number, 0, :followup(:size, repair))
   bracket.measure_again(number, 0, as_of_today(:rechecked))
   bracket.clear(number)
   expect bracket.requirements[number - 1].features[0].followup == repair

@@ -52,8 +52,7 @@ fn chosen_gauge(attempt: Attempt, kept: Kept) -> Text {
     return if attempt.method.is_blank() { "–" } else { attempt.method }
   }
 
-  gauge = if kept.aspect == :position { attempt.position_gauge } else { attempt.size_gauge }
-  gauge.map(it => it.label_with_uncertainty()) else "–"
+  attempt.gauge(kept.aspect.side).map(it => it.label_with_uncertainty()) else "–"
 }
 
 fn offsets_in(attempt: Attempt) -> Text {

@@ -1,8 +1,9 @@
 // What Clear blanks at a place, what it keeps, and whether there's anything for it to do.
+import ./aspect { Aspect, Side }
 import ./attempt { standing_failure, stands }
 import ./demand { Demand }
 import ./feature { Feature, Followup, is_untouched }
-import ./finding { Aspect, checks }
+import ./finding { checks }
 import ./gauge { Gauges }
 import ./requirement { Requirement }
 
@@ -26,19 +27,15 @@ pub fn cleared(feature: Feature) -> Feature {
   claim is_cleared(result)
 
   Feature { size_gauge, position_gauge, method, attempts, .. } = feature
-  (followup, position_followup) = standing_followups(feature)
+  (followup, position_followup) = (kept_followup(feature, :size), kept_followup(feature, :position))
   Feature { size_gauge, position_gauge, method, followup, position_followup, attempts }
 }
 
-// The two follow-ups, each of which is blank unless its failure stands.
-fn standing_followups(feature: Feature) -> (Followup, Followup) {
+// A side's follow-up is blanked unless a failure stands on that side.
+fn kept_followup(feature: Feature, side: Side) -> Followup {
   does_stand =
-    [Aspect.dimension, :size, :note].any(it => standing_failure(feature.attempts, it) is not none)
-  does_position_stand = standing_failure(feature.attempts, :position) is not none
-  (
-    if does_stand { feature.followup } else { Followup {} },
-    if does_position_stand { feature.position_followup } else { Followup {} },
-  )
+    Aspect.all.any(it => it.side == side and standing_failure(feature.attempts, it) is not none)
+  if does_stand { feature.followup_for(side) } else { Followup {} }
 }
 
 spec fn stands_besides_position(feature: Feature) -> Bool {
@@ -63,9 +60,9 @@ pub fn places_to_clear(requirement: Requirement) -> Int {
 }
 
 pub fn has_something_to_clear(feature: Feature) -> Bool {
-  not "{feature.size}{feature.offset_x}{feature.offset_y}".is_blank()
-    or feature.answer is not none
-    or (feature.followup, feature.position_followup) != standing_followups(feature)
+  feature.answer is not none or Side.all.any(side => {
+    feature.has_reading(side) or feature.followup_for(side) != kept_followup(feature, side)
+  })
 }
 
 // Whether it's as a new place would be, apart from what clearing keeps.

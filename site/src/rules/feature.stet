@@ -1,7 +1,7 @@
 // What an inspector has entered for one feature, at one of a requirement's places.
 import ./amount { Unit }
+import ./aspect { Aspect, Side }
 import ./attempt { Attempt }
-import ./finding { Aspect }
 import ./gauge { Gauges, gauge_in }
 
 pub table Answer   | label: Str {
@@ -28,6 +28,9 @@ pub data Followup {
 // Readings are kept as they were typed, so a half-typed one is never judged by an earlier value.
 // A gauge is named by its id, or is "" until one is chosen. `attempts` has the closed ones, oldest
 // first, and all the rest is the current attempt.
+//
+// Plain `followup` is the size side's, so it serves a hole's size, a dimension and a note. The
+// sides' fields are saved under these names, and the methods below reach them by side.
 pub data Feature {
   size: Text = "",
   size_gauge: Text = "",
@@ -43,29 +46,23 @@ pub data Feature {
 
 pub fn Feature.current_attempt(self) -> Int { @attempts.size + 1 }
 
-pub fn Feature.followup_for(self, aspect: Aspect) -> Followup {
-  if aspect == :position { @position_followup } else { @followup }
+pub fn Feature.gauge(self, side: Side) -> edit Text {
+  if side == :size { @size_gauge } else { @position_gauge }
 }
 
-pub type GaugeUse = size | position
-
-pub fn Feature.gauge(self, use: GaugeUse) -> Str {
-  if use == :size { @size_gauge } else { @position_gauge }
+pub fn Feature.followup_for(self, side: Side) -> edit Followup {
+  if side == :size { @followup } else { @position_followup }
 }
 
-pub fn Feature.has_reading(self, use: GaugeUse) -> Bool {
-  match use {
+pub fn Feature.has_reading(self, side: Side) -> Bool {
+  match side {
     :size => not @size.is_blank()
     :position => not @offset_x.is_blank() or not @offset_y.is_blank()
   }
 }
 
 pub fn Feature.has_entry_for(self, aspect: Aspect) -> Bool {
-  match aspect {
-    :dimension | :size => @has_reading(:size)
-    :position => @has_reading(:position)
-    :note => @answer is not none
-  }
+  if aspect == :note { @answer is not none } else { @has_reading(aspect.side) }
 }
 
 pub spec fn has_no_offset(feature: Feature) -> Bool {
@@ -87,8 +84,16 @@ pub type Entry =
   | offset_y(Text)
   | answer(Answer?)
   | method(Text)
-  | followup(Followup)
-  | position_followup(Followup)
+  | followup(Side, Followup)
+
+// The side that this is a reading for, if it is one.
+fn Entry.side_read(self) -> Side? {
+  match self {
+    :size(_) => Side.size
+    :offset_x(_) | :offset_y(_) => Side.position
+    else => none
+  }
+}
 
 // The id of the gauge that a place's list shows, which is "" if it shows none.
 spec fn shown_id(id: Str, unit: Unit?, gauges: Gauges) -> Text {
@@ -104,8 +109,8 @@ pub spec fn with_entry(feature: Feature, entry: Entry, unit: Unit?, gauges: Gaug
     :offset_y(offset_y) => Feature { ..feature, offset_y, position_gauge }
     :answer(answer) => Feature { ..feature, answer }
     :method(method) => Feature { ..feature, method }
-    :followup(followup) => Feature { ..feature, followup }
-    :position_followup(position_followup) => Feature { ..feature, position_followup }
+    :followup(:size, followup) => Feature { ..feature, followup }
+    :followup(:position, position_followup) => Feature { ..feature, position_followup }
   }
 }
 
@@ -113,9 +118,8 @@ pub spec fn with_entry(feature: Feature, entry: Entry, unit: Unit?, gauges: Gaug
 pub fn Feature.enter(edit self, entry: Entry, unit: Unit?, gauges: Gauges) {
   claim self == with_entry(old self, entry, unit, gauges)
 
-  if entry is :size(_) and gauge_in(unit, @size_gauge, gauges) is none { @size_gauge = "" }
-  if entry is :offset_x(_) | :offset_y(_) and gauge_in(unit, @position_gauge, gauges) is none {
-    @position_gauge = ""
+  if entry.side_read() is some(side) and gauge_in(unit, @gauge(side), gauges) is none {
+    @gauge(side) = ""
   }
 
   match entry {
@@ -124,7 +128,6 @@ pub fn Feature.enter(edit self, entry: Entry, unit: Unit?, gauges: Gauges) {
     :offset_y(typed) => @offset_y = typed
     :answer(answer) => @answer = answer
     :method(typed) => @method = typed
-    :followup(followup) => @followup = followup
-    :position_followup(followup) => @position_followup = followup
+    :followup(side, followup) => @followup_for(side) = followup
   }
 }

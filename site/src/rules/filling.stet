@@ -1,5 +1,6 @@
 // How a gauge that's chosen for one place is filled in for the requirement's others.
-import ./feature { Feature, GaugeUse, has_no_offset }
+import ./aspect { Side }
+import ./feature { Feature, has_no_offset }
 import ./gauge { Gauges, gauge_in }
 import ./requirement { Requirement }
 
@@ -11,12 +12,12 @@ pub data Filled { gauge: Text = "", places: List<Int> = [] }
 pub spec fn is_waiting(
   requirement: Requirement,
   at: Int,
-  use: GaugeUse,
+  side: Side,
   earlier: Filled,
   gauges: Gauges,
 ) -> Bool {
   feature = requirement.features.get(at) else return false
-  (gauge, is_blank) = match use {
+  (gauge, is_blank) = match side {
     :size => (feature.size_gauge, feature.size.is_blank())
     :position => (feature.position_gauge, has_no_offset(feature))
   }
@@ -25,8 +26,8 @@ pub spec fn is_waiting(
   is_blank and (not is_usable or (gauge == earlier.gauge and earlier.places.has(at)))
 }
 
-pub spec fn with_gauge(feature: Feature, use: GaugeUse, id: Str, is_given: Bool) -> Feature {
-  match use {
+pub spec fn with_gauge(feature: Feature, side: Side, id: Str, is_given: Bool) -> Feature {
+  match side {
     :size if is_given => Feature { ..feature, size_gauge: id }
     :position if is_given => Feature { ..feature, position_gauge: id }
     else => feature
@@ -38,7 +39,7 @@ pub spec fn with_gauge(feature: Feature, use: GaugeUse, id: Str, is_given: Bool)
 pub fn give_gauge(
   edit requirement: Requirement,
   place: Int,
-  use: GaugeUse,
+  side: Side,
   id: Str,
   earlier: Filled,
   gauges: Gauges,
@@ -48,15 +49,16 @@ pub fn give_gauge(
   claim every at, before in old requirement.features {
     requirement.features[at] == with_gauge(
       before,
-      use,
+      side,
       id,
-      at == place or is_waiting(old requirement, at, use, earlier, gauges),
+      at == place or is_waiting(old requirement, at, side, earlier, gauges),
     )
   }
 
   claim result.gauge == id
   claim every at in 0..requirement.features.size {
-    result.places.has(at) == (at != place and is_waiting(old requirement, at, use, earlier, gauges))
+    result.places.has(at)
+      == (at != place and is_waiting(old requirement, at, side, earlier, gauges))
   }
 
   // A reading is never put down to a gauge that was chosen for another place after it was typed.
@@ -79,18 +81,18 @@ pub fn give_gauge(
       filled.places.has(other)
         == (other < at
           and other != place
-          and is_waiting(old requirement, other, use, earlier, gauges))
+          and is_waiting(old requirement, other, side, earlier, gauges))
     }
 
     edit feature = requirement.features[at]
     if at != place {
-      is_following = feature.gauge(use) == earlier.gauge and earlier.places.has(at)
-      has_own_gauge = gauge_in(unit, feature.gauge(use), gauges) is not none and not is_following
-      if feature.has_reading(use) or has_own_gauge { continue }
+      is_following = feature.gauge(side) == earlier.gauge and earlier.places.has(at)
+      has_own_gauge = gauge_in(unit, feature.gauge(side), gauges) is not none and not is_following
+      if feature.has_reading(side) or has_own_gauge { continue }
       filled.places.push(at)
     }
 
-    if use == :size { feature.size_gauge = id } else { feature.position_gauge = id }
+    feature.gauge(side) = id
   }
 
   filled
@@ -100,28 +102,28 @@ pub fn give_gauge(
 pub proof fn a_gauge_that_is_passed_over_leaves_no_trace(
   requirement: Requirement,
   place: Int,
-  use: GaugeUse,
+  side: Side,
   passed_over: Str,
   meant: Str,
   gauges: Gauges,
 ) {
-  claim after_choosing(requirement, place, use, passed_over, meant, gauges)
-    == after_choosing(requirement, place, use, none, meant, gauges)
+  claim after_choosing(requirement, place, side, passed_over, meant, gauges)
+    == after_choosing(requirement, place, side, none, meant, gauges)
 }
 
 spec fn after_choosing(
   requirement: Requirement,
   place: Int,
-  use: GaugeUse,
+  side: Side,
   first: Str?,
   last: Str,
   gauges: Gauges,
 ) -> Requirement {
   var changed = requirement, filled = Filled {}
   if first is some(id) {
-    filled = give_gauge(edit changed, place, use, id, filled, gauges)
+    filled = give_gauge(edit changed, place, side, id, filled, gauges)
   }
 
-  _ = give_gauge(edit changed, place, use, last, filled, gauges)
+  _ = give_gauge(edit changed, place, side, last, filled, gauges)
   changed
 }

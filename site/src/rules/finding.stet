@@ -1,5 +1,6 @@
 // Turns what was entered for one feature into what was found.
 import ./amount { Exact, Unit, read_amount }
+import ./aspect { Aspect }
 import ./attempt { Standing, is_latest, standing_failure, stands }
 import ./demand { Demand, Dimension, Hole }
 import ./feature { Answer, Entry, Feature, with_entry }
@@ -22,9 +23,6 @@ pub type Finding =
   | size(SizeFinding)
   | position(PositionFinding)
   | note(answer: Answer, method: Text)
-
-// A hole is judged twice, for its size and for its position.
-pub type Aspect = dimension | size | position | note
 
 // `finding` is the current attempt's own.
 pub data Check { aspect: Aspect, finding: Finding, standing: Standing? }

@@ -3,14 +3,14 @@ import json { Json }
 import time
 import unicode
 import ./amount { Unit }
+import ./aspect { Aspect, Side }
 import ./attempt {
   Attempt, Closing, Reason, can_measure_again, hides_an_entry, hindrances, measured_again, stands,
 }
 import ./clearing { cleared }
 import ./demand { Demand }
-import ./feature { Entry, Feature, GaugeUse, with_entry }
+import ./feature { Entry, Feature, with_entry }
 import ./filling { Filled, give_gauge, is_waiting, with_gauge }
-import ./finding { Aspect }
 import ./gauge { Gauges }
 import ./requirement { Number, Places, Requirement, Spot }
 import ./revising { features_under, may_become, with_places }
@@ -120,7 +120,7 @@ spec fn keeps_followups(now: [Requirement], was: [Requirement]) -> Bool {
 spec fn keeps_followup(now: Feature, was: Feature) -> Bool {
   every aspect: Aspect {
     if stands(was.attempts, aspect) and stands(now.attempts, aspect) {
-      now.followup_for(aspect) == was.followup_for(aspect)
+      now.followup_for(aspect.side) == was.followup_for(aspect.side)
     }
   }
 }
@@ -364,16 +364,16 @@ pub fn Inspection.choose_gauge(
   edit self,
   number: Int,
   place: Size,
-  use: GaugeUse,
+  side: Side,
   id: Str,
   earlier: Filled = Filled {},
 ) -> ignorable Filled {
   claim differs_only_in_entries(self, old self, number)
   claim every at, before in old @requirements {
     before.number != number or every other, feature in before.features {
-      is_filled = other != place and is_waiting(before, other, use, earlier, @gauges)
+      is_filled = other != place and is_waiting(before, other, side, earlier, @gauges)
       @requirements[at].features.get(other)
-          == with_gauge(feature, use, id, other == place or is_filled)
+          == with_gauge(feature, side, id, other == place or is_filled)
         and result.places.has(other) == is_filled
         and result.gauge == id
     }
@@ -382,14 +382,15 @@ pub fn Inspection.choose_gauge(
   // Each place that has no reading ends up with this gauge, or with another that it can use.
   claim every it in @requirements {
     it.number != number or every feature in it.features {
-      feature.has_reading(use)
-        or feature.gauge(use) == id
-        or (@gauges.get(feature.gauge(use)) is some(gauge) and it.demand.unit() == some(gauge.unit))
+      feature.has_reading(side)
+        or feature.gauge(side) == id
+        or (@gauges.get(feature.gauge(side)) is some(gauge)
+          and it.demand.unit() == some(gauge.unit))
     }
   }
 
   at = @index_of(number) else return Filled {}
-  give_gauge(edit @requirements[at], place, use, id, earlier, @gauges)
+  give_gauge(edit @requirements[at], place, side, id, earlier, @gauges)
 }
 
 // Removes a gauge. The readings that were taken with it stay, and wait for another.

@@ -115,9 +115,9 @@ test "any one entry is something to clear, except a method or a blank reading" {
     (Entry.offset_x("0"), 1),
     (Entry.offset_y("-"), 1),
     (Entry.answer(:unsure), 1),
-    (Entry.followup(Followup { record_number: "NC-12" }), 1),
-    (Entry.followup(Followup { disposition: :scrap }), 1),
-    (Entry.position_followup(Followup { remarks: "Worn drill" }), 1),
+    (Entry.followup(:size, Followup { record_number: "NC-12" }), 1),
+    (Entry.followup(:size, Followup { disposition: :scrap }), 1),
+    (Entry.followup(:position, Followup { remarks: "Worn drill" }), 1),
     (Entry.method("Visual"), 0),
     (Entry.size(" "), 0),
   )
@@ -127,15 +127,15 @@ test "any one entry is something to clear, except a method or a blank reading" {
   expect places_to_clear(inspection.requirements[0]) == places
 }
 
-type Side = first | second
+type Which = first | second
 type Field = size | offset_x | offset_y
 
 // A step for two holes and two gauges, whose units may be millimeters or inches.
 type Step =
-  | type_in(place: Side, field: Field)
-  | choose(place: Side, use: GaugeUse, gauge: Side)
+  | type_in(place: Which, field: Field)
+  | choose(place: Which, side: Side, gauge: Which)
   | holes_in_inches(Bool)
-  | gauge_in_inches(Side, Bool)
+  | gauge_in_inches(Which, Bool)
 
 fn length_unit(is_inch: Bool) -> Unit {
   if is_inch { :inch } else { :millimeter }
@@ -146,36 +146,36 @@ fn two_holes(unit: Unit) -> Definition {
   Definition { ..note(1, places: 2), demand: :hole(Hole { ..hole, unit }) }
 }
 
-fn Inspection.shown_gauge(self, place: Side, use: GaugeUse) -> Text {
-  id = @requirements[0].features[Int(place)].gauge(use)
+fn Inspection.shown_gauge(self, place: Which, side: Side) -> Text {
+  id = @requirements[0].features[Int(place)].gauge(side)
   if @gauges.get(id)?.unit == @requirements[0].demand.unit() { id } else { "" }
 }
 
 test "a reading only ever has the gauge that showed as it was typed, or was then chosen there" (
   steps: List<Step>,
 ) {
-  var inspection = Inspection(), rightful = Map<(Side, GaugeUse), Text>()
-  for id in Side.all {
+  var inspection = Inspection(), rightful = Map<(Which, Side), Text>()
+  for id in Which.all {
     inspection.gauges[id.name] = Gauge { name: id.name, unit: :millimeter, uncertainty: 0.004 }
   }
 
   inspection.add(two_holes(:millimeter))
-  for use in GaugeUse.all { inspection.choose_gauge(1, 0, use, "first") }
+  for side in Side.all { inspection.choose_gauge(1, 0, side, "first") }
   for step in steps {
     match step {
       :type_in(place, field) => {
-        (use, entry) = match field {
-          :size => (GaugeUse.size, Entry.size("22.02"))
-          :offset_x => (GaugeUse.position, Entry.offset_x("0"))
-          :offset_y => (GaugeUse.position, Entry.offset_y("0"))
+        (side, entry) = match field {
+          :size => (Side.size, Entry.size("22.02"))
+          :offset_x => (Side.position, Entry.offset_x("0"))
+          :offset_y => (Side.position, Entry.offset_y("0"))
         }
 
-        rightful[(place, use)] = inspection.shown_gauge(place, use)
+        rightful[(place, side)] = inspection.shown_gauge(place, side)
         inspection.enter(1, Int(place), entry)
       }
-      :choose(place, use, gauge) => {
-        inspection.choose_gauge(1, Int(place), use, gauge.name)
-        if rightful.has((place, use)) { rightful[(place, use)] = gauge.name }
+      :choose(place, side, gauge) => {
+        inspection.choose_gauge(1, Int(place), side, gauge.name)
+        if rightful.has((place, side)) { rightful[(place, side)] = gauge.name }
       }
       :holes_in_inches(is_inch) => inspection.revise(1, two_holes(length_unit(is_inch)))
       :gauge_in_inches(id, is_inch) => if edit inspection.gauges.get(id.name) is some(gauge) {
@@ -183,9 +183,9 @@ test "a reading only ever has the gauge that showed as it was typed, or was then
       }
     }
 
-    for (place, use), id in rightful {
+    for (place, side), id in rightful {
       is_in_unit = inspection.gauges.get(id)?.unit == inspection.requirements[0].demand.unit()
-      expect inspection.shown_gauge(place, use) == if is_in_unit { id } else { "" }
+      expect inspection.shown_gauge(place, side) == if is_in_unit { id } else { "" }
     }
   }
 }

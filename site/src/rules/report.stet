@@ -1,9 +1,9 @@
 // Gathers an inspection's results, separates them by verdict, and draws the conclusion.
+import ./aspect { Aspect }
 import ./attempt { Attempt, Standing, stands }
 import ./feature { Followup }
 import ./finding {
-  Aspect, Finding, aspects_of, checks, has_own_figures, has_own_standing, is_clear_pass,
-  verdict_due,
+  Finding, aspects_of, checks, has_own_figures, has_own_standing, is_clear_pass, verdict_due,
 }
 import ./gauge { Gauges }
 import ./inspection { Inspection }
@@ -72,7 +72,7 @@ pub fn outcomes_at(requirement: Requirement, place: Size, gauges: Gauges) -> Lis
     attempt: feature.current_attempt(),
     finding: check.finding,
     standing: check.standing,
-    followup: feature.followup_for(check.aspect),
+    followup: feature.followup_for(check.aspect.side),
   })
 }
 

@@ -1,7 +1,8 @@
 // Puts a result into words, so that a reader can check its arithmetic.
 import ./amount { Exact, places_in }
+import ./aspect { Aspect }
 import ./attempt { Standing }
-import ./finding { Aspect, Finding, Gap, PositionFinding, SizeFinding }
+import ./finding { Finding, Gap, PositionFinding, SizeFinding }
 import ./limits { Limits }
 import ./position { is_within }
 import ./report { Outcome, with_verdict }

@@ -66,12 +66,7 @@ view FollowupFields(ordinal: Int, failure: Outcome) {
   live followup = failure.followup
 
   fn save(changed: Followup) {
-    entry: Entry = if failure.aspect == :position {
-      :position_followup(changed)
-    } else {
-      :followup(changed)
-    }
-
+    entry = Entry.followup(failure.aspect.side, changed)
     desk.change(it => it.enter(failure.number, failure.place, entry))
   }
 

@@ -41,53 +41,24 @@ pub view FeatureSection(
     for check in checks(demand, feature, desk.inspection.gauges) key check.aspect {
       <div class="check" data-verdict={check.verdict()}>
         <div class="fields">
-          match (check.aspect, demand.unit()) {
-            (_, none) => <NoteFields name={@name} feature={feature} on.enter={enter(value)}/>
-            (:position, some(unit)) => {
-              <Reading
-                name={@name}
-                label="X offset"
-                unit={unit}
-                typed={feature.offset_x}
-                on.type={enter(:offset_x(value))}
-              />
-              <Reading
-                name={@name}
-                label="Y offset"
-                unit={unit}
-                typed={feature.offset_y}
-                on.type={enter(:offset_y(value))}
-              />
-              <GaugeChoice
-                name={@name}
-                label="Position gauge"
-                unit={unit}
-                chosen={feature.position_gauge}
-                number={number}
-                place={place}
-                use={:position}
-              />
-            }
-            (aspect, some(unit)) => {
-              label = if aspect == :size { "Diameter" } else { "Reading" }
-              <Reading
-                name={@name}
-                label={label}
-                unit={unit}
-                typed={feature.size}
-                is_refused={check.finding is :missing(:negative)}
-                on.type={enter(:size(value))}
-              />
-              <GaugeChoice
-                name={@name}
-                label="Gauge"
-                unit={unit}
-                chosen={feature.size_gauge}
-                number={number}
-                place={place}
-                use={:size}
-              />
-            }
+          if demand.unit() is some(unit) {
+            <Readings
+              name={@name}
+              unit={unit}
+              check={check}
+              feature={feature}
+              on.enter={enter(value)}
+            />
+            <GaugeChoice
+              name={@name}
+              unit={unit}
+              chosen={feature.gauge(check.aspect.side)}
+              number={number}
+              place={place}
+              side={check.aspect.side}
+            />
+          } else {
+            <NoteFields name={@name} feature={feature} on.enter={enter(value)}/>
           }
         </div>
         <Judgment check={check}/>
@@ -134,6 +105,35 @@ view Judgment(check: Check) {
       }
     </p>
   </div>
+}
+
+view Readings(name: Str, unit: Unit, check: Check, feature: Feature, on.enter: Entry) {
+  match check.aspect.side {
+    :size => <Reading
+      name={name}
+      label={if check.aspect == :size { "Diameter" } else { "Reading" }}
+      unit={unit}
+      typed={feature.size}
+      is_refused={check.finding is :missing(:negative)}
+      on.type={on.enter(:size(value))}
+    />
+    :position => {
+      <Reading
+        name={name}
+        label="X offset"
+        unit={unit}
+        typed={feature.offset_x}
+        on.type={on.enter(:offset_x(value))}
+      />
+      <Reading
+        name={name}
+        label="Y offset"
+        unit={unit}
+        typed={feature.offset_y}
+        on.type={on.enter(:offset_y(value))}
+      />
+    }
+  }
 }
 
 view Reading(

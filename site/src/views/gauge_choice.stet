@@ -2,29 +2,26 @@
 import icons { Icon }
 import ../desk
 import ../rules/amount { Unit }
+import ../rules/aspect { Side }
 import ../rules/drafts { GaugeDraft }
-import ../rules/feature { GaugeUse }
 import ../rules/filling { Filled }
 import ../rules/gauge { gauge_in }
 import ./gauge_form { GaugeForm }
 
-pub view GaugeChoice(
-  name: Str,
-  label: Str,
-  unit: Unit,
-  chosen: Text,
-  number: Int,
-  place: Size,
-  use: GaugeUse,
-) {
+table label(side: Side) -> Str {
+  :size     => "Gauge"
+  :position => "Position gauge"
+}
+
+pub view GaugeChoice(name: Str, unit: Unit, chosen: Text, number: Int, place: Size, side: Side) {
   var is_adding = false
   var filled = Filled {}
   live gauges = desk.inspection.gauges
   live shown: Text = if gauge_in(unit, chosen, @gauges) is none { "" } else { chosen }
-  live list_id: HtmlName = "gauge-{use.name}-{place}"
+  live list_id: HtmlName = "gauge-{side.name}-{place}"
 
   fn choose(id: Str) {
-    desk.change(it => @filled = it.choose_gauge(number, place, use, id, earlier: @filled))
+    desk.change(it => @filled = it.choose_gauge(number, place, side, id, earlier: @filled))
     settle_if_left()
   }
 
@@ -37,10 +34,10 @@ pub view GaugeChoice(
 
   if @gauges.any((_, gauge) => gauge.unit == unit) {
     <label class="whole">
-      {label}
+      {label(side)}
       <select
         id={@list_id}
-        aria-label="{name}: {label}"
+        aria-label="{name}: {label(side)}"
         value={@shown}
         on.change={choose(value)}
         on.blur={settle_if_left()}
