@@ -29,14 +29,6 @@ pub live listed = shelf.all
   .map((id, it) => Listed { id, part: it.part, copy_number: it.copy_number })
   .filter(it => it.id != example_id)
 
-// Until this is true, nothing here has come from an earlier visit.
-pub var has_read_storage = false
-
-task notice_storage {
-  await until not shelf.is_loading and not shelf.is_unavailable
-  @has_read_storage = true
-}
-
 pub fn change<E>(make_change: fn(edit Inspection) fails E) fails E {
   var changed = @inspection
   make_change(edit changed)

@@ -3,6 +3,7 @@
 import storage
 import widgets/toasts
 import ./desk
+import ./shelf
 
 pub const picture_types = ["image/png", "image/jpeg", "image/webp"]
 
@@ -27,14 +28,27 @@ pub StoredPictures is Pictures {
 
 pub var picture: File? = none
 var was_missing = false
-var times_attached = 0
 
-live other_tabs = storage.watch("drawing/", on.outside_change: @times_attached += 1)
+// Whether storage has been read, or any tab has tried to change a picture. Until then, none can
+// have been stored.
+var has_used_storage = false
+
+live other_tabs = storage.watch("drawing/", on.outside_change: note_change())
 
 pub live has_picture = @picture is not none or desk.inspection.has_example_drawing
 
+task notice_storage {
+  await until not shelf.is_loading and not shelf.is_unavailable
+  @has_used_storage = true
+}
+
+fn note_change() {
+  @has_used_storage = true
+  load.restart()
+}
+
 task load {
-  restart on desk.open_id, @times_attached
+  restart on desk.open_id
 
   (@picture, @was_missing) = (none, false)
   match await Pictures.find(key_for(desk.open_id)) {
@@ -54,34 +68,36 @@ pub fn find_picture() -> Pictures.find {
 
 // The picture was missing when it was last looked for, or this browser has had no storage to keep
 // one in.
-fn is_known_to_have_none() -> Bool {
-  @was_missing or (not desk.has_read_storage and @times_attached == 0)
-}
+fn is_known_to_have_none() -> Bool { @was_missing or not @has_used_storage }
 
 fn key_for(inspection_id: Str) -> Text { "drawing/{inspection_id}" }
 
-// Gives an inspection a picture, or takes its picture away if `file` is none.
-pub action attach(inspection_id: Text, file: File?) {
+pub fn attach(inspection_id: Str, file: File) { change(key_for(inspection_id), file) }
+
+pub fn remove(inspection_id: Str) { change(key_for(inspection_id), none) }
+
+// Attaching and removing share a queue, so that neither overtakes the other.
+action change(key: Text, file: File?) {
   queue if running
 
-  if file is some(chosen) and not picture_types.has(Files.content_type(chosen)) {
-    return toasts.show("The drawing has to be a PNG, JPEG or WebP picture.", kind: :error)
-  }
-
-  stored_as = key_for(inspection_id)
-  if file is not none and await Storage.get_file(stored_as) is not :missing {
-    detail = "The picture that's there now will be lost. The balloons stay where they are."
-    if not await desk.confirm_loss("Replace the drawing?", detail, "Replace", decline: "Keep") {
-      return
-    }
-  }
-
-  if not await store(stored_as, file) {
+  if file is some(chosen) and not await may_store(key, chosen) { return }
+  if not await store(key, file) {
     toasts.show("This browser couldn't save the picture.", kind: :error)
   }
 
-  @times_attached += 1
+  note_change()
 }
 
-// This is public only for the claim in app.stet. Call `attach` instead.
+fn may_store(key: Str, file: File) -> Bool {
+  if not picture_types.has(Files.content_type(file)) {
+    toasts.show("The drawing has to be a PNG, JPEG or WebP picture.", kind: :error)
+    return false
+  }
+
+  if await Storage.get_file(key) is :missing { return true }
+  detail = "The picture that's there now will be lost. The balloons stay where they are."
+  await desk.confirm_loss("Replace the drawing?", detail, "Replace", decline: "Keep")
+}
+
+// This is public only for the claim in app.stet. Call `attach` or `remove` instead.
 pub fn store(key: Str, file: File?) -> Bool { await Storage.set_file(key, file) }

@@ -63,6 +63,6 @@ action ask_to_delete(id: Text) {
   detail = "All that you've entered for “{desk.inspection.part.title()}” will be lost."
   if await desk.confirm_loss(question, detail, accept) {
     desk.delete(id)
-    drawing.attach(id, none)
+    drawing.remove(id)
   }
 }
