@@ -5,6 +5,7 @@ import page
 import storage
 import widgets/toasts
 import ./rules/inspection { Inspection }
+import ./rules/wording
 
 // Where saving has got to. Only the task `write` moves it on.
 type State =
@@ -154,7 +155,7 @@ fn give_way() {
     notice = if change.now is some(mine) {
       number = keep_apart(mine)
       deed = if theirs is none { "deleted" } else { "saved" }
-      "Another tab has {deed} “{mine.part.title()}”, so the changes that this one couldn't save are kept under Inspections, as “{copy_label(number)}”."
+      "Another tab has {deed} “{mine.part.title()}”, so the changes that this one couldn't save are kept under Inspections, as “{wording.copy_label(number)}”."
     } else {
       "Another tab has saved an inspection that this one failed to delete, so it stays."
     }
@@ -171,5 +172,3 @@ fn keep_apart(take version: Inspection) -> Int {
   put(page.uuid(), version)
   number
 }
-
-pub fn copy_label(number: Int) -> Text { "Recovered copy {number}" }

@@ -200,3 +200,5 @@ table counted_as(verdict: Verdict) -> Str {
   :failed    => "failed"
   :open      => "not measured"
 }
+
+pub fn copy_label(number: Int) -> Text { "Recovered copy {number}" }

@@ -1,7 +1,8 @@
-// The small marks that every screen uses: verdicts, balloons and a drawing's callouts.
+// The small marks that the screens share: verdicts, recovered copies, balloons and callouts.
 import icons { Icon }
 import ../rules/demand { Demand, Hole }
 import ../rules/verdict { Verdict }
+import ../rules/wording
 
 // Each verdict has its own shape, so that none depends on color.
 pub view VerdictIcon(verdict: Verdict) {
@@ -17,6 +18,10 @@ pub view VerdictBadge(verdict: Verdict) {
   <span class="verdict" data-verdict={verdict}>
     <VerdictIcon verdict={verdict}/>{verdict.label}
   </span>
+}
+
+pub view CopyBadge(number: Int) {
+  <span class="badge warning">{wording.copy_label(number)}</span>
 }
 
 pub view Balloon(number: Int, verdict: Verdict) {

@@ -6,8 +6,8 @@ import ../desk
 import ../drawing
 import ../navigation
 import ../rules/inspection { Inspection }
-import ../shelf
 import ../transfer
+import ./marks { CopyBadge }
 
 pub view Masthead() {
   <header class="masthead screen-only">
@@ -18,7 +18,7 @@ pub view Masthead() {
         <menus.RadioItem checked={it.id == desk.open_id} on.click={desk.open(it.id)}>
           // This comes first, since a narrow menu cuts off the end.
           if it.copy_number is some(number) {
-            <span class="badge warning">{shelf.copy_label(number)}</span> " "
+            <CopyBadge number={number}/> " "
           }
           "{it.part.title()} " <small class="muted">{it.part.identity()}</small>
         </menus.RadioItem>

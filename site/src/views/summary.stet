@@ -2,8 +2,7 @@
 import ../desk
 import ../rules/report { with_verdict }
 import ../rules/verdict { Verdict }
-import ../shelf
-import ./marks { VerdictIcon }
+import ./marks { CopyBadge, VerdictIcon }
 
 pub view Summary() {
   <div class="summary screen-only">
@@ -13,7 +12,7 @@ pub view Summary() {
     </hgroup>
     if desk.is_example { <span class="badge primary">"An example to try"</span> }
     if desk.inspection.copy_number is some(number) {
-      <span class="badge warning">{shelf.copy_label(number)}</span>
+      <CopyBadge number={number}/>
     }
     <dl class="tally">
       for verdict in Verdict.all {
