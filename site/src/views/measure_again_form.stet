@@ -1,13 +1,14 @@
 // The dialog that closes a place's current attempt, and opens the next.
 import locale
 import time
-import widgets/dialog
 import ../desk
 import ../navigation
 import ../rules/attempt { Closing, Why, hindrances }
 import ../rules/demand { Demand }
+import ../rules/drafts { Mistake }
 import ../rules/feature { Feature }
 import ../rules/wording
+import ./form_dialog { FormDialog, since_opened }
 
 table meaning(why: Why) -> Str {
   :reworked  => "The part was changed."
@@ -22,29 +23,21 @@ pub view MeasureAgainForm(
   feature: Feature,
   on.close,
 ) {
-  // All that decides which attempt is closed, and what it keeps.
-  live shown = (copy name, copy demand, copy feature, copy desk.inspection.gauges)
-  var opened_with = @shown
   var why: Why? = none
   var remark = ""
-  var advice = ""
+
+  // This is all that decides which attempt is closed, and what it keeps.
+  live watch = since_opened(
+    (copy name, copy demand, copy feature, copy desk.inspection.gauges),
+    "Another tab has changed this place or a gauge. Press Cancel, and look at it again.",
+  )
 
   fn confirm() {
-    if @shown != @opened_with {
-      @advice = "Another tab has changed this place or a gauge. Press Cancel, and look at it again."
-      return
-    }
-
-    chosen = @why else {
-      @advice = "Say whether the part was reworked, or is only being rechecked."
-      return
-    }
-
+    @watch.refuse_if_changed()
+    chosen = @why
+      else fail Mistake { advice: "Say whether the part was reworked, or is only being rechecked." }
     unjudged = hindrances(demand, feature, desk.inspection.gauges, chosen)
-    if not unjudged.is_empty() {
-      @advice = wording.recheck_refusal(unjudged)
-      return
-    }
+    if not unjudged.is_empty() { fail Mistake { advice: wording.recheck_refusal(unjudged) } }
 
     now = Clock.now()
     date = locale.local_date(now) else time.date(now)
@@ -57,37 +50,35 @@ pub view MeasureAgainForm(
     navigation.focus_reading("#place-{place} {start}", 0)
   }
 
-  <dialog.AlertDialog aria-label="Measure again" on.close={on.close()}>
-    <form on.submit={confirm()} on.input={@advice = ""}>
-      <h2>"Measure again: {name}"</h2>
-      <p>
-        "Attempt {feature.current_attempt()} will be closed and kept as it is, and the next one starts blank. This can't be undone."
-      </p>
-      <fieldset>
-        <legend>"Why is it being measured again?"</legend>
-        for choice in Why.all {
-          <label>
-            <input
-              type="radio"
-              name="why"
-              aria-label={choice.label}
-              aria-describedby="meaning-{choice.name}"
-              checked={@why == some(choice)}
-              on.change={@why = choice}
-            />
-            <span>
-              <strong>"{choice.label}. "</strong>
-              <span id="meaning-{choice.name}">{meaning(choice)}</span>
-            </span>
-          </label>
-        }
-      </fieldset>
-      <label>"Remark"<input autocomplete="off" placeholder="Optional" value={edit @remark}/></label>
-      if not @advice.is_empty() { <p class="alert danger" role="alert">{@advice}</p> }
-      <footer>
-        <button type="button" on.click={on.close()}>"Cancel"</button>
-        <button class="primary">"Close this attempt"</button>
-      </footer>
-    </form>
-  </dialog.AlertDialog>
+  <FormDialog
+    label="Measure again"
+    title="Measure again: {name}"
+    submit_label="Close this attempt"
+    submit={confirm}
+    on.close={on.close()}
+  >
+    <p>
+      "Attempt {feature.current_attempt()} will be closed and kept as it is, and the next one starts blank. This can't be undone."
+    </p>
+    <fieldset>
+      <legend>"Why is it being measured again?"</legend>
+      for choice in Why.all {
+        <label>
+          <input
+            type="radio"
+            name="why"
+            aria-label={choice.label}
+            aria-describedby="meaning-{choice.name}"
+            checked={@why == some(choice)}
+            on.change={@why = choice}
+          />
+          <span>
+            <strong>"{choice.label}. "</strong>
+            <span id="meaning-{choice.name}">{meaning(choice)}</span>
+          </span>
+        </label>
+      }
+    </fieldset>
+    <label>"Remark"<input autocomplete="off" placeholder="Optional" value={edit @remark}/></label>
+  </FormDialog>
 }

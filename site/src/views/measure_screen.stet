@@ -7,7 +7,7 @@ import ../rules/report { outcomes_of, overall }
 import ../rules/requirement { Requirement }
 import ./feature_section { FeatureSection }
 import ./marks { Balloon, Callout }
-import ./requirement_form { RequirementForm }
+import ./requirement_form { ChangeRequirementForm }
 import ./requirement_list { RequirementList }
 
 pub view MeasureScreen() {
@@ -85,9 +85,9 @@ view EditButton(requirement: Requirement) {
 
   <button on.click={@is_editing = true}><Icon name={icons.pencil}/>"Edit"</button>
   if @is_editing {
-    <RequirementForm
+    <ChangeRequirementForm
       key={requirement.number}
-      existing={copy requirement}
+      requirement={requirement}
       on.close={@is_editing = false}
     />
   }

@@ -1,62 +1,74 @@
-// The dialog for adding a requirement, or for changing or removing one.
-import widgets/dialog
+// The dialogs for adding a requirement, and for changing or removing one.
 import widgets/toasts
 import ../desk
 import ../navigation
 import ../rules/amount { Unit }
-import ../rules/drafts { Kind, RequirementDraft }
+import ../rules/drafts { Kind, Mistake, RequirementDraft }
 import ../rules/inspection { Definition, KindIsFixed, NumberTaken }
 import ../rules/requirement { Places, Requirement }
 import ../rules/revising { answers_lost, entered_beyond, may_become }
 import ../rules/tolerance { Tolerance }
+import ./form_dialog { FormDialog, RemoveButton, since_opened }
 
-const kind_is_fixed =
-  "This requirement has closed attempts, so it can't change between dimension, hole and note."
+const kind_is_fixed = Mistake {
+  advice: "This requirement has closed attempts, so it can't change between dimension, hole and note.",
+}
 
-pub view RequirementForm(existing: Requirement? = none, on.close) {
-  live saved = existing.map(it => RequirementDraft.from(it))
-  var opened_with = @saved
-  var draft = @saved else blank_draft()
-  var advice = ""
+fn number_is_taken(number: Int) -> Mistake {
+  Mistake { advice: "There's already a requirement {number}." }
+}
 
-  fn save() {
-    if @saved != @opened_with {
-      @advice = "Another tab has changed this requirement. Press Cancel, and open it again."
-      return
-    }
+fn announce_saved(number: Int) { toasts.show("Saved requirement {number}.", kind: :success) }
 
-    definition = @draft.definition() catch mistake {
-      @advice = mistake.advice
-      return
-    }
+pub view NewRequirementForm(on.close) {
+  var draft = RequirementDraft {
+    number: "{desk.inspection.next_number()}",
+    unit: desk.inspection.length_unit(),
+  }
+
+  fn add() {
+    definition = @draft.definition()
+    desk.change(it => it.add(definition)) catch _ { fail number_is_taken(definition.number) }
+    announce_saved(definition.number)
+    on.close()
+  }
+
+  <FormDialog label="Requirement" title="New requirement" submit={add} on.close={on.close()}>
+    <Fields draft={edit @draft}/>
+  </FormDialog>
+}
+
+pub view ChangeRequirementForm(requirement: Requirement, on.close) {
+  var draft = RequirementDraft.from(requirement)
+
+  // Another tab may enter readings, so this is only what the form's fields show.
+  live watch = since_opened(
+    RequirementDraft.from(requirement),
+    "Another tab has changed this requirement. Press Cancel, and open it again.",
+  )
+
+  fn revise() {
+    @watch.refuse_if_changed()
+    definition = @draft.definition()
 
     // This comes first, so that nobody is asked to give up places for a change that's refused.
-    if existing is some(before) and not may_become(before, definition.demand) {
-      @advice = kind_is_fixed
-      return
-    }
-
-    if existing is some(before) and not await may_drop_places(before, definition.places) { return }
-    if existing is some(before) and not await may_take_back(before, definition) { return }
-    desk.change(it => if existing is some(before) {
-      it.revise(before.number, definition)
-    } else {
-      it.add(definition)
-    }) catch refusal {
-      @advice = match refusal {
-        NumberTaken(_) => "There's already a requirement {definition.number}."
-        KindIsFixed(_) => kind_is_fixed
+    if not may_become(requirement, definition.demand) { fail kind_is_fixed }
+    if not await may_drop_places(requirement, definition.places) { return }
+    if not await may_take_back(requirement, definition) { return }
+    desk.change(it => it.revise(requirement.number, definition)) catch refusal {
+      match refusal {
+        NumberTaken(_) => fail number_is_taken(definition.number)
+        KindIsFixed(_) => fail kind_is_fixed
       }
-
-      return
     }
 
-    toasts.show("Saved requirement {definition.number}.", kind: :success)
-    if existing is not none { navigation.measure(definition.number) }
+    announce_saved(definition.number)
+    navigation.measure(definition.number)
     await on.close()
   }
 
-  fn remove(number: Int) {
+  fn remove() {
+    number = requirement.number
     detail = "Its measurements will be removed too."
     if await desk.confirm_loss("Remove requirement {number}?", detail, "Remove it") {
       desk.change(it => it.remove(number))
@@ -64,31 +76,15 @@ pub view RequirementForm(existing: Requirement? = none, on.close) {
     }
   }
 
-  <dialog.AlertDialog aria-label="Requirement" on.close={on.close()}>
-    <form on.submit={await save()} on.input={@advice = ""}>
-      <h2>
-        if existing is none { "New requirement" } else { "Change this requirement" }
-      </h2>
-      <Fields draft={edit @draft}/>
-      if not @advice.is_empty() { <p class="alert danger" role="alert">{@advice}</p> }
-      <footer>
-        if existing is some(before) {
-          <button type="button" class="ghost danger apart" on.click={await remove(before.number)}>
-            "Remove"
-          </button>
-        }
-        <button type="button" on.click={on.close()}>"Cancel"</button>
-        <button class="primary">"Save"</button>
-      </footer>
-    </form>
-  </dialog.AlertDialog>
-}
-
-fn blank_draft() -> RequirementDraft {
-  RequirementDraft {
-    number: "{desk.inspection.next_number()}",
-    unit: desk.inspection.length_unit(),
-  }
+  <FormDialog
+    label="Requirement"
+    title="Change this requirement"
+    submit={revise}
+    on.close={on.close()}
+  >
+    <Fields draft={edit @draft}/>
+    view other_button() { <RemoveButton on.click={await remove()}/> }
+  </FormDialog>
 }
 
 // This is public only for the claim in app.stet.

@@ -3,7 +3,7 @@ import icons { Icon }
 import ../desk
 import ../navigation
 import ./drawing_panel { DrawingPanel }
-import ./requirement_form { RequirementForm }
+import ./requirement_form { NewRequirementForm }
 import ./requirement_list { RequirementList }
 
 pub view RequirementsScreen() {
@@ -33,7 +33,7 @@ view Requirements() {
     }
     <RequirementList on.pick={navigation.measure(value)}/>
   </section>
-  if @is_adding { <RequirementForm on.close={@is_adding = false}/> }
+  if @is_adding { <NewRequirementForm on.close={@is_adding = false}/> }
 }
 
 view TitleBlock() {

@@ -1,7 +1,8 @@
 // The button that sets a closed attempt aside, or takes that back, and the dialog that asks why.
-import widgets/dialog
 import ../desk
 import ../rules/attempt { Attempt, Reason }
+import ../rules/drafts { Mistake }
+import ./form_dialog { FormDialog, since_opened }
 
 // `name` is the place's, and `at` counts its closed attempts from 0.
 pub view SetAsideButton(name: Str, number: Int, place: Size, at: Size, attempt: Attempt) {
@@ -29,37 +30,32 @@ pub view SetAsideButton(name: Str, number: Int, place: Size, at: Size, attempt: 
 }
 
 view ReasonForm(ordinal: Int, attempt: Attempt, on.give: Reason, on.close) {
-  var opened_with = attempt
   var typed = ""
-  var advice = ""
+
+  // Another tab may go on with the current attempt, so this is only the closed one.
+  live watch = since_opened(
+    attempt,
+    "Another tab has changed this attempt. Press Cancel, and look at it again.",
+  )
 
   fn confirm() {
-    if attempt != @opened_with {
-      @advice = "Another tab has changed this attempt. Press Cancel, and look at it again."
-      return
-    }
-
-    reason = Reason.of(@typed.trim()) else {
-      @advice = "Say what was wrong with this measurement."
-      return
-    }
-
+    @watch.refuse_if_changed()
+    reason = Reason.of(@typed.trim())
+      else fail Mistake { advice: "Say what was wrong with this measurement." }
     on.give(reason)
     on.close()
   }
 
-  <dialog.AlertDialog aria-label="Set an attempt aside" on.close={on.close()}>
-    <form on.submit={confirm()} on.input={@advice = ""}>
-      <h2>"Set attempt {ordinal} aside"</h2>
-      <p>
-        "This is for an attempt that was measured wrongly. It stays in the report with your reason, but its failures no longer stand."
-      </p>
-      <label>"Reason"<input autofocus autocomplete="off" value={edit @typed}/></label>
-      if not @advice.is_empty() { <p class="alert danger" role="alert">{@advice}</p> }
-      <footer>
-        <button type="button" on.click={on.close()}>"Cancel"</button>
-        <button class="primary">"Set it aside"</button>
-      </footer>
-    </form>
-  </dialog.AlertDialog>
+  <FormDialog
+    label="Set an attempt aside"
+    title="Set attempt {ordinal} aside"
+    submit_label="Set it aside"
+    submit={confirm}
+    on.close={on.close()}
+  >
+    <p>
+      "This is for an attempt that was measured wrongly. It stays in the report with your reason, but its failures no longer stand."
+    </p>
+    <label>"Reason"<input autofocus autocomplete="off" value={edit @typed}/></label>
+  </FormDialog>
 }
