@@ -1,5 +1,4 @@
 // Where in the page the inspector is.
-import browser
 import ./desk
 import ./rules/requirement { Requirement }
 
@@ -21,21 +20,9 @@ pub live requirement: Requirement? = match desk.inspection.requirement(@chosen_n
 
 pub fn show(next: Screen) { @screen = next }
 
+pub fn show_requirement(number: Int) { (@screen, @chosen_number) = (:measure, number) }
+
 pub fn measure(number: Int) {
-  (@screen, @chosen_number) = (:measure, number)
+  show_requirement(number)
   Window.focus("measuring")
-}
-
-pub fn measure_place(number: Int, place: Int) {
-  (@screen, @chosen_number) = (:measure, number)
-  focus_reading("#place-{place} input", 0)
-}
-
-// Selects what's in the field, as Tab does, so that a new reading isn't added to the old.
-pub action focus_reading(selector: Text, index: Int) {
-  restart if running
-
-  Window.focus_match(selector, index)
-  await next_draw()
-  if document.active_element?.as<HTMLInputElement>() is some(field) { field.select() }
 }

@@ -1,8 +1,8 @@
 // The part of the report that has every closed attempt.
-import ../navigation
 import ../rules/report { History }
 import ../rules/wording
 import ./closed_attempt { ClosedAttempt }
+import ./feature_section { go_to_place }
 
 pub view EarlierAttempts(history: History) {
   History { number, title, is_hole, place, places, attempts } = history
@@ -10,7 +10,7 @@ pub view EarlierAttempts(history: History) {
   <section class="history">
     <header>
       <h4>{wording.place_name(title, is_hole, place, places)}</h4>
-      <button class="link" on.click={navigation.measure_place(number, place)}>
+      <button class="link" on.click={go_to_place(number, place)}>
         "No. {wording.place_number(number, place, places)}"
       </button>
     </header>

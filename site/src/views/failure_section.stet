@@ -1,10 +1,10 @@
 // One failure in the report, with all that an engineer needs to decide what to do about it.
 import ../desk
-import ../navigation
 import ../rules/feature { Disposition, Entry, Followup }
 import ../rules/finding { Finding }
 import ../rules/report { Outcome }
 import ../rules/wording
+import ./feature_section { go_to_place }
 import ./marks { Callout }
 import ./plots { Plot }
 
@@ -15,7 +15,7 @@ pub view FailureSection(ordinal: Int, failure: Outcome) {
   <section class="failure" data-verdict="failed">
     <header>
       <h4>"Failure {ordinal}: {wording.subject(failure)}"</h4>
-      <button class="link" on.click={navigation.measure_place(failure.number, failure.place)}>
+      <button class="link" on.click={go_to_place(failure.number, failure.place)}>
         "No. {wording.reference(failure)}"
       </button>
     </header>

@@ -1,4 +1,5 @@
-// The fields for one feature, and the verdict on what's in them.
+// The fields for one feature, the verdict on what's in them, and where the focus goes among them.
+import browser
 import icons { Icon }
 import ../desk
 import ../navigation
@@ -80,6 +81,7 @@ pub view FeatureSection(
       name={wording.place_name(title, demand is :hole(_), place, places)}
       demand={demand}
       feature={feature}
+      on.new_attempt={focus_place(place, :after_closing)}
       on.close={@is_closing = false}
     />
   }
@@ -164,13 +166,6 @@ view Reading(
   </label>
 }
 
-// Digital gauges type a reading and then Enter, so Enter goes straight to the next reading.
-fn focus_next_reading() {
-  stops = Window.find(".enter-stop", "")
-  at = stops.find_where(((_, has_focus)) => has_focus) else return
-  if at + 1 < stops.size { navigation.focus_reading(".enter-stop", at + 1) }
-}
-
 view NoteFields(name: Str, feature: Feature, on.enter: Entry) {
   <div class="segmented whole" role="group" aria-label="{name}: Answer" tabindex="-1">
     for answer in Answer.all {
@@ -193,4 +188,43 @@ view NoteFields(name: Str, feature: Feature, on.enter: Entry) {
       on.input={on.enter(:method(value))}
     />
   </label>
+}
+
+// Why the focus is sent to a place.
+pub type Arrival = from_report | after_closing | after_clearing
+
+// A note has no reading to start at, and an Enter too many would press its first control, which is
+// "Conforms". So the focus goes to something that Enter doesn't press.
+table start_of_note(arrival: Arrival) -> Str {
+  :from_report    => ".fields input"
+  :after_closing  => ".current"
+  :after_clearing => ".fields [role=group]"
+}
+
+// Puts the focus on the first reading at one of the places of the requirement that's showing.
+pub fn focus_place(place: Int, arrival: Arrival) {
+  is_note = navigation.requirement?.demand is some(:note)
+  focus_field("#place-{place} {if is_note { start_of_note(arrival) } else { ".fields input" }}", 0)
+}
+
+// Follows a link in the report.
+pub fn go_to_place(number: Int, place: Int) {
+  navigation.show_requirement(number)
+  focus_place(place, :from_report)
+}
+
+// Digital gauges type a reading and then Enter, so Enter goes straight to the next reading.
+fn focus_next_reading() {
+  stops = Window.find(".enter-stop", "")
+  at = stops.find_where(((_, has_focus)) => has_focus) else return
+  if at + 1 < stops.size { focus_field(".enter-stop", at + 1) }
+}
+
+// Selects what's in the field, as Tab does, so that a new reading isn't added to the old.
+action focus_field(selector: Text, index: Int) {
+  restart if running
+
+  Window.focus_match(selector, index)
+  await next_draw()
+  if document.active_element?.as<HTMLInputElement>() is some(field) { field.select() }
 }

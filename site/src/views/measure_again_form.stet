@@ -2,7 +2,6 @@
 import locale
 import time
 import ../desk
-import ../navigation
 import ../rules/attempt { Closing, Why, hindrances }
 import ../rules/demand { Demand }
 import ../rules/drafts { Mistake }
@@ -21,6 +20,7 @@ pub view MeasureAgainForm(
   name: Text,
   demand: Demand,
   feature: Feature,
+  on.new_attempt,
   on.close,
 ) {
   var why: Why? = none
@@ -44,10 +44,7 @@ pub view MeasureAgainForm(
     closing = Closing { why: chosen, remark: @remark.trim(), date }
     desk.change(it => it.measure_again(number, place, closing))
     on.close()
-
-    // A note's first control is "Conforms", which an Enter too many would press.
-    start = if demand is :note { ".current" } else { ".fields input" }
-    navigation.focus_reading("#place-{place} {start}", 0)
+    on.new_attempt()
   }
 
   <FormDialog

@@ -5,7 +5,7 @@ import ../navigation
 import ../rules/clearing { places_to_clear }
 import ../rules/report { outcomes_of, overall }
 import ../rules/requirement { Requirement }
-import ./feature_section { FeatureSection }
+import ./feature_section { FeatureSection, focus_place }
 import ./marks { Balloon, Callout }
 import ./requirement_form { ChangeRequirementForm }
 import ./requirement_list { RequirementList }
@@ -70,9 +70,7 @@ view ClearButton(requirement: Requirement) {
 
     if not await desk.confirm_loss(question, detail, "Clear them", decline: "Keep") { return }
     desk.change(it => it.clear(number))
-
-    // For a note this is the group of answers, since an Enter too many would press "Conforms".
-    navigation.focus_reading("#place-0 .fields :is([role=group], input)", 0)
+    focus_place(0, :after_clearing)
   }
 
   if @places > 0 {

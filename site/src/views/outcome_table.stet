@@ -1,10 +1,10 @@
 // A table of the results that share a verdict.
 import fields
 import extra/data_table
-import ../navigation
 import ../rules/report { Outcome }
 import ../rules/verdict { Verdict }
 import ../rules/wording
+import ./feature_section { go_to_place }
 
 data OutcomeRow {
   number: Int,
@@ -66,7 +66,7 @@ pub view OutcomeTable(label: Str, verdict: Verdict, outcomes: List<Outcome>) {
         "reference" => <button
           class="link"
           aria-label="{row.reference} {row.subject}"
-          on.click={navigation.measure_place(row.number, row.place)}
+          on.click={go_to_place(row.number, row.place)}
         >
           {row.reference}
         </button>
