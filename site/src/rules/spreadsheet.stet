@@ -61,16 +61,16 @@ fn write_closed(edit writer: csv.Writer, current: Outcome, ordinal: Int, attempt
 
   for kept in attempt.results {
     figures = attempt_wording.figures(attempt, kept)
-    offsets = if figures.offsets.is_empty() { "" } else { " Its offsets are {figures.offsets}." }
+    reason = figures.offsets.map(it => wording.with_offsets(figures.reason, it)) else figures.reason
     writer.write_row([
       "{current.number}",
       "{current.place + 1}",
       wording.subject(Outcome { ..current, aspect: kept.aspect }),
       kept.finding.verdict().label,
       figures.allowed,
-      figures.found,
-      figures.checked_with,
-      "{figures.reason}{offsets}",
+      figures.found else wording.dash,
+      figures.checked_with else wording.dash,
+      reason,
       "{ordinal}",
       status,
       remarks.join(" · "),

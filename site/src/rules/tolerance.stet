@@ -97,11 +97,8 @@ pub fn Tolerance.callout(self, unit: Unit) -> Text {
 }
 
 pub fn Tolerance.callout_with_unit(self, unit: Unit) -> Text {
-  match @limits {
-    :between(_) => "{@callout(unit)} {unit.label}"
-    :at_most(high) => "{@symbol.sign}{unit.show(high)} max"
-    :at_least(low) => "{@symbol.sign}{unit.show(low)} min"
-  }
+  if @limits is :between(_) { return "{@callout(unit)} {unit.label}" }
+  "{@symbol.sign}{limits_with_unit(@limits, unit)}"
 }
 
 fn deviations(span: Span, nominal: Amount, unit: Unit) -> Text {
@@ -112,10 +109,18 @@ fn deviations(span: Span, nominal: Amount, unit: Unit) -> Text {
   "{upper_sign}{unit.digits(upper.abs())}/{lower_sign}{unit.digits(lower.abs())}"
 }
 
-pub fn limits_text(limits: Limits, unit: Unit) -> Text {
+fn limits_text(limits: Limits, unit: Unit) -> Text {
   match limits {
     :between(span) => "{unit.digits(span.low)} to {unit.digits(span.high)}"
     :at_most(high) => "{unit.digits(high)} max"
     :at_least(low) => "{unit.digits(low)} min"
+  }
+}
+
+pub fn limits_with_unit(limits: Limits, unit: Unit) -> Text {
+  match limits {
+    :between(_) => "{limits_text(limits, unit)} {unit.label}"
+    :at_most(high) => "{unit.show(high)} max"
+    :at_least(low) => "{unit.show(low)} min"
   }
 }

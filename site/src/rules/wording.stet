@@ -1,20 +1,41 @@
 // Puts a result into words, so that a reader can check its arithmetic.
-import ./amount { Exact, places_in }
-import ./aspect { Aspect }
+import ./amount { Exact, Unit, places_in }
+import ./aspect { Aspect, Side }
 import ./attempt { Standing }
+import ./demand { Demand }
 import ./finding { Finding, Gap, PositionFinding, SizeFinding }
 import ./limits { Limits }
 import ./position { is_within }
 import ./report { Outcome, with_verdict }
-import ./tolerance { Tolerance }
+import ./tolerance { limits_with_unit }
 import ./verdict { Verdict }
+
+// What a table shows in place of a figure that's missing.
+pub const dash = "–"
+
+const as_noted = "As noted"
+
+fn zone_limit(diameter: Exact, unit: Unit) -> Text { "Ø{unit.show(diameter)} max" }
 
 pub fn allowed(finding: Finding) -> Text {
   match finding {
-    :size(found) => Tolerance { limits: found.limits }.callout_with_unit(found.unit)
-    :position(found) => "Ø{found.hole.unit.show(allowed_position(found))} max"
-    :note(_, _) => "As noted"
-    :missing(_) => "–"
+    :size(found) => limits_with_unit(found.limits, found.unit)
+    :position(found) => zone_limit(allowed_position(found), found.hole.unit)
+    :note(_, _) => as_noted
+    :missing(_) => dash
+  }
+}
+
+// What's allowed by the drawing alone, for a result that has no finding to work out a bonus from.
+pub fn asked_for(demand: Demand, side: Side) -> Text {
+  match demand {
+    :dimension(it) => limits_with_unit(it.tolerance.limits, it.unit)
+    :hole(hole) if side == :size => limits_with_unit(:between(hole.sizes), hole.unit)
+    :hole(hole) => {
+      bonus = if hole.zone.modifier == :at_maximum_material { ", before any bonus" } else { "" }
+      "{zone_limit(hole.zone.diameter, hole.unit)}{bonus}"
+    }
+    :note => as_noted
   }
 }
 
@@ -23,7 +44,7 @@ pub fn measured(finding: Finding) -> Text {
     :size(found) => found.unit.show(found.measured.value)
     :position(found) => "Ø{found.hole.unit.show(shown_position(found))}"
     :note(answer, _) => answer.label
-    :missing(_) => "–"
+    :missing(_) => dash
   }
 }
 
@@ -32,7 +53,7 @@ pub fn checked_with(finding: Finding) -> Text {
     :size(found) => found.gauge.label_with_uncertainty()
     :position(found) => found.gauge.label_with_uncertainty()
     :note(_, method) => method
-    :missing(_) => "–"
+    :missing(_) => dash
   }
 }
 
@@ -50,9 +71,13 @@ pub fn reason(finding: Finding) -> Text {
 // The same for a reader who can't see the form, and so needs a position's readings too.
 pub fn reason_in_full(finding: Finding) -> Text {
   :position(found) = finding else return reason(finding)
-  (x, y) = (found.hole.unit.digits(found.offset.x), found.hole.unit.digits(found.offset.y))
-  "{reason(finding)} Its offsets are X {x}, Y {y}."
+  unit = found.hole.unit
+  with_offsets(reason(finding), offsets(unit.digits(found.offset.x), unit.digits(found.offset.y)))
 }
+
+pub fn offsets(x: Str, y: Str) -> Text { "X {x}, Y {y}" }
+
+pub fn with_offsets(sentences: Str, both: Str) -> Text { "{sentences} Its offsets are {both}." }
 
 pub fn standing_reason(standing: Standing) -> Text {
   "Attempt {standing.attempt} failed, with {comparison(standing.finding)}, and a recheck doesn't cure that."

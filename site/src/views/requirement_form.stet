@@ -7,7 +7,7 @@ import ../rules/drafts { Kind, Mistake, RequirementDraft }
 import ../rules/inspection { Definition, KindIsFixed, NumberTaken }
 import ../rules/requirement { Places, Requirement }
 import ../rules/revising { answers_lost, entered_beyond, may_become }
-import ../rules/tolerance { Tolerance }
+import ../rules/tolerance { limits_with_unit }
 import ./form_dialog { FormDialog, RemoveButton, since_opened }
 
 const kind_is_fixed = Mistake {
@@ -171,9 +171,7 @@ view SizeFields(edit draft: RequirementDraft) {
   </div>
   <p class="hint muted" role="status">
     if @draft.tolerance() is some(tolerance) {
-      <strong>
-        "Limits: {Tolerance { limits: tolerance.limits }.callout_with_unit(@draft.unit)}"
-      </strong>
+      <strong>"Limits: {limits_with_unit(tolerance.limits, @draft.unit)}"</strong>
     } else {
       "Write it as the drawing does: 25 +-0.1, 6X 6.6 +0.2/-0, 9.9 to 10.1, or R3 max."
     }
