@@ -39,7 +39,7 @@ test "a new attempt has the gauges and no readings, and a follow-up only after a
 
 test "a closed attempt has the findings that it showed, whatever is changed later" {
   var bracket = example.bracket()
-  shown = outcomes_at(bracket.requirements[2], 3, bracket.gauges).map(it => copy it.finding)
+  shown = outcomes_at(bracket.requirements[2], 3, bracket.gauges).map(it => copy it.check.finding)
   bracket.measure_again(3, 3, as_of_today(:reworked))
   bracket.enter(3, 3, :size("6.75"))
   bracket.remove_gauge("B-17")
@@ -231,7 +231,7 @@ test "any run of attempts at a hole is judged as a plain model judges it" (
 
     outcomes = outcomes_at(bracket.requirements[2], 5, bracket.gauges)
     expect outcomes.map(it => it.verdict()) == counted(history, current)
-    expect outcomes.map(it => it.standing.map(standing => Int(standing.attempt)))
+    expect outcomes.map(it => it.check.standing.map(standing => Int(standing.attempt)))
       == [blamed(history, 0), blamed(history, 1)]
     expect hole(bracket, 6).attempts.flat_map(it => it.results.map(kept => kept.finding.verdict()))
       == history.flat_map(past => past.verdicts.map(it => it))

@@ -24,7 +24,7 @@ pub type Finding =
   | position(PositionFinding)
   | note(answer: Answer, method: Text)
 
-// `finding` is the current attempt's own.
+// `finding` is the current attempt's own, and a failure that stands overrules it.
 pub data Check { aspect: Aspect, finding: Finding, standing: Standing? }
 
 pub fn Check.verdict(self) -> Verdict {

@@ -1,52 +1,40 @@
 // Gathers an inspection's results, separates them by verdict, and draws the conclusion.
 import ./aspect { Aspect }
-import ./attempt { Attempt, Standing, stands }
+import ./attempt { Attempt, stands }
 import ./feature { Followup }
 import ./finding {
-  Finding, aspects_of, checks, has_own_figures, has_own_standing, is_clear_pass, verdict_due,
+  Check, aspects_of, checks, has_own_figures, has_own_standing, is_clear_pass, verdict_due,
 }
 import ./gauge { Gauges }
 import ./inspection { Inspection }
-import ./requirement { Number, Requirement }
+import ./requirement { Place, Requirement }
 import ./verdict { Verdict }
 
-// One aspect of one feature. `place` counts from 0, among the requirement's `places`. `finding` is
-// the current attempt's own, and a failure that stands overrules it.
-pub data Outcome {
-  number: Number,
-  title: Text,
-  place: Size,
-  places: Size,
-  aspect: Aspect,
-  attempt: Int,
-  finding: Finding,
-  standing: Standing?,
-  followup: Followup,
-}
+// One aspect of the feature at one place. `attempt` is the number of the current one.
+pub data Outcome { place: Place, check: Check, attempt: Int, followup: Followup }
 
-pub fn Outcome.verdict(self) -> Verdict {
-  if @standing is none { @finding.verdict() } else { :failed }
-}
+pub fn Outcome.verdict(self) -> Verdict { @check.verdict() }
 
 // Whether all that a result says comes from this requirement's feature, at the place that it names.
 spec fn is_result_of(outcome: Outcome, requirement: Requirement, gauges: Gauges) -> Bool {
-  feature = requirement.features.get(outcome.place) else return false
-  followup = if outcome.aspect == :position { feature.position_followup } else { feature.followup }
-  outcome.number == requirement.number
-    and outcome.title == requirement.title
-    and outcome.places == requirement.features.size
+  Check { aspect, finding, standing } = outcome.check
+  feature = requirement.features.get(outcome.place.index) else return false
+  followup = if aspect == :position { feature.position_followup } else { feature.followup }
+  outcome.place.number == requirement.number
+    and outcome.place.title == requirement.title
+    and outcome.place.count == requirement.features.size
     and outcome.attempt == feature.attempts.size + 1
     and outcome.followup == followup
-    and outcome.verdict() == verdict_due(requirement.demand, outcome.aspect, feature, gauges)
-    and has_own_standing(outcome.standing, outcome.aspect, feature)
-    and has_own_figures(outcome.finding, requirement.demand, feature, gauges)
+    and outcome.verdict() == verdict_due(requirement.demand, aspect, feature, gauges)
+    and has_own_standing(standing, aspect, feature)
+    and has_own_figures(finding, requirement.demand, feature, gauges)
 }
 
 // Which result this is.
 spec data Label { number: Int, place: Int, aspect: Aspect }
 
 spec fn label(outcome: Outcome) -> Label {
-  Label { number: outcome.number, place: outcome.place, aspect: outcome.aspect }
+  Label { number: outcome.place.number, place: outcome.place.index, aspect: outcome.check.aspect }
 }
 
 spec fn labels_at(requirement: Requirement, place: Int) -> [Label] {
@@ -64,14 +52,9 @@ pub fn outcomes_at(requirement: Requirement, place: Size, gauges: Gauges) -> Lis
 
   feature = requirement.features[place]
   checks(requirement.demand, feature, gauges).map(check => Outcome {
-    number: requirement.number,
-    title: requirement.title,
-    place,
-    places: requirement.features.size,
-    aspect: check.aspect,
+    place: requirement.place(place),
+    check,
     attempt: feature.current_attempt(),
-    finding: check.finding,
-    standing: check.standing,
     followup: feature.followup_for(check.aspect.side),
   })
 }
@@ -119,7 +102,11 @@ pub fn with_verdict(outcomes: [Outcome], verdict: Verdict) -> List<Outcome> {
   claim result.all(it => it.verdict() == verdict)
   claim result.size == outcomes.count(it => it.verdict() == verdict)
   claim result == outcomes.filter(it => {
-    if it.standing is none { it.finding.verdict() == verdict } else { verdict == :failed }
+    if it.check.standing is none {
+      it.check.finding.verdict() == verdict
+    } else {
+      verdict == :failed
+    }
   })
 
   outcomes.filter(it => it.verdict() == verdict)
@@ -139,29 +126,14 @@ pub fn overall(outcomes: [Outcome]) -> Verdict {
 }
 
 // A place that has closed attempts.
-pub data History {
-  number: Number,
-  title: Text,
-  is_hole: Bool,
-  place: Size,
-  places: Size,
-  attempts: List<Attempt>,
-}
+pub data History { place: Place, is_hole: Bool, attempts: List<Attempt> }
 
-spec fn history_at(requirement: Requirement, place: Int) -> [History] {
+spec fn history_at(requirement: Requirement, index: Int) -> [History] {
   Requirement { number, title, demand, features, .. } = requirement
-  feature = features.get(place) else return []
+  feature = features.get(index) else return []
   if feature.attempts.size == 0 { return [] }
-  [
-    History {
-      number,
-      title,
-      is_hole: demand is :hole(_),
-      place,
-      places: features.size,
-      attempts: feature.attempts,
-    },
-  ]
+  place = Place { number, title, index, count: features.size }
+  [History { place, is_hole: demand is :hole(_), attempts: feature.attempts }]
 }
 
 spec fn histories_due(requirement: Requirement) -> [History] {
@@ -177,18 +149,11 @@ pub fn histories(inspection: Inspection) -> List<History> {
 fn histories_of(requirement: Requirement) -> List<History> {
   claim result == histories_due(requirement)
 
-  Requirement { number, title, demand, features, .. } = requirement
+  is_hole = requirement.demand is :hole(_)
   var found = List<History>()
-  for place, feature in features {
+  for index, feature in requirement.features {
     if feature.attempts.is_empty() { continue }
-    found.push(History {
-      number,
-      title,
-      is_hole: demand is :hole(_),
-      place,
-      places: features.size,
-      attempts: feature.attempts,
-    })
+    found.push(History { place: requirement.place(index), is_hole, attempts: feature.attempts })
   }
 
   found

@@ -24,3 +24,11 @@ pub data Requirement {
 } where 1 <= features.size <= max_places
 
 Requirement is Json
+
+// Says which place is meant: its requirement's number and title, and which of how many it is.
+// `index` counts from 0.
+pub data Place { number: Number, title: Text, index: Size, count: Size }
+
+pub fn Requirement.place(self, index: Size) -> Place {
+  Place { number: @number, title: @title, index, count: @features.size }
+}

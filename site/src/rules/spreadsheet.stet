@@ -1,8 +1,10 @@
 import csv
 import ./attempt { Attempt }
 import ./attempt_wording
+import ./finding { Check }
 import ./inspection { Inspection }
 import ./report { Outcome, outcomes_at }
+import ./requirement { Place }
 import ./wording
 
 // A row for each result of each attempt, in the drawing's order and then oldest first.
@@ -15,13 +17,14 @@ pub fn results_csv(inspection: Inspection) -> Text {
     "Status", "Remark",
   ])
   for requirement in inspection.requirements {
-    for place, feature in requirement.features {
-      outcomes = outcomes_at(requirement, place, inspection.gauges)
+    for index, feature in requirement.features {
       for at, attempt in feature.attempts {
-        write_closed(edit writer, outcomes[0], at + 1, attempt)
+        write_closed(edit writer, requirement.place(index), at + 1, attempt)
       }
 
-      for outcome in outcomes { write_current(edit writer, outcome) }
+      for outcome in outcomes_at(requirement, index, inspection.gauges) {
+        write_current(edit writer, outcome)
+      }
     }
   }
 
@@ -30,19 +33,20 @@ pub fn results_csv(inspection: Inspection) -> Text {
 }
 
 fn write_current(edit writer: csv.Writer, outcome: Outcome) {
-  var reason = wording.reason_in_full(outcome.finding)
-  if outcome.standing is some(standing) {
-    reason = "{wording.standing_reason(standing)} {wording.on_its_own(outcome.finding)} {reason}"
+  Check { aspect, finding, standing } = outcome.check
+  var reason = wording.reason_in_full(finding)
+  if standing is some(it) {
+    reason = "{wording.standing_reason(it)} {wording.on_its_own(finding)} {reason}"
   }
 
   writer.write_row([
-    "{outcome.number}",
-    "{outcome.place + 1}",
-    wording.subject(outcome),
+    "{outcome.place.number}",
+    "{outcome.place.index + 1}",
+    wording.subject(outcome.place, aspect),
     outcome.verdict().label,
-    wording.allowed(outcome.finding),
-    wording.measured(outcome.finding),
-    wording.checked_with(outcome.finding),
+    wording.allowed(finding),
+    wording.measured(finding),
+    wording.checked_with(finding),
     reason,
     "{outcome.attempt}",
     "Current",
@@ -50,8 +54,7 @@ fn write_current(edit writer: csv.Writer, outcome: Outcome) {
   ])
 }
 
-// `current` is any result at the same place, and only names it.
-fn write_closed(edit writer: csv.Writer, current: Outcome, ordinal: Int, attempt: Attempt) {
+fn write_closed(edit writer: csv.Writer, place: Place, ordinal: Int, attempt: Attempt) {
   var status: Text = attempt.closing.why.label, remarks = List<Text>()
   if not attempt.closing.remark.is_blank() { remarks.push(attempt.closing.remark) }
   if attempt.set_aside is some(reason) {
@@ -63,9 +66,9 @@ fn write_closed(edit writer: csv.Writer, current: Outcome, ordinal: Int, attempt
     figures = attempt_wording.figures(attempt, kept)
     reason = figures.offsets.map(it => wording.with_offsets(figures.reason, it)) else figures.reason
     writer.write_row([
-      "{current.number}",
-      "{current.place + 1}",
-      wording.subject(Outcome { ..current, aspect: kept.aspect }),
+      "{place.number}",
+      "{place.index + 1}",
+      wording.subject(place, kept.aspect),
       kept.finding.verdict().label,
       figures.allowed,
       figures.found else wording.dash,

@@ -7,6 +7,7 @@ import ./finding { Finding, Gap, PositionFinding, SizeFinding }
 import ./limits { Limits }
 import ./position { is_within }
 import ./report { Outcome, with_verdict }
+import ./requirement { Place }
 import ./tolerance { limits_with_unit }
 import ./verdict { Verdict }
 
@@ -182,24 +183,20 @@ fn shown_position(found: PositionFinding) -> Exact {
   Exact.units(found.offset.position().units.round_up(step))
 }
 
-pub fn reference(outcome: Outcome) -> Text {
-  place_number(outcome.number, outcome.place, outcome.places)
-}
-
 // "3.4" is the fourth place of requirement 3.
-pub fn place_number(number: Int, place: Size, places: Size) -> Text {
-  if places == 1 { "{number}" } else { "{number}.{place + 1}" }
+pub fn reference(place: Place) -> Text {
+  if place.count == 1 { "{place.number}" } else { "{place.number}.{place.index + 1}" }
 }
 
-pub fn subject(outcome: Outcome) -> Text {
-  is_hole = outcome.aspect is :size | :position
-  name = place_name(outcome.title, is_hole, outcome.place, outcome.places)
-  if is_hole { "{name}, {outcome.aspect.name}" } else { name }
+pub fn subject(place: Place, aspect: Aspect) -> Text {
+  is_hole = aspect is :size | :position
+  name = place_name(place, is_hole)
+  if is_hole { "{name}, {aspect.name}" } else { name }
 }
 
-pub fn place_name(title: Str, is_hole: Bool, place: Size, places: Size) -> Text {
-  if places == 1 { return title }
-  "{title}, {if is_hole { "hole" } else { "place" }} {place + 1} of {places}"
+pub fn place_name(place: Place, is_hole: Bool) -> Text {
+  if place.count == 1 { return place.title }
+  "{place.title}, {if is_hole { "hole" } else { "place" }} {place.index + 1} of {place.count}"
 }
 
 pub table conclusion(verdict: Verdict) -> Str {

@@ -12,7 +12,7 @@ fn bolt_hole(size: Str, x: Str = "0.075", y: Str = "0.1") -> List<Finding> {
   bracket.enter(3, 0, :size(size))
   bracket.enter(3, 0, :offset_x(x))
   bracket.enter(3, 0, :offset_y(y))
-  outcomes_at(bracket.requirements[2], 0, bracket.gauges).map(it => copy it.finding)
+  outcomes_at(bracket.requirements[2], 0, bracket.gauges).map(it => copy it.check.finding)
 }
 
 test "a size is described by its nearer limit" {

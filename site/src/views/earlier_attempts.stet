@@ -5,13 +5,13 @@ import ./closed_attempt { ClosedAttempt }
 import ./feature_section { go_to_place }
 
 pub view EarlierAttempts(history: History) {
-  History { number, title, is_hole, place, places, attempts } = history
+  History { place, is_hole, attempts } = history
 
   <section class="history">
     <header>
-      <h4>{wording.place_name(title, is_hole, place, places)}</h4>
-      <button class="link" on.click={go_to_place(number, place)}>
-        "No. {wording.place_number(number, place, places)}"
+      <h4>{wording.place_name(place, is_hole)}</h4>
+      <button class="link" on.click={go_to_place(place.number, place.index)}>
+        "No. {wording.reference(place)}"
       </button>
     </header>
     for at, attempt in attempts key at {

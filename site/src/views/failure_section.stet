@@ -10,20 +10,21 @@ import ./plots { Plot }
 
 pub view FailureSection(ordinal: Int, failure: Outcome) {
   // A failure that stands is shown with the figures of the attempt that found it.
-  live finding = failure.standing?.finding else failure.finding
+  live finding = failure.check.standing?.finding else failure.check.finding
+  Outcome { place, check, attempt, followup } = failure
 
   <section class="failure" data-verdict="failed">
     <header>
-      <h4>"Failure {ordinal}: {wording.subject(failure)}"</h4>
-      <button class="link" on.click={go_to_place(failure.number, failure.place)}>
-        "No. {wording.reference(failure)}"
+      <h4>"Failure {ordinal}: {wording.subject(place, check.aspect)}"</h4>
+      <button class="link" on.click={go_to_place(place.number, place.index)}>
+        "No. {wording.reference(place)}"
       </button>
     </header>
     <div class="evidence">
       <dl>
-        if desk.inspection.requirement(failure.number) is some(requirement) {
+        if desk.inspection.requirement(place.number) is some(requirement) {
           <dt>"Drawing"</dt>
-          <dd><Callout demand={requirement.demand} places={failure.places}/></dd>
+          <dd><Callout demand={requirement.demand} places={place.count}/></dd>
           if not requirement.location.is_empty() {
             <dt>"Sheet and zone"</dt>
             <dd>{requirement.location}</dd>
@@ -32,25 +33,25 @@ pub view FailureSection(ordinal: Int, failure: Outcome) {
         <dt>"Allowed"</dt>
         <dd>{wording.allowed(@finding)}</dd>
         <dt>
-          if failure.standing is some(it) { "Found in attempt {it.attempt}" } else { "Found" }
+          if check.standing is some(it) { "Found in attempt {it.attempt}" } else { "Found" }
         </dt>
         <dd class="found">{wording.measured(@finding)}</dd>
         <dt>"Checked with"</dt>
         <dd>{wording.checked_with(@finding)}</dd>
         <dt>"Why it fails"</dt>
         <dd>
-          if failure.standing is some(it) { "{wording.standing_reason(it)} " }
+          if check.standing is some(it) { "{wording.standing_reason(it)} " }
           {wording.reason_in_full(@finding)}
         </dd>
-        if failure.standing is not none {
-          <dt>"Attempt {failure.attempt} (current)"</dt>
-          <dd><CurrentFinding finding={failure.finding}/></dd>
+        if check.standing is not none {
+          <dt>"Attempt {attempt} (current)"</dt>
+          <dd><CurrentFinding finding={check.finding}/></dd>
         }
       </dl>
       <Plot finding={@finding}/>
     </div>
     <FollowupFields ordinal={ordinal} failure={failure}/>
-    <PrintedFollowup followup={failure.followup}/>
+    <PrintedFollowup followup={followup}/>
   </section>
 }
 
@@ -66,8 +67,8 @@ view FollowupFields(ordinal: Int, failure: Outcome) {
   live followup = failure.followup
 
   fn save(changed: Followup) {
-    entry = Entry.followup(failure.aspect.side, changed)
-    desk.change(it => it.enter(failure.number, failure.place, entry))
+    entry = Entry.followup(failure.check.aspect.side, changed)
+    desk.change(it => it.enter(failure.place.number, failure.place.index, entry))
   }
 
   <div class="followup screen-only">

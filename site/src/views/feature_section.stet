@@ -8,6 +8,7 @@ import ../rules/attempt { can_measure_again }
 import ../rules/demand { Demand }
 import ../rules/feature { Answer, Entry, Feature }
 import ../rules/finding { Check, checks }
+import ../rules/requirement { Place }
 import ../rules/wording
 import ./closed_attempt { ClosedAttempt }
 import ./gauge_choice { GaugeChoice }
@@ -16,24 +17,19 @@ import ./measure_again_form { MeasureAgainForm }
 import ./plots { Plot }
 import ./set_aside { SetAsideButton }
 
-pub view FeatureSection(
-  number: Int,
-  title: Text,
-  demand: Demand,
-  place: Size,
-  places: Size,
-  feature: Feature,
-) {
+pub view FeatureSection(place: Place, demand: Demand, feature: Feature) {
   var is_closing = false
-  live name = "{demand.noun()} {place + 1}"
+  live name = "{demand.noun()} {place.index + 1}"
 
-  fn enter(entry: Entry) { desk.change(it => it.enter(number, place, entry)) }
+  fn enter(entry: Entry) {
+    desk.change(it => it.enter(place.number, place.index, entry))
+  }
 
-  <section class="feature panel" id="place-{place}" aria-label={@name}>
-    if places > 1 { <h3>"{@name} of {places}"</h3> }
+  <section class="feature panel" id="place-{place.index}" aria-label={@name}>
+    if place.count > 1 { <h3>"{@name} of {place.count}"</h3> }
     for at, attempt in feature.attempts key at {
       <ClosedAttempt ordinal={at + 1} attempt={attempt}>
-        <SetAsideButton name={@name} number={number} place={place} at={at} attempt={attempt}/>
+        <SetAsideButton name={@name} place={place} at={at} attempt={attempt}/>
       </ClosedAttempt>
     }
     if not feature.attempts.is_empty() {
@@ -54,7 +50,6 @@ pub view FeatureSection(
               name={@name}
               unit={unit}
               chosen={feature.gauge(check.aspect.side)}
-              number={number}
               place={place}
               side={check.aspect.side}
             />
@@ -76,12 +71,10 @@ pub view FeatureSection(
   </section>
   if @is_closing {
     <MeasureAgainForm
-      number={number}
       place={place}
-      name={wording.place_name(title, demand is :hole(_), place, places)}
       demand={demand}
       feature={feature}
-      on.new_attempt={focus_place(place, :after_closing)}
+      on.new_attempt={focus_place(place.index, :after_closing)}
       on.close={@is_closing = false}
     />
   }
@@ -202,15 +195,15 @@ table start_of_note(arrival: Arrival) -> Str {
 }
 
 // Puts the focus on the first reading at one of the places of the requirement that's showing.
-pub fn focus_place(place: Int, arrival: Arrival) {
+pub fn focus_place(index: Int, arrival: Arrival) {
   is_note = navigation.requirement?.demand is some(:note)
-  focus_field("#place-{place} {if is_note { start_of_note(arrival) } else { ".fields input" }}", 0)
+  focus_field("#place-{index} {if is_note { start_of_note(arrival) } else { ".fields input" }}", 0)
 }
 
 // Follows a link in the report.
-pub fn go_to_place(number: Int, place: Int) {
+pub fn go_to_place(number: Int, index: Int) {
   navigation.show_requirement(number)
-  focus_place(place, :from_report)
+  focus_place(index, :from_report)
 }
 
 // Digital gauges type a reading and then Enter, so Enter goes straight to the next reading.

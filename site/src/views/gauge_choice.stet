@@ -6,6 +6,7 @@ import ../rules/aspect { Side }
 import ../rules/drafts { GaugeDraft }
 import ../rules/filling { Filled }
 import ../rules/gauge { gauge_in }
+import ../rules/requirement { Place }
 import ./gauge_form { GaugeForm }
 
 table label(side: Side) -> Str {
@@ -13,15 +14,17 @@ table label(side: Side) -> Str {
   :position => "Position gauge"
 }
 
-pub view GaugeChoice(name: Str, unit: Unit, chosen: Text, number: Int, place: Size, side: Side) {
+pub view GaugeChoice(name: Str, unit: Unit, chosen: Text, place: Place, side: Side) {
   var is_adding = false
   var filled = Filled {}
   live gauges = desk.inspection.gauges
   live shown: Text = if gauge_in(unit, chosen, @gauges) is none { "" } else { chosen }
-  live list_id: HtmlName = "gauge-{side.name}-{place}"
+  live list_id: HtmlName = "gauge-{side.name}-{place.index}"
 
   fn choose(id: Str) {
-    desk.change(it => @filled = it.choose_gauge(number, place, side, id, earlier: @filled))
+    desk.change(
+      it => @filled = it.choose_gauge(place.number, place.index, side, id, earlier: @filled)
+    )
     settle_if_left()
   }
 

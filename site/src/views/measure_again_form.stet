@@ -6,6 +6,7 @@ import ../rules/attempt { Closing, Why, hindrances }
 import ../rules/demand { Demand }
 import ../rules/drafts { Mistake }
 import ../rules/feature { Feature }
+import ../rules/requirement { Place }
 import ../rules/wording
 import ./form_dialog { FormDialog, since_opened }
 
@@ -15,9 +16,7 @@ table meaning(why: Why) -> Str {
 }
 
 pub view MeasureAgainForm(
-  number: Int,
-  place: Size,
-  name: Text,
+  place: Place,
   demand: Demand,
   feature: Feature,
   on.new_attempt,
@@ -25,10 +24,11 @@ pub view MeasureAgainForm(
 ) {
   var why: Why? = none
   var remark = ""
+  live name = wording.place_name(place, demand is :hole(_))
 
   // This is all that decides which attempt is closed, and what it keeps.
   live watch = since_opened(
-    (copy name, copy demand, copy feature, copy desk.inspection.gauges),
+    (copy @name, copy demand, copy feature, copy desk.inspection.gauges),
     "Another tab has changed this place or a gauge. Press Cancel, and look at it again.",
   )
 
@@ -42,14 +42,14 @@ pub view MeasureAgainForm(
     now = Clock.now()
     date = locale.local_date(now) else time.date(now)
     closing = Closing { why: chosen, remark: @remark.trim(), date }
-    desk.change(it => it.measure_again(number, place, closing))
+    desk.change(it => it.measure_again(place.number, place.index, closing))
     on.close()
     on.new_attempt()
   }
 
   <FormDialog
     label="Measure again"
-    title="Measure again: {name}"
+    title="Measure again: {@name}"
     submit_label="Close this attempt"
     submit={confirm}
     on.close={on.close()}

@@ -28,7 +28,7 @@ pub view MeasureScreen() {
 
 view Sheet(requirement: Requirement) {
   live outcomes = outcomes_of(requirement, desk.inspection.gauges)
-  live entered = @outcomes.count(it => it.finding is not :missing(_))
+  live entered = @outcomes.count(it => it.check.finding is not :missing(_))
 
   <article class="sheet">
     <header>
@@ -42,13 +42,10 @@ view Sheet(requirement: Requirement) {
       <ClearButton requirement={requirement}/>
       <EditButton requirement={requirement}/>
     </header>
-    for place, feature in requirement.features key place {
+    for index, feature in requirement.features key index {
       <FeatureSection
-        number={requirement.number}
-        title={requirement.title}
+        place={requirement.place(index)}
         demand={requirement.demand}
-        place={place}
-        places={requirement.features.size}
         feature={feature}
       />
     }

@@ -8,7 +8,7 @@ import ./feature_section { go_to_place }
 
 data OutcomeRow {
   number: Int,
-  place: Int,
+  index: Int,
   reference: Text,
   subject: Text,
   allowed: Text,
@@ -20,17 +20,19 @@ data OutcomeRow {
 pub OutcomeRow is fields.Fields
 
 fn row_for(outcome: Outcome) -> OutcomeRow {
+  Outcome { place, check, .. } = outcome
+
   // A plain pass speaks for itself, but a position's limit has to be explained.
-  is_plain = outcome.verdict() == :passed and outcome.aspect != :position
+  is_plain = check.verdict() == :passed and check.aspect != :position
   OutcomeRow {
-    number: outcome.number,
-    place: outcome.place,
-    reference: wording.reference(outcome),
-    subject: wording.subject(outcome),
-    allowed: wording.allowed(outcome.finding),
-    found: wording.measured(outcome.finding),
-    gauge: wording.checked_with(outcome.finding),
-    reason: if is_plain { "" } else { wording.reason_in_full(outcome.finding) },
+    number: place.number,
+    index: place.index,
+    reference: wording.reference(place),
+    subject: wording.subject(place, check.aspect),
+    allowed: wording.allowed(check.finding),
+    found: wording.measured(check.finding),
+    gauge: wording.checked_with(check.finding),
+    reason: if is_plain { "" } else { wording.reason_in_full(check.finding) },
   }
 }
 
@@ -66,7 +68,7 @@ pub view OutcomeTable(label: Str, verdict: Verdict, outcomes: List<Outcome>) {
         "reference" => <button
           class="link"
           aria-label="{row.reference} {row.subject}"
-          on.click={go_to_place(row.number, row.place)}
+          on.click={go_to_place(row.number, row.index)}
         >
           {row.reference}
         </button>

@@ -41,14 +41,15 @@ pub view ReportScreen() {
       </div>
     </div>
     if not @failures.is_empty() { <h3>"Failures ({@failures.size})"</h3> }
-    for at, failure in @failures key (failure.number, failure.place, failure.aspect) {
+    for at, failure in @failures
+        key (failure.place.number, failure.place.index, failure.check.aspect) {
       <FailureSection ordinal={at + 1} failure={failure}/>
     }
     <Group title="Too close to call" verdict={:too_close}/>
     <Group title="Not measured" verdict={:open}/>
     <Group title="Passes" verdict={:passed}/>
     if not @earlier.is_empty() { <h3>"Earlier attempts"</h3> }
-    for history in @earlier key (history.number, history.place) {
+    for history in @earlier key (history.place.number, history.place.index) {
       <EarlierAttempts history={history}/>
     }
     if drawing.has_picture {

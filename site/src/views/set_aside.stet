@@ -2,15 +2,18 @@
 import ../desk
 import ../rules/attempt { Attempt, Reason }
 import ../rules/drafts { Mistake }
+import ../rules/requirement { Place }
 import ./form_dialog { FormDialog, since_opened }
 
 // `name` is the place's, and `at` counts its closed attempts from 0.
-pub view SetAsideButton(name: Str, number: Int, place: Size, at: Size, attempt: Attempt) {
+pub view SetAsideButton(name: Str, place: Place, at: Size, attempt: Attempt) {
   var is_asking = false
   live is_aside = attempt.set_aside is not none
   live label = if @is_aside { "Take back setting aside" } else { "Set aside" }
 
-  fn save(reason: Reason?) { desk.change(it => it.set_aside(number, place, at, reason)) }
+  fn save(reason: Reason?) {
+    desk.change(it => it.set_aside(place.number, place.index, at, reason))
+  }
 
   <button
     class="link"
