@@ -4,7 +4,10 @@ import test_tabs { BrowserTab, css }
 import ./rules/aspect { Side }
 import ./rules/example
 import ./rules/inspection { Definition, Inspection }
-import ./steps { add_requirement, go_to, measure_hole, open_example, pick, tally, verdicts }
+import ./steps {
+  add_requirement, change_gauge, change_requirement, go_to, measure_hole, open_example, pick, tally,
+  verdicts,
+}
 
 with test_tabs
 
@@ -17,12 +20,6 @@ fn open_rib(callout: Str) -> BrowserTab {
   add_requirement(tab, "Rib", callout)
   pick(tab, "Rib")
   tab
-}
-
-fn change_unit(tab: BrowserTab, unit: Str) {
-  tab.click("Edit")
-  tab.type("Unit", unit)
-  tab.click("Save")
 }
 
 // The id of the gauge that each list shows. In the example, that's the gauge's serial number.
@@ -101,7 +98,7 @@ test "a look at another window isn't leaving the list" {
 
 test "a gauge that was added for a place stays at the others when that place's is changed" {
   tab = open_rib("2X 3 ±0.1")
-  change_unit(tab, "in")
+  change_requirement(tab, "Unit", "in")
   tab.click(css("#place-0 button"))
   tab.type("Name", "Tape")
   tab.type("Uncertainty ±", "0.05")
@@ -128,14 +125,15 @@ test "once a gauge is removed, the next is filled in at the places that have no 
 test "once a requirement's unit is changed, a gauge in the new unit is filled in" {
   tab = open_rib("3X 3 ±0.5")
   tab.type("Place 1: Gauge", caliper)
-  change_unit(tab, "degrees")
+  change_requirement(tab, "Unit", "degrees")
   tab.type("Place 1: Gauge", "Protractor P-05 (±0.10°)")
   expect shown(tab, 3) == ["P-05", "P-05", "P-05"]
 }
 
 test "once a position gauge's unit is changed, the next is filled in at the unmeasured holes" {
   tab = open_example()
-  change_cmm_unit(tab, "in")
+  change_gauge(tab, "CMM C-02", "Measures in", "in")
+  go_to(tab, "Measure")
   pick(tab, "Bolt holes")
   choose_by_keys(tab, "Hole 1: Position gauge", ["down", "down"])
   expect shown(tab, 6, noun: "Hole", list: "Position gauge") == ["K-31", "", "", "", "", "K-31"]
@@ -146,29 +144,23 @@ test "a reading that's typed where no gauge shows gets none back with the unit" 
   tab.type("Place 1: Gauge", caliper)
   tab.type("Place 1: Reading", "3")
   expect tally(tab) == "16 2 2 4"
-  change_unit(tab, "degrees")
+  change_requirement(tab, "Unit", "degrees")
   tab.type("Place 2: Reading", "3")
-  change_unit(tab, "mm")
+  change_requirement(tab, "Unit", "mm")
   expect shown(tab, 3) == ["K-31", "", "K-31"] and tab.value("Place 2: Reading") == "3"
   expect tally(tab) == "16 2 2 4"
   tab.type("Place 2: Gauge", caliper)
   expect tally(tab) == "17 2 2 3"
 }
 
-fn change_cmm_unit(tab: BrowserTab, unit: Str) {
-  go_to(tab, "Gauges")
-  tab.click("Edit CMM C-02")
-  tab.type("Measures in", unit)
-  tab.click("Save")
-  go_to(tab, "Measure")
-}
-
 test "offsets that are typed while their gauge is in another unit don't get it back" {
   tab = open_example()
   pick(tab, "Bolt holes")
-  change_cmm_unit(tab, "in")
+  change_gauge(tab, "CMM C-02", "Measures in", "in")
+  go_to(tab, "Measure")
   measure_hole(tab, 6, "6.7", "0", "0")
-  change_cmm_unit(tab, "mm")
+  change_gauge(tab, "CMM C-02", "Measures in", "mm")
+  go_to(tab, "Measure")
   expect verdicts(tab)[10..] == ["Pass", "Not measured"] and tally(tab) == "16 2 2 1"
   expect shown(tab, 6, noun: "Hole", list: "Position gauge")
     == ["C-02", "C-02", "C-02", "C-02", "C-02", ""]
@@ -177,18 +169,12 @@ test "offsets that are typed while their gauge is in another unit don't get it b
 test "a diameter that's typed while its gauge is in another unit doesn't get it back" {
   set_time_limit(120s)
   tab = open_example()
-  go_to(tab, "Gauges")
-  tab.click("Edit Bore gauge B-17")
-  tab.type("Measures in", "in")
-  tab.click("Save")
+  change_gauge(tab, "Bore gauge B-17", "Measures in", "in")
   expect tally(tab) == "7 1 0 13"
   go_to(tab, "Measure")
   pick(tab, "Bolt holes")
   measure_hole(tab, 6, "6.7", "0", "0")
-  go_to(tab, "Gauges")
-  tab.click("Edit Bore gauge B-17")
-  tab.type("Measures in", "mm")
-  tab.click("Save")
+  change_gauge(tab, "Bore gauge B-17", "Measures in", "mm")
   go_to(tab, "Measure")
   expect tab.value("Hole 6: Gauge") == "" and tab.value("Hole 6: Position gauge") == "C-02"
   expect tally(tab) == "15 2 2 2"

@@ -1,20 +1,16 @@
 // Clearing a requirement's readings in one go.
 import test_tabs { BrowserTab, css, wait }
 import ./steps {
-  add_requirement, choose, go_to, kept, measure_again, measure_hole, open_example, open_file, pick,
-  readings, set_aside, spreadsheet_rows, tally,
+  add_requirement, burrs, choose, go_to, go_to_first_failure, kept, measure_again, measure_hole,
+  open_example, open_file, pick, question, readings, set_aside, spreadsheet_rows, tally,
 }
 
 with test_tabs
-
-const burrs = "Remove all burrs and sharp edges"
 
 fn clear(tab: BrowserTab) {
   tab.click("Clear")
   tab.click("Clear them")
 }
-
-fn question(tab: BrowserTab) -> List<Text> { tab.texts(css("dialog :is(h2, p)")) }
 
 test "the question names the requirement, counts its places and warns, and a no changes nothing" {
   tab = open_example()
@@ -69,7 +65,7 @@ test "a cleared failure's follow-up doesn't come back with the next failure" {
   tab = open_example()
   go_to(tab, "Report")
   plan_repair(tab, each(1, 2))
-  tab.click(css(".failure:first-of-type header button"))
+  go_to_first_failure(tab)
   clear(tab)
   measure_hole(tab, 4, "6.83", "0.072", "0.096")
   expect tally(tab) == "8 1 2 10"
@@ -172,7 +168,7 @@ test "closed attempts aren't cleared, the question says so, and their failures s
   tab = open_example()
   go_to(tab, "Report")
   plan_repair(tab, 1)
-  tab.click(css(".failure:first-of-type header button"))
+  go_to_first_failure(tab)
   measure_again(tab, "Hole 1", "Reworked")
   measure_again(tab, "Hole 4", "Rechecked")
   closed = kept(tab)

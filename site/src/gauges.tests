@@ -1,5 +1,5 @@
 import test_tabs { css }
-import ./steps { go_to, open_example, pick, tally, verdicts }
+import ./steps { change_gauge, change_requirement, go_to, open_example, pick, tally, verdicts }
 
 with test_tabs
 
@@ -7,9 +7,7 @@ test "changing a gauge's uncertainty judges its readings again" {
   tab = open_example()
   go_to(tab, "Gauges")
   expect tab.is_visible("±0.030 mm")
-  tab.click("Edit Caliper K-31")
-  tab.type("Uncertainty ±", "0.02")
-  tab.click("Save")
+  change_gauge(tab, "Caliper K-31", "Uncertainty ±", "0.02")
   expect tab.is_visible("±0.020 mm") and tally(tab) == "16 1 2 2"
 }
 
@@ -43,9 +41,7 @@ test "readings stop counting when their gauge is removed" {
 test "a unit with no gauge offers to add one, which is then chosen" {
   tab = open_example()
   pick(tab, "Overall length")
-  tab.click("Edit")
-  tab.type("Unit", "in")
-  tab.click("Save")
+  change_requirement(tab, "Unit", "in")
   expect verdicts(tab) == ["Not measured"]
   tab.click("Add a gauge (in)")
   tab.type("Name", "Tape")

@@ -1,5 +1,8 @@
 import test_tabs { css }
-import ./steps { go_to, measure_hole, open_example, pick, tally, verdicts }
+import ./steps {
+  burrs, change_requirement, go_to, go_to_first_failure, measure_hole, open_example, pick, tally,
+  verdicts,
+}
 
 with test_tabs
 
@@ -51,9 +54,7 @@ test "a finer gauge settles a close result" {
 test "the page judges a position exactly, to the last decimal place" {
   tab = open_example()
   pick(tab, "Sensor bore")
-  tab.click("Edit")
-  tab.type("Position tolerance Ø", "900000.006")
-  tab.click("Save")
+  change_requirement(tab, "Position tolerance Ø", "900000.006")
   measure_hole(tab, 1, "22.046", "450000", "0")
   expect verdicts(tab) == ["Pass", "Pass"]
   measure_hole(tab, 1, "22.046001", "450000", "0.000001")
@@ -86,7 +87,7 @@ test "Enter goes from reading to reading, and then to the next requirement" {
 
 test "a note's answer can be changed, or taken back" {
   tab = open_example()
-  pick(tab, "Remove all burrs and sharp edges")
+  pick(tab, burrs)
   tab.click("Place 1: Doesn't conform")
   expect verdicts(tab) == ["Fail"]
   tab.click("Place 1: Doesn't conform")
@@ -95,7 +96,7 @@ test "a note's answer can be changed, or taken back" {
 
 test "a note that can't be told is too close to call, and waits to hear how it was checked" {
   tab = open_example()
-  pick(tab, "Remove all burrs and sharp edges")
+  pick(tab, burrs)
   tab.click("Place 1: Can't tell")
   expect verdicts(tab) == ["Too close to call"]
   expect tab.is_visible("The check couldn't tell whether the part meets this note.")
@@ -128,9 +129,7 @@ test "a reading with one limit is drawn on the right side of it" {
 test "a reading that's under a minimum is drawn to the left of it" {
   tab = open_example()
   pick(tab, "Base thickness")
-  tab.click("Edit")
-  tab.type("Size and tolerance", "6.5 min")
-  tab.click("Save")
+  change_requirement(tab, "Size and tolerance", "6.5 min")
   expect verdicts(tab) == ["Fail"] and tab.attribute(css(".strip .dot"), "cx") == "0"
   expect tab.attribute(css(".strip [data-verdict=passed]"), "x") == "50"
 }
@@ -146,9 +145,12 @@ test "a reading that's typed after Enter replaces the one that was there" {
 test "wherever the page puts the focus on a reading, the next key starts it afresh" {
   tab = open_example()
   go_to(tab, "Report")
-  tab.click(
-    each(css(".failure:first-of-type header button"), "3.3 Bolt holes, hole 3 of 6, position")
-  )
+  if each(true, false) {
+    go_to_first_failure(tab)
+  } else {
+    tab.click("3.3 Bolt holes, hole 3 of 6, position")
+  }
+
   var typed = List<Text>()
   for _ in 0..4 {
     tab.press("7")

@@ -1,12 +1,11 @@
 // Measuring a place again, and what its closed attempts then count for.
 import test_tabs { BrowserTab, css, open_blank_tab, role }
 import ./steps {
-  go_to, kept, measure_again, measure_hole, open_example, pick, readings, tally, verdicts,
+  burrs, change_gauge, change_requirement, go_to, go_to_first_failure, kept, measure_again,
+  measure_hole, open_example, pick, readings, tally, verdicts,
 }
 
 with test_tabs
-
-const burrs = "Remove all burrs and sharp edges"
 
 test "the question names the place, warns, and has no answer until one is chosen" {
   tab = open_example()
@@ -52,7 +51,7 @@ test "a recheck doesn't cure a failure, and its section says which attempt found
   tab = open_example()
   go_to(tab, "Report")
   tab.type("Failure 1: Nonconformance no.", "NC-12")
-  tab.click(css(".failure:first-of-type header button"))
+  go_to_first_failure(tab)
   measure_again(tab, "Hole 4", "Rechecked")
   expect tally(tab) == "15 2 2 2"
   measure_hole(tab, 4, "6.75", "0.03", "0.04")
@@ -129,10 +128,7 @@ test "a closed attempt shows the same, whatever becomes of its gauge and its req
     "Too close to call",
     "6.080 mm against 5.900 to 6.100 mm · Caliper K-31 (±0.030 mm)",
   ]
-  go_to(tab, "Gauges")
-  tab.click("Edit Caliper K-31")
-  tab.type("Uncertainty ±", "0.01")
-  tab.click("Save")
+  change_gauge(tab, "Caliper K-31", "Uncertainty ±", "0.01")
   go_to(tab, "Measure")
   expect kept(tab) == first
   go_to(tab, "Gauges")
@@ -141,13 +137,9 @@ test "a closed attempt shows the same, whatever becomes of its gauge and its req
   tab.click("Remove it")
   go_to(tab, "Measure")
   expect kept(tab) == first
-  tab.click("Edit")
-  tab.type("Size and tolerance", "6 ±0.5")
-  tab.click("Save")
+  change_requirement(tab, "Size and tolerance", "6 ±0.5")
   expect tab.texts(css(".sheet .callout")) == ["6.000 ±0.500 mm"] and kept(tab) == first
-  tab.click("Edit")
-  tab.type("Unit", "in")
-  tab.click("Save")
+  change_requirement(tab, "Unit", "in")
   expect verdicts(tab) == ["Not measured"] and kept(tab) == first
 }
 
@@ -228,17 +220,8 @@ test "an attempt that another tab has changed meanwhile isn't closed" {
   match each(Meanwhile.all) {
     :closes_it => measure_again(other, "Hole 4", "Rechecked")
     :retypes_it => other.type("Hole 4: Diameter", "6.9")
-    :changes_its_limits => {
-      other.click("Edit")
-      other.type("Position tolerance Ø", "0.1")
-      other.click("Save")
-    }
-    :changes_its_gauge => {
-      go_to(other, "Gauges")
-      other.click("Edit Bore gauge B-17")
-      other.type("Uncertainty ±", "0.05")
-      other.click("Save")
-    }
+    :changes_its_limits => change_requirement(other, "Position tolerance Ø", "0.1")
+    :changes_its_gauge => change_gauge(other, "Bore gauge B-17", "Uncertainty ±", "0.05")
   }
 
   saved = other.stored_file("inspections/example")

@@ -1,6 +1,7 @@
 import test_tabs { BrowserTab, css }
 import ./steps {
-  add_requirement, go_to, measure_again, measure_hole, open_example, pick, set_aside,
+  add_requirement, burrs, change_requirement, go_to, measure_again, measure_hole, open_example,
+  pick, set_aside,
 }
 
 with test_tabs
@@ -96,12 +97,10 @@ test "every kind of failure has a section, and a follow-up stays with its own as
   go_to(tab, "Measure")
   pick(tab, "Sensor bore")
   tab.type("Hole 1: X offset", "0.063")
-  pick(tab, "Remove all burrs and sharp edges")
+  pick(tab, burrs)
   tab.click("Place 1: Doesn't conform")
   tab.type("Place 1: Checked with", "Fingernail")
-  tab.click("Edit")
-  tab.type("Number", "80")
-  tab.click("Save")
+  change_requirement(tab, "Number", "80")
   go_to(tab, "Report")
   expect tab.texts(css(".failure header button"))
     == ["No. 3.4", "No. 3.4", "No. 4", "No. 5.2", "No. 80"]
@@ -131,9 +130,7 @@ test "the report explains each close result, and each position's limit" {
 test "on paper, a failure has its place on the drawing and its follow-up, and no fields" {
   tab = open_example()
   pick(tab, "Bolt holes")
-  tab.click("Edit")
-  tab.type("Sheet and zone", "1 B4")
-  tab.click("Save")
+  change_requirement(tab, "Sheet and zone", "1 B4")
   go_to(tab, "Report")
   tab.type("Failure 1: Nonconformance no.", "NC-118")
   tab.type("Failure 1: Disposition", "Scrap")

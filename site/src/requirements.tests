@@ -1,5 +1,7 @@
 import test_tabs { css, role }
-import ./steps { add_requirement, go_to, measure_hole, open_example, pick, tally, verdicts }
+import ./steps {
+  add_requirement, change_requirement, go_to, measure_hole, open_example, pick, tally, verdicts,
+}
 
 with test_tabs
 
@@ -51,9 +53,7 @@ test "without the circled M, the same readings are judged with no bonus" {
 test "dropping measured places asks first" {
   tab = open_example()
   pick(tab, "Bolt holes")
-  tab.click("Edit")
-  tab.type("Places", "3")
-  tab.click("Save")
+  change_requirement(tab, "Places", "3")
   expect tab.is_visible("Discard what's entered for 2 places?")
   tab.click("Keep")
   expect tally(tab) == "15 2 2 2"
@@ -138,8 +138,6 @@ test "dropping a place asks first if it has a follow-up, though its reading was 
   tab.type("Failure 3: Cause and action", "Wrong cutter")
   tab.click("No. 5.2")
   tab.type("Place 2: Reading", "")
-  tab.click("Edit")
-  tab.type("Places", "1")
-  tab.click("Save")
+  change_requirement(tab, "Places", "1")
   expect tab.is_visible("Discard what's entered for 1 place?")
 }

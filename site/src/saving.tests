@@ -1,6 +1,7 @@
 import test_tabs { BrowserTab, css, wait }
 import ./steps {
-  add_requirement, attach_picture, choose, go_to, measure_hole, open_example, pick, tally,
+  add_requirement, attach_picture, change_gauge, change_requirement, choose, go_to, measure_hole,
+  open_example, pick, tally,
 }
 
 with test_tabs
@@ -109,9 +110,7 @@ test "a yes to removing one requirement doesn't remove another that has taken it
   one.click("Remove")
   for (title, number) in [("Overall length", "20"), ("Bolt holes", "1")] {
     pick(other, title)
-    other.click("Edit")
-    other.type("Number", number)
-    other.click("Save")
+    change_requirement(other, "Number", number)
   }
 
   one.click("Remove it")
@@ -215,9 +214,7 @@ test "a gauge's form still saves after another tab has changed another gauge" {
   for tab in [one, other] { go_to(tab, "Gauges") }
   one.click("Edit Caliper K-31")
   one.type("Uncertainty ±", "0.02")
-  other.click("Edit Protractor P-05")
-  other.type("Uncertainty ±", "0.4")
-  other.click("Save")
+  change_gauge(other, "Protractor P-05", "Uncertainty ±", "0.4")
   one.click("Save")
   expect one.count(css("dialog")) == 0
   for tab in [one, other] {

@@ -3,6 +3,9 @@ import codec
 import csv
 import test_tabs { BrowserTab, css, open_tab, role }
 
+// The description of the example's only note.
+pub const burrs = "Remove all burrs and sharp edges"
+
 pub fn open_example() -> BrowserTab { open_tab("/") }
 
 pub fn go_to(tab: BrowserTab, screen: Str) { tab.click(role(:tab, screen)) }
@@ -45,6 +48,32 @@ pub fn add_requirement(tab: BrowserTab, title: Str, callout: Str) {
   tab.type("Description", title)
   tab.type("Size and tolerance", callout)
   tab.click("Save")
+}
+
+// Changes one field of the requirement that's being measured.
+pub fn change_requirement(tab: BrowserTab, field: Str, typed: Str) {
+  tab.click("Edit")
+  tab.type(field, typed)
+  tab.click("Save")
+}
+
+// Changes one field of a gauge, and ends on the Gauges screen.
+pub fn change_gauge(tab: BrowserTab, gauge: Str, field: Str, typed: Str) {
+  go_to(tab, "Gauges")
+  tab.click("Edit {gauge}")
+  tab.type(field, typed)
+  tab.click("Save")
+}
+
+// The heading and the detail of the yes-or-no question that's up, without any form behind it.
+pub fn question(tab: BrowserTab) -> List<Text> {
+  tab.texts(css("dialog:not(:has(form input)) :is(h2, p)"))
+}
+
+// Follows the link from the report's first failure to its place. It can't go by the link's words,
+// since a hole's two failures have the same ones.
+pub fn go_to_first_failure(tab: BrowserTab) {
+  tab.click(css(".failure:first-of-type header button"))
 }
 
 pub fn choose(tab: BrowserTab, menu_item: Str) {

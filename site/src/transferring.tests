@@ -1,8 +1,8 @@
 import test_tabs { BrowserTab, css, wait }
 import ./drawing { Pictures }
 import ./steps {
-  attach_picture, choose, go_to, kept, measure_again, measure_hole, open_example, open_file, pick,
-  set_aside, spreadsheet_rows, tally,
+  attach_picture, burrs, choose, go_to, go_to_first_failure, kept, measure_again, measure_hole,
+  open_example, open_file, pick, set_aside, spreadsheet_rows, tally,
 }
 
 with test_tabs
@@ -110,7 +110,7 @@ test "a reworked hole's attempts are in the report and the spreadsheet, after a 
   go_to(tab, "Report")
   tab.type("Failure 1: Nonconformance no.", "NC-12")
   tab.type("Failure 1: Disposition", "Repair")
-  tab.click(css(".failure:first-of-type header button"))
+  go_to_first_failure(tab)
   measure_again(tab, "Hole 4", "Reworked", remark: "Bushed and bored")
   measure_hole(tab, 4, "6.75", "0.03", "0.04")
   expect_bushed_hole(tab)
@@ -160,7 +160,7 @@ test "a closed row with no verdict has what was asked for and entered, and a cur
 
 test "a rechecked note fails in both of its rows, and the report leads back to its Checked with" {
   tab = open_example()
-  pick(tab, "Remove all burrs and sharp edges")
+  pick(tab, burrs)
   tab.click("Place 1: Doesn't conform")
   measure_again(tab, "Place 1", "Rechecked")
   tab.click("Place 1: Conforms")
