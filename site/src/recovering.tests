@@ -36,6 +36,15 @@ fn type_serial(tab: BrowserTab, serial: Str) {
   tab.type("Serial number", serial)
 }
 
+test "the inspector is told when work can't be saved, and can go on" {
+  tab = open_example()
+  tab.set_storage_full(true)
+  pick(tab, "Overall length")
+  tab.type("Place 1: Reading", "121")
+  wait(1s)
+  expect tab.has_text(css(".alert"), "isn't saving your work") and tally(tab) == "14 2 3 2"
+}
+
 test "after a failed save, another tab's failure stays, and this tab's version is kept apart" {
   set_time_limit(120s)
   (one, other) = (open_example(), open_example())

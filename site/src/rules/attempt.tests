@@ -176,7 +176,8 @@ table earned(reading: Reading?, has_bonus: Bool) -> [Verdict; 2] {
 
 data Past { verdicts: [Verdict; 2], why: Why, is_aside: Bool = false }
 
-// Replays the attempts in order, as the ticket words the rule, and gives the one that's to blame.
+// Gives the attempt whose failure stands. This replays them oldest first, where the code searches
+// back from the newest, so that the two are unlikely to share a slip.
 fn blamed(history: [Past], result: Int) -> Int? {
   var latest: Int? = none
   for at, past in history {
