@@ -248,6 +248,11 @@ fn Inspection.insert(edit self, take requirement: Requirement) {
   at = @requirements.find_where(it => it.number > requirement.number) else @requirements.size
   @requirements.insert(at, requirement)
   proof only_one_has_its_number(self, at)
+
+  // The others are as they were, and so are their follow-ups.
+  prove every after in @requirements {
+    every before in old @requirements { before.number != after.number or after == before }
+  }
 }
 
 pub fn Inspection.remove(edit self, number: Int) {
